@@ -5,7 +5,8 @@ import json { Json }
 import keys
 import sql { Row }
 import server/auth
-import server/http { SignedIn }
+import server/http { SignedIn, Staff }
+import server/row_ids
 import server/tables
 
 // ## Callers
@@ -14,6 +15,8 @@ import server/tables
 pub type Role = agent | dispatcher
 pub Role is Json
 pub Role is Row
+
+pub type Dispatcher = Staff<Text>
 
 // The first migration adds this account, which is a dispatcher's.
 const admin_id: Str = "1"
@@ -36,13 +39,35 @@ pub fn sign_in(request: http.SignInRequest, admin_token: keys.Key) -> auth.SignI
   })
 }
 
-// ## Accounts
+// ## Agencies and accounts
+
+pub type Agencies {}
+Agencies is tables.Unowned { name = "agency" }
+
+// This allows an `Id<Agencies>`, which a change's reply needs if it has the row's text.
+pub Agencies is row_ids.Table {
+  Key = Int
+  fn column() -> row_ids.Column { Agencies.whole().ids_in("id") }
+}
+
+pub fn agencies(dispatcher: Dispatcher) -> sql.Writable<Agencies, sql.Everyone> {
+  Agencies.whole().for_staff(dispatcher)
+}
 
 pub type Accounts {}
 
 Accounts is tables.OfMember {
   name = "account"
   member_column = "id"
+}
+
+pub Accounts is row_ids.Table {
+  Key = Int
+  fn column() -> row_ids.Column { Accounts.whole().ids_in("id") }
+}
+
+pub fn accounts(dispatcher: Dispatcher) -> sql.Writable<Accounts, sql.Everyone> {
+  Accounts.whole().for_staff(dispatcher)
 }
 
 pub fn own_account(caller: SignedIn<Text>) -> sql.Rows<Accounts> {

@@ -22,5 +22,14 @@ pub Migrations is db.Schema {
         insert into account (name, role) values ('admin', 'dispatcher')
         """,
     ),
+    db.step(
+      "create_agency",
+      """
+        create table agency (id bigserial primary key, name text not null unique);
+        alter table account
+          add agency_id bigint references agency,
+          add constraint only_agents_have_agencies check ((role = 'agent') = (agency_id is not null))
+        """,
+    ),
   ]
 }

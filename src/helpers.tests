@@ -1,0 +1,38 @@
+// What the scenes share. A scene runs the real server beside an empty database, on a simulated
+// network and clock.
+import json
+import server/db { Schema }
+import server/scenarios { Reply, TestClient, as_user }
+import server/test_db
+import ./database
+import ./main
+
+const admin_token: Str = "the admin's token for tests"
+
+pub fn with_server(scene: fn()) {
+  test_db.run(main.main, database.Migrations.steps, settings: ["ADMIN_TOKEN={admin_token}"], scene)
+}
+
+pub fn with_token(name: Str, token: Str) -> TestClient {
+  as_user(name).with_header("authorization", "Bearer {token}")
+}
+
+pub fn dispatcher() -> TestClient { with_token("admin", admin_token) }
+
+pub fn created_id(reply: Reply) -> Int {
+  expect reply.status() == 201
+  reply.int_at("id")
+}
+
+pub fn add_agency(name: Str) -> Int {
+  created_id(dispatcher().post("/agencies", json.object().put("name", name).finish()))
+}
+
+pub fn add_agent_at(agency_id: Int, name: Str) -> TestClient {
+  body = json.object().put("name", name).put("role", "agent").put("agency_id", agency_id).finish()
+  id = created_id(dispatcher().post("/accounts", body))
+  with_token(name, dispatcher().post("/accounts/{id}/token", "").text_at("token"))
+}
+
+// Adds an agent, and an agency that's named after them.
+pub fn add_agent(name: Str) -> TestClient { add_agent_at(add_agency("{name} travel"), name) }
