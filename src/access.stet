@@ -73,3 +73,28 @@ pub fn accounts(dispatcher: Dispatcher) -> sql.Writable<Accounts, sql.Everyone> 
 pub fn own_account(caller: SignedIn<Text>) -> sql.Rows<Accounts> {
   Accounts.readable(caller.owner())
 }
+
+// ## Vessels
+// Whoever is signed in may read these, and only dispatchers add them.
+
+pub type Vessels {}
+Vessels is tables.Shared { name = "vessel" }
+
+pub Vessels is row_ids.Table {
+  Key = Int
+  fn column() -> row_ids.Column { Vessels.whole().ids_in("id") }
+}
+
+pub fn vessels() -> sql.Rows<Vessels> { Vessels.rows().read_only() }
+pub fn vessels_to_change(_: Dispatcher) -> sql.Writable<Vessels, sql.Everyone> { Vessels.rows() }
+
+pub type Decks {}
+Decks is tables.Shared { name = "deck" }
+
+pub Decks is row_ids.Table {
+  Key = Int
+  fn column() -> row_ids.Column { Decks.whole().ids_in("id") }
+}
+
+pub fn decks() -> sql.Rows<Decks> { Decks.rows().read_only() }
+pub fn decks_to_change(_: Dispatcher) -> sql.Writable<Decks, sql.Everyone> { Decks.rows() }

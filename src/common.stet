@@ -7,3 +7,7 @@ pub type Name = Text
 
 // Reads a list's `after` and `limit` from the query string.
 pub type Paging = owned.Wanted<50>
+
+// These bounds are far past any ferry's. They keep every total well inside an Int.
+pub type Centimeters = Int where 1 <= it <= 10_000_000
+pub type Kilograms = Int where 1 <= it <= 1_000_000_000

@@ -31,5 +31,22 @@ pub Migrations is db.Schema {
           add constraint only_agents_have_agencies check ((role = 'agent') = (agency_id is not null))
         """,
     ),
+    db.step(
+      "create_vessel",
+      """
+        create table vessel (
+          id bigserial primary key,
+          name text not null unique,
+          max_passengers bigint not null check (max_passengers >= 0));
+        create table deck (
+          id bigserial primary key,
+          vessel_id bigint not null references vessel,
+          name text not null,
+          max_height_cm bigint not null check (max_height_cm > 0),
+          max_weight_kg bigint not null check (max_weight_kg > 0),
+          lane_cm bigint not null check (lane_cm > 0),
+          unique (vessel_id, name))
+        """,
+    ),
   ]
 }

@@ -1,6 +1,6 @@
 // What the scenes share. A scene runs the real server beside an empty database, on a simulated
 // network and clock.
-import json
+import json { Json }
 import server/db { Schema }
 import server/scenarios { Reply, TestClient, as_user }
 import server/test_db
@@ -36,3 +36,22 @@ pub fn add_agent_at(agency_id: Int, name: Str) -> TestClient {
 
 // Adds an agent, and an agency that's named after them.
 pub fn add_agent(name: Str) -> TestClient { add_agent_at(add_agency("{name} travel"), name) }
+
+pub data TestDeck is Json {
+  name: Text = "main",
+  max_height_cm: Int = 450,
+  max_weight_kg: Int = 100_000,
+  lane_cm: Int = 10_000,
+}
+
+pub fn vessel_json(name: Str, max_passengers: Int, decks: List<TestDeck>) -> Text {
+  json.object().put("name", name).put("max_passengers", max_passengers).put("decks", decks).finish()
+}
+
+pub fn add_vessel(
+  name: Str,
+  max_passengers: Int = 100,
+  decks: List<TestDeck> = [TestDeck {}],
+) -> Int {
+  created_id(dispatcher().post("/vessels", vessel_json(name, max_passengers, decks)))
+}
