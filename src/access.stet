@@ -98,3 +98,21 @@ pub Decks is row_ids.Table {
 
 pub fn decks() -> sql.Rows<Decks> { Decks.rows().read_only() }
 pub fn decks_to_change(_: Dispatcher) -> sql.Writable<Decks, sql.Everyone> { Decks.rows() }
+
+// ## Sailings
+// Whoever is signed in may read these, and only dispatchers change them.
+
+pub type Sailings {}
+
+Sailings is tables.Shared {
+  name = "sailing"
+  fixed = ["vessel_id", "origin", "destination", "departs_at"]
+}
+
+pub Sailings is row_ids.Table {
+  Key = Int
+  fn column() -> row_ids.Column { Sailings.whole().ids_in("id") }
+}
+
+pub fn sailings() -> sql.Rows<Sailings> { Sailings.rows().read_only() }
+pub fn sailings_to_change(_: Dispatcher) -> sql.Writable<Sailings, sql.Everyone> { Sailings.rows() }

@@ -48,5 +48,21 @@ pub Migrations is db.Schema {
           unique (vessel_id, name))
         """,
     ),
+    db.step(
+      "create_sailing",
+      """
+        create table sailing (
+          id bigserial primary key,
+          vessel_id bigint not null references vessel,
+          origin text not null,
+          destination text not null check (destination <> origin),
+          departs_at timestamptz not null,
+          is_canceled boolean not null default false);
+        create unique index sailing_by_vessel on sailing (vessel_id, departs_at)
+          where not is_canceled;
+        create index sailing_by_route on sailing (origin, destination, departs_at, id);
+        create index sailing_by_time on sailing (departs_at, id)
+        """,
+    ),
   ]
 }

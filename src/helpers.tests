@@ -55,3 +55,32 @@ pub fn add_vessel(
 ) -> Int {
   created_id(dispatcher().post("/vessels", vessel_json(name, max_passengers, decks)))
 }
+
+// A scene begins at 09:00 on the day that `hour` is in.
+pub fn sailing_json(
+  vessel_id: Int,
+  hour: Int,
+  origin: Str = "OBAN",
+  destination: Str = "MULL",
+) -> Text {
+  json.object()
+    .put("vessel_id", vessel_id)
+    .put("origin", origin)
+    .put("destination", destination)
+    .put("departs_at", "2027-03-01T{hour.zero_pad(2)}:00:00Z")
+    .finish()
+}
+
+pub fn add_sailing(
+  vessel_id: Int,
+  hour: Int,
+  origin: Str = "OBAN",
+  destination: Str = "MULL",
+) -> Int {
+  created_id(dispatcher().post("/sailings", sailing_json(vessel_id, hour, origin, destination)))
+}
+
+// The ids on one page of a list, in order.
+pub fn listed_ids(page: Reply) -> List<Int> {
+  List.filled_by(page.int_at("items.size"), i => page.int_at("items.{i}.id"))
+}

@@ -11,11 +11,13 @@ import server/http
 import ./access { Role }
 import ./accounts
 import ./database
+import ./sailings
 import ./vessels
 
 fn add_routes(edit router: http.Router<Text>) {
   accounts.add_routes(edit router)
   vessels.add_routes(edit router)
+  sailings.add_routes(edit router)
   router.health("/healthz", () => true)
 }
 

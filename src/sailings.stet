@@ -1,0 +1,78 @@
+// The timetable.
+import error
+import json { Json }
+import sql { Row }
+import server/db { Page, Tx }
+import server/http { Created, SignedIn }
+import server/row_ids { Id }
+import server/verbs { Verbs }
+import ./access { Dispatcher, Sailings }
+import ./common { Paging }
+
+pub fn add_routes(edit router: http.Router<Text>) {
+  router.query("GET /sailings", list_sailings)
+  router.query("GET /sailings/:id", show_sailing)
+  router.change("POST /sailings", schedule_sailing)
+}
+
+// A port has one spelling, or rebooking would take "Oban" and "OBAN " for different places.
+type PortCode = Text
+  where 1 <= it.size <= 20 and it.bytes.all(b => b is 'A'..='Z' | '0'..='9'),
+    "must be 1 to 20 capital letters or digits"
+
+data Sailing is Json, Row {
+  id: Id<Sailings>,
+  vessel_id: Int,
+  origin: Text,
+  destination: Text,
+  departs_at: Moment,
+  is_canceled: Bool,
+}
+
+data Search is http.Query {
+  origin: PortCode? = none,
+  destination: PortCode? = none,
+  from: Moment? = none,  // If it's left out, the list starts now.
+}
+
+fn list_sailings(_: SignedIn<Text>, edit tx: Tx, search: Search, paging: Paging) -> Page<Sailing> {
+  var rows = access.sailings().where("departs_at >= {search.from else Clock.now()}")
+  if search.origin is some(code) { rows = rows.where("origin = {code}") }
+  if search.destination is some(code) { rows = rows.where("destination = {code}") }
+  tx.page<Sailing>(rows, "departs_at, id", paging.page())
+}
+
+fn show_sailing(_: SignedIn<Text>, edit tx: Tx, id: Int) -> Sailing {
+  error.found(tx.find<Sailing>(access.sailings(), id))
+}
+
+// RFC 3339 can't write a later time, and an offset from UTC could get one past its parser.
+const start_of_year_10000 = Moment.from_seconds(253_402_300_800)
+
+data NewSailing is Json {
+  vessel_id: Int,
+  origin: PortCode,
+  destination: PortCode,
+  departs_at: Moment,
+}
+
+fn schedule_sailing(dispatcher: Dispatcher, edit tx: Tx, new: NewSailing) -> Created<Sailing> {
+  if new.origin == new.destination {
+    fail error.bad_request("A sailing needs two different ports.")
+  }
+
+  if new.departs_at <= Clock.now() { fail error.bad_request("That departure time has passed.") }
+  if new.departs_at >= start_of_year_10000 { fail error.bad_request("That's after the year 9999.") }
+  if tx.one<Int>("select id from {access.vessels()} where id = {new.vessel_id}") is none {
+    fail error.not_found("There's no such vessel.")
+  }
+
+  sailing = tx.execute_one<Sailing>("""
+    insert into {access.sailings_to_change(dispatcher)} (vessel_id, origin, destination, departs_at)
+    values ({new.vessel_id}, {new.origin}, {new.destination}, {new.departs_at})
+    on conflict do nothing returning *
+    """)
+    else fail error.conflict("That vessel already sails at that time.", code: "vessel_busy")
+
+  Created(sailing)
+}

@@ -1,0 +1,54 @@
+import server/scenarios { move_clock }
+import ./helpers {
+  add_agent, add_sailing, add_vessel, created_id, dispatcher, listed_ids, sailing_json, with_server,
+}
+
+with scenarios
+
+test "the timetable lists the sailings to come, in order of departure" {
+  with_server(() => {
+    (ann, vessel) = (add_agent("ann"), add_vessel("Puffin"))
+    evening = add_sailing(vessel, 18)
+    morning = add_sailing(vessel, 10)
+    back = add_sailing(vessel, 14, "MULL", "OBAN")
+    expect listed_ids(ann.get("/sailings")) == [morning, back, evening]
+    expect listed_ids(ann.get("/sailings?origin=OBAN")) == [morning, evening]
+    expect listed_ids(ann.get("/sailings?destination=OBAN")) == [back]
+    expect ann.get("/sailings/{back}").text_at("departs_at") == "2027-03-01T14:00:00.000Z"
+
+    next = ann.get("/sailings?limit=2").text_at("next")
+    expect listed_ids(ann.get("/sailings?after={next}")) == [evening]
+
+    move_clock(2h)
+    expect listed_ids(ann.get("/sailings")) == [back, evening]
+    expect listed_ids(ann.get("/sailings?from=2027-03-01T00:00:00Z")) == [morning, back, evening]
+  })
+}
+
+test "only a dispatcher schedules a sailing, and only one that could run" {
+  with_server(() => {
+    vessel = add_vessel("Puffin")
+    _ = add_sailing(vessel, 10)
+    expect add_agent("ann").post("/sailings", sailing_json(vessel, 12)).status() == 403
+    for (body, status) in [
+      (sailing_json(vessel, 8), 400),
+      (sailing_json(vessel, 12, "OBAN", "OBAN"), 400),
+      (sailing_json(vessel, 12, "Oban"), 400),
+      (sailing_json(9, 12), 404),
+      (sailing_json(vessel, 10, "MULL", "OBAN"), 409),
+    ] {
+      expect dispatcher().post("/sailings", body).status() == status
+    }
+  })
+}
+
+test "a departure in the far future reads back" {
+  with_server(() => {
+    body = sailing_json(add_vessel("Puffin"), 23).replace("2027-03-01", "9999-12-31")
+    id = created_id(dispatcher().post("/sailings", body))
+    expect dispatcher().get("/sailings/{id}").text_at("departs_at") == "9999-12-31T23:00:00.000Z"
+
+    // In UTC, this is in the year 10000, which RFC 3339 can't write.
+    expect dispatcher().post("/sailings", body.replace(":00Z", ":00-05:00")).status() == 400
+  })
+}
