@@ -1,0 +1,142 @@
+// Decides whether a party fits on a sailing, and which deck each of its vehicles gets.
+
+// `lane_cm` includes the gap behind it.
+pub data Vehicle { id: Int, lane_cm: Size, height_cm: Size, weight_kg: Size }
+
+// A deck's height, and the lane space and weight that it can still take.
+pub data DeckRoom { id: Int, height_cm: Size, lane_cm: Size, weight_kg: Size }
+
+// What's left on a sailing.
+pub data Room { passengers: Size, decks: List<DeckRoom> }
+
+// `deck` is a position in the Room's decks.
+pub data Parked { vehicle: Vehicle, deck: Size }
+
+// `undecided` means that the search ran out of tries, so there may or may not be a way.
+pub type Answer = fits(List<Parked>) | no_room | undecided
+
+// Sharing vehicles out among decks is bin packing, which can take exponential time.
+const max_tries = 20_000
+
+pub spec fn lane_used(plan: [Parked], deck: Int) -> Int {
+  plan.sum(parked => if parked.deck == deck { parked.vehicle.lane_cm } else { 0 })
+}
+
+pub spec fn weight_used(plan: [Parked], deck: Int) -> Int {
+  plan.sum(parked => if parked.deck == deck { parked.vehicle.weight_kg } else { 0 })
+}
+
+// The plan has all of these vehicles and no others, none is on a deck that's too low for it, and no
+// deck is over its lane space or its weight.
+pub spec fn is_safe(plan: [Parked], vehicles: [Vehicle], decks: [DeckRoom]) -> Bool {
+  plan.size == vehicles.size
+    and every i in 0..plan.size {
+      plan[i].vehicle == vehicles[i]
+        and plan[i].deck < decks.size
+        and vehicles[i].height_cm <= decks[plan[i].deck].height_cm
+    }
+    and every d in 0..decks.size {
+      lane_used(plan, d) <= decks[d].lane_cm and weight_used(plan, d) <= decks[d].weight_kg
+    }
+}
+
+fn DeckRoom.can_take(self, vehicle: Vehicle) -> Bool {
+  vehicle.height_cm <= @height_cm
+    and vehicle.lane_cm <= @lane_cm
+    and vehicle.weight_kg <= @weight_kg
+}
+
+fn DeckRoom.after_taking(self, vehicle: Vehicle) -> DeckRoom {
+  require @can_take(vehicle)
+
+  DeckRoom {
+    ..self,
+    lane_cm: @lane_cm - vehicle.lane_cm,
+    weight_kg: @weight_kg - vehicle.weight_kg,
+  }
+}
+
+// Parks the last vehicle on each deck in turn, until the others can be parked too.
+fn search(vehicles: [Vehicle], decks: [DeckRoom], edit tries_left: Size) -> Answer {
+  claim if result is :fits(plan) { is_safe(plan, vehicles, decks) }
+  claim if result is :no_room {
+    every plan: [Parked] { not is_safe(plan, vehicles, decks) }
+  }
+
+  vehicle = vehicles.last() else return :fits([])
+  others = vehicles[..vehicles.size - 1]
+  for at, deck in decks {
+    invariant every plan: [Parked] {
+      if is_safe(plan, vehicles, decks) { plan[others.size].deck >= at }
+    }
+
+    if not deck.can_take(vehicle) { continue }
+    if tries_left == 0 { return :undecided }
+    tries_left -= 1
+
+    var left = copy decks
+    left[at] = deck.after_taking(vehicle)
+    match search(others, left, edit tries_left) {
+      :fits(plan) => return :fits(plan + [Parked { vehicle, deck: at }])
+      :undecided => return :undecided
+      :no_room => {}
+    }
+  }
+
+  :no_room
+}
+
+// What's on each deck adds up to no more than all of the decks can take.
+proof fn totals_fit(plan: [Parked], vehicles: [Vehicle], decks: [DeckRoom]) {
+  require is_safe(plan, vehicles, decks)
+  claim vehicles.sum(vehicle => vehicle.lane_cm) <= decks.sum(deck => deck.lane_cm)
+  claim vehicles.sum(vehicle => vehicle.weight_kg) <= decks.sum(deck => deck.weight_kg)
+
+  if plan.last() is some(last) {
+    others = plan.size - 1
+    left = decks.with_item_at(last.deck, decks[last.deck].after_taking(last.vehicle))
+    totals_fit(plan[..others], vehicles[..others], left)
+  }
+}
+
+// These are the usual reasons for a refusal, and the search is slow to find them.
+fn is_plainly_too_much(vehicles: [Vehicle], decks: [DeckRoom]) -> Bool {
+  claim if result {
+    every plan: [Parked] { not is_safe(plan, vehicles, decks) }
+  }
+
+  prove every plan: [Parked] {
+    if is_safe(plan, vehicles, decks) {
+      vehicles.sum(vehicle => vehicle.lane_cm) <= decks.sum(deck => deck.lane_cm)
+        and vehicles.sum(vehicle => vehicle.weight_kg) <= decks.sum(deck => deck.weight_kg)
+    }
+  } by {
+    totals_fit(plan, vehicles, decks)
+  }
+
+  vehicles.any(vehicle => not decks.any(deck => deck.can_take(vehicle)))
+    or vehicles.sum(vehicle => vehicle.lane_cm) > decks.sum(deck => deck.lane_cm)
+    or vehicles.sum(vehicle => vehicle.weight_kg) > decks.sum(deck => deck.weight_kg)
+}
+
+// The search starts from the end, and finds a way soonest if the most awkward vehicles are there.
+pub fn in_parking_order(vehicles: [Vehicle]) -> List<Vehicle> {
+  claim is_permutation(result, vehicles)
+
+  vehicles.sorted_by(vehicle => (vehicle.height_cm, vehicle.lane_cm, vehicle.weight_kg))
+}
+
+// Earlier decks are preferred, so list the lowest first, to keep the high ones for tall vehicles.
+pub fn Room.offer(self, passengers: Size, vehicles: [Vehicle]) -> Answer {
+  claim if result is :fits(plan) {
+    passengers <= @passengers and is_safe(plan, vehicles, @decks)
+  }
+
+  claim if result is :no_room {
+    passengers > @passengers or every plan: [Parked] { not is_safe(plan, vehicles, @decks) }
+  }
+
+  if passengers > @passengers or is_plainly_too_much(vehicles, @decks) { return :no_room }
+  var tries_left: Size = max_tries
+  search(vehicles, @decks, edit tries_left)
+}

@@ -1,0 +1,65 @@
+const car = Vehicle { id: 1, lane_cm: 500, height_cm: 150, weight_kg: 1500 }
+const van = Vehicle { id: 2, lane_cm: 700, height_cm: 260, weight_kg: 3000 }
+
+fn deck_with(height_cm: Size, lane_cm: Size, weight_kg: Size = 1_000_000) -> DeckRoom {
+  DeckRoom { id: 0, height_cm, lane_cm, weight_kg }
+}
+
+fn decks_given(decks: List<DeckRoom>, vehicles: [Vehicle]) -> List<Size>? {
+  :fits(plan) = Room { passengers: 0, decks }.offer(0, vehicles) else return none
+  plan.map(parked => parked.deck)
+}
+
+test "a vehicle may use all of a deck's height, lane space and weight, but no more" {
+  expect decks_given([deck_with(150, 500, 1500)], [car]) == some([0])
+  for deck in [deck_with(149, 500, 1500), deck_with(150, 499, 1500), deck_with(150, 500, 1499)] {
+    expect Room { passengers: 0, decks: [deck] }.offer(0, [car]) == :no_room
+  }
+}
+
+test "foot passengers need no deck, but count toward the certificate" {
+  expect Room { passengers: 2, decks: [] }.offer(2, []) == :fits([])
+  expect Room { passengers: 2, decks: [] }.offer(3, []) == :no_room
+}
+
+test "a car leaves the high deck for taller vehicles" {
+  expect decks_given([deck_with(200, 500), deck_with(450, 2000)], [car, van]) == some([0, 1])
+}
+
+test "a party fits even if the first deck that takes a vehicle is the wrong one for it" {
+  // With the van on the first deck, there would only be room for one of the cars.
+  decks: List<DeckRoom> = [deck_with(300, 1000), deck_with(300, 700)]
+  expect decks_given(decks, in_parking_order([van, car, car])) == some([0, 0, 1])
+}
+
+test "a vehicle can't be parked across two decks" {
+  decks: List<DeckRoom> = [deck_with(200, 750), deck_with(200, 750)]
+  expect Room { passengers: 0, decks }.offer(0, [car, car, car]) == :no_room
+}
+
+// Each deck has room for `each_holds` cars and most of another, and there's one car too many.
+fn near_miss(decks: Size, each_holds: Size) -> Answer {
+  room = Room { passengers: 0, decks: List.filled(decks, deck_with(200, each_holds * 500 + 499)) }
+  room.offer(0, List.filled(decks * each_holds + 1, car))
+}
+
+test "a near miss is settled for a small party, and the search gives up on a large one" {
+  expect near_miss(3, 3) == :no_room
+  expect near_miss(5, 9) == :undecided
+}
+
+test "a large party is parked if there's just room" {
+  decks = List.filled(5, deck_with(300, 6000))
+  expect decks_given(decks, in_parking_order(List.filled(45, car) + List.filled(5, van)))
+    is not none
+}
+
+type Amount = Int where 1 <= it <= 8
+type FiveAtMost = List<(Amount, Amount, Amount)> where it.size <= 5
+
+test "a few vehicles on a few decks always get an answer" (sizes: FiveAtMost, limits: FiveAtMost) {
+  vehicles =
+    sizes.map(((lane_cm, height_cm, weight_kg)) => Vehicle { id: 0, lane_cm, height_cm, weight_kg })
+  decks = limits.map(((lane, height, weight)) => deck_with(height + 2, lane * 2, weight * 2))
+  expect Room { passengers: 0, decks }.offer(0, vehicles) != :undecided
+}
