@@ -1,13 +1,17 @@
 // Who is calling, and which rows they may reach. A statement takes each table from one of these
 // functions, so a handler can't forget whose rows they are.
 
+import error
 import json { Json }
 import keys
 import sql { Row }
 import server/auth
+import server/db { Tx }
 import server/http { SignedIn, Staff }
+import server/row
 import server/row_ids
 import server/tables
+import server/verbs
 
 // ## Callers
 
@@ -17,6 +21,39 @@ pub Role is Json
 pub Role is Row
 
 pub type Dispatcher = Staff<Text>
+
+pub check Agent { pub readonly agency_id: Int }
+
+pub Agent is verbs.Caller<Text> {
+  checks = ["agent"]
+
+  fn admit(take by: SignedIn<Text>, _given: (), edit tx: Tx) -> Agent {
+    :agent(agency_id) = standing_of(edit tx, by) else fail error.forbidden("Only agents do that.")
+    Agent { agency_id }
+  }
+}
+
+// An agent or a dispatcher.
+pub check User { standing: Standing }
+
+pub User is verbs.Caller<Text> {
+  checks = ["account"]
+
+  fn admit(take by: SignedIn<Text>, _given: (), edit tx: Tx) -> User {
+    User { standing: standing_of(edit tx, by) }
+  }
+}
+
+type Standing = agent(agency_id: Int) | dispatcher
+data RoleAndAgency is Row { role: Role, agency_id: Int? }
+
+fn standing_of(edit tx: Tx, caller: SignedIn<Text>) -> Standing {
+  account = row.required(tx.one<RoleAndAgency>("select * from {own_account(caller)}"))
+  match account.role {
+    :agent => :agent(account.agency_id else panic("a constraint gives every agent an agency"))
+    :dispatcher => :dispatcher
+  }
+}
 
 // The first migration adds this account, which is a dispatcher's.
 const admin_id: Str = "1"
@@ -116,3 +153,53 @@ pub Sailings is row_ids.Table {
 
 pub fn sailings() -> sql.Rows<Sailings> { Sailings.rows().read_only() }
 pub fn sailings_to_change(_: Dispatcher) -> sql.Writable<Sailings, sql.Everyone> { Sailings.rows() }
+
+// ## Bookings
+// An agent reaches their agency's, and a dispatcher everyone's.
+
+pub type Bookings {}
+
+Bookings is tables.Shared {
+  name = "booking"
+  fixed = ["agency_id", "first_sailing_id"]
+}
+
+pub Bookings is row_ids.Table {
+  Key = Int
+  fn column() -> row_ids.Column { Bookings.whole().ids_in("id") }
+}
+
+pub type Vehicles {}
+
+Vehicles is tables.OfParent {
+  Parent = Bookings
+  name = "vehicle"
+  parent_column = "booking_id"
+}
+
+pub Vehicles is row_ids.Table {
+  Key = Int
+  fn column() -> row_ids.Column { Vehicles.whole(Bookings.whole()).ids_in("id") }
+}
+
+pub type BookingRows = sql.Writable<Bookings, sql.Everyone>
+
+fn bookings_of(agency_id: Int) -> BookingRows {
+  Bookings.rows().restrict_to("agency_id = {agency_id}")
+}
+
+pub fn Agent.bookings(self) -> BookingRows { bookings_of(@agency_id) }
+
+pub fn User.bookings(self) -> BookingRows {
+  match @standing {
+    :agent(agency_id) => bookings_of(agency_id)
+    :dispatcher => Bookings.rows()
+  }
+}
+
+// With no caller, for work that crosses agencies. package.stet says which modules may call this.
+pub fn every_booking() -> BookingRows { Bookings.rows() }
+
+pub fn vehicles_in(bookings: BookingRows) -> sql.Writable<Vehicles, sql.Children> {
+  Vehicles.under(bookings.as_parents()).writable()
+}

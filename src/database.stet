@@ -64,5 +64,33 @@ pub Migrations is db.Schema {
         create index sailing_by_time on sailing (departs_at, id)
         """,
     ),
+    // Only the booking names a sailing, so a party can't be split. While it's waiting, that's the
+    // canceled sailing that it was last on. `first_sailing_id` is the one that its agent chose.
+    db.step(
+      "create_booking",
+      """
+        create table booking (
+          id bigserial primary key,
+          agency_id bigint not null references agency,
+          first_sailing_id bigint not null references sailing,
+          sailing_id bigint not null references sailing,
+          status text not null default 'booked' check (status in ('booked', 'waiting', 'withdrawn')),
+          priority bigint not null default 0,
+          foot_passengers text[] not null,
+          passenger_count bigint not null);
+        create index booking_by_agency on booking (agency_id, id);
+        create index booking_by_sailing on booking (sailing_id, id);
+        create table vehicle (
+          id bigserial primary key,
+          booking_id bigint not null references booking,
+          length_cm bigint not null check (length_cm > 0),
+          height_cm bigint not null check (height_cm > 0),
+          weight_kg bigint not null check (weight_kg > 0),
+          lane_cm bigint not null check (lane_cm >= length_cm),
+          passengers text[] not null,
+          deck_id bigint references deck);
+        create index vehicle_by_booking on vehicle (booking_id)
+        """,
+    ),
   ]
 }

@@ -84,3 +84,39 @@ pub fn add_sailing(
 pub fn listed_ids(page: Reply) -> List<Int> {
   List.filled_by(page.int_at("items.size"), i => page.int_at("items.{i}.id"))
 }
+
+// With its gap, the default takes five lane meters.
+pub data TestVehicle is Json {
+  length_cm: Int = 450,
+  height_cm: Int = 150,
+  weight_kg: Int = 1500,
+  passengers: List<Text> = ["Driver"],
+}
+
+pub const car = TestVehicle {}
+
+pub fn booking_json(sailing_id: Int, vehicles: List<TestVehicle>, on_foot: Size = 0) -> Text {
+  json.object()
+    .put("sailing_id", sailing_id)
+    .put("vehicles", vehicles)
+    .put("foot_passengers", List.filled_by(on_foot, i => "Walker {i + 1}"))
+    .finish()
+}
+
+pub fn try_booking(
+  agent: TestClient,
+  sailing_id: Int,
+  vehicles: List<TestVehicle>,
+  on_foot: Size = 0,
+) -> Reply {
+  agent.post("/bookings", booking_json(sailing_id, vehicles, on_foot))
+}
+
+pub fn add_booking(
+  agent: TestClient,
+  sailing_id: Int,
+  vehicles: List<TestVehicle>,
+  on_foot: Size = 0,
+) -> Int {
+  created_id(try_booking(agent, sailing_id, vehicles, on_foot))
+}

@@ -20,7 +20,7 @@ type PortCode = Text
   where 1 <= it.size <= 20 and it.bytes.all(b => b is 'A'..='Z' | '0'..='9'),
     "must be 1 to 20 capital letters or digits"
 
-data Sailing is Json, Row {
+pub data Sailing {
   id: Id<Sailings>,
   vessel_id: Int,
   origin: Text,
@@ -28,6 +28,9 @@ data Sailing is Json, Row {
   departs_at: Moment,
   is_canceled: Bool,
 }
+
+pub Sailing is Json
+pub Sailing is Row
 
 data Search is http.Query {
   origin: PortCode? = none,

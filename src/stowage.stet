@@ -1,10 +1,13 @@
 // Decides whether a party fits on a sailing, and which deck each of its vehicles gets.
 
+import sql { Row }
+
 // `lane_cm` includes the gap behind it.
 pub data Vehicle { id: Int, lane_cm: Size, height_cm: Size, weight_kg: Size }
 
 // A deck's height, and the lane space and weight that it can still take.
 pub data DeckRoom { id: Int, height_cm: Size, lane_cm: Size, weight_kg: Size }
+pub DeckRoom is Row
 
 // What's left on a sailing.
 pub data Room { passengers: Size, decks: List<DeckRoom> }

@@ -1,0 +1,165 @@
+// A booking is one party: some vehicles, the people who travel with each, and people on foot.
+import error
+import json { Json }
+import sql { Row }
+import server/db { Page, Tx }
+import server/http { Created }
+import server/row
+import server/row_ids { Id }
+import server/verbs { Verbs }
+import ./access { Agent, BookingRows, Bookings, User, Vehicles }
+import ./capacity
+import ./common { Centimeters, Kilograms, Name, Paging }
+import ./sailings { Sailing }
+import ./stowage
+
+pub fn add_routes(edit router: http.Router<Text>) {
+  router.query("GET /bookings", list_bookings)
+  router.query("GET /bookings/:id", show_booking)
+  router.with(http.Options { max_body: 512 << 10 }, group => group.change("POST /bookings", book))
+}
+
+// ## Reading
+
+type Status = booked | waiting | withdrawn
+Status is Row
+
+data Vehicle {
+  id: Id<Vehicles>,
+  booking_id: Int,
+  length_cm: Int,
+  height_cm: Int,
+  weight_kg: Int,
+  passengers: List<Text>,
+  deck_id: Int?,
+}
+
+Vehicle is Json { writes_null = true }
+Vehicle is Row
+
+data Booking is Json {
+  id: Id<Bookings>,
+  agency_id: Int,
+  status: Status,
+  priority: Int,
+  sailing_id: Int,
+  first_sailing_id: Int,
+  passenger_count: Int,
+  foot_passengers: List<Text>,
+  vehicles: List<Vehicle> = [],
+}
+
+Booking is Row { skip vehicles }
+Booking is row_ids.Searchable
+
+fn with_vehicles(edit tx: Tx, rows: BookingRows, take booking: Booking) -> Booking {
+  vehicles = tx.all<Vehicle>(
+    "select * from {access.vehicles_in(rows)} where booking_id = {booking.id} order by id"
+  )
+  Booking { ..booking, vehicles }
+}
+
+// Another agency's booking gets 404, as if it didn't exist.
+fn find_booking(edit tx: Tx, rows: BookingRows, id: Int) -> Booking {
+  with_vehicles(edit tx, rows, error.found(tx.find<Booking>(rows, id)))
+}
+
+fn show_booking(user: User, edit tx: Tx, id: Int) -> Booking {
+  find_booking(edit tx, user.bookings(), id)
+}
+
+data Filter is http.Query { sailing_id: Int? = none, status: Status? = none }
+
+fn list_bookings(user: User, edit tx: Tx, filter: Filter, paging: Paging) -> Page<Booking> {
+  var rows = user.bookings()
+  if filter.sailing_id is some(id) { rows = rows.where("sailing_id = {id}") }
+  if filter.status is some(status) { rows = rows.where("status = {status}") }
+  page = tx.page<Booking>(rows, "id", paging.page())
+  Page { items: page.items.map(booking => with_vehicles(edit tx, rows, booking)), next: page.next }
+}
+
+// ## Booking
+
+// Each vehicle takes this much lane space beyond its own length.
+const gap_cm = 50
+const max_party_size = 1000
+
+data NewVehicle {
+  length_cm: Centimeters,
+  height_cm: Centimeters,
+  weight_kg: Kilograms,
+  passengers: List<Name>,
+}
+
+type NewVehicles = List<NewVehicle> where it.size <= 50
+
+data NewBooking is Json {
+  sailing_id: Int,
+  vehicles: NewVehicles = [],
+  foot_passengers: List<Name> = [],
+}
+
+fn NewBooking.passenger_count(self) -> Size {
+  @foot_passengers.size + @vehicles.sum(vehicle => vehicle.passengers.size)
+}
+
+// Returns the id of each vehicle's deck, in the order that the request lists them.
+fn choose_decks(room: stowage.Room, new: NewBooking) -> List<Int> {
+  vehicles = List.filled_by(new.vehicles.size, at => stowage.Vehicle {
+    id: at,
+    lane_cm: new.vehicles[at].length_cm + gap_cm,
+    height_cm: new.vehicles[at].height_cm,
+    weight_kg: new.vehicles[at].weight_kg,
+  })
+
+  match room.offer(new.passenger_count(), stowage.in_parking_order(vehicles)) {
+    :fits(plan) =>
+      plan.sorted_by(parked => parked.vehicle.id).map(parked => room.decks[parked.deck].id)
+    :no_room => fail error.conflict("The party doesn't fit on that sailing.", code: "no_room")
+    :undecided => fail error.conflict(
+      "No way was found to park that many vehicles. They may fit as smaller parties.",
+      code: "no_plan_found",
+    )
+  }
+}
+
+// Transactions are serializable, so if another takes the room first, this runs again and sees that.
+fn book(agent: Agent, edit tx: Tx, new: NewBooking) -> Created<Booking> {
+  if new.vehicles.is_empty() and new.foot_passengers.is_empty() {
+    fail error.bad_request("A party needs a vehicle or a passenger.")
+  }
+
+  if new.passenger_count() > max_party_size {
+    fail error.bad_request("A party can have up to 1000 passengers.")
+  }
+
+  sailing = tx.find<Sailing>(access.sailings(), new.sailing_id)
+    else fail error.not_found("There's no such sailing.")
+  if sailing.is_canceled {
+    fail error.conflict("That sailing is canceled.", code: "canceled")
+  }
+
+  if sailing.departs_at <= Clock.now() {
+    fail error.conflict("That sailing has left.", code: "departed")
+  }
+
+  deck_ids = choose_decks(capacity.room_on(edit tx, new.sailing_id, sailing.vessel_id), new)
+  id = row.required(tx.execute_one<Int>("""
+    insert into {agent.bookings()}
+      (agency_id, first_sailing_id, sailing_id, foot_passengers, passenger_count)
+    values ({agent.agency_id}, {sailing.id}, {sailing.id}, {new.foot_passengers}::text[],
+      {new.passenger_count()})
+    returning id
+    """))
+
+  for at, vehicle in new.vehicles {
+    tx.execute("""
+      insert into {access.vehicles_in(agent.bookings()).under_parent(id)}
+        (length_cm, height_cm, weight_kg, lane_cm, passengers, deck_id)
+      values ({vehicle.length_cm}, {vehicle.height_cm}, {vehicle.weight_kg},
+        {vehicle.length_cm + gap_cm}, {vehicle.passengers}::text[], {deck_ids[at]})
+      """)
+  }
+
+  Created(find_booking(edit tx, agent.bookings(), id))
+}
