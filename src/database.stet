@@ -1,5 +1,6 @@
 // The tables, and the rules that the database keeps whoever writes to it.
 import server/db
+import server/db_rules
 import server/idempotency_sql
 
 pub type Migrations {}
@@ -90,6 +91,51 @@ pub Migrations is db.Schema {
           passengers text[] not null,
           deck_id bigint references deck);
         create index vehicle_by_booking on vehicle (booking_id)
+        """,
+    ),
+
+    // The routes never mean to break these. If one did, its transaction would be rolled back.
+    db_rules.always(
+      "passengers_within_certificate",
+      "sailing",
+      """
+        (select coalesce(sum(passenger_count), 0) from booking
+          where booking.sailing_id = sailing.id and booking.status = 'booked')
+        <= (select max_passengers from vessel where vessel.id = sailing.vessel_id)
+        """,
+    ),
+    db_rules.always(
+      "decks_within_limits",
+      "sailing",
+      """
+        not exists (
+          select 1 from booking
+            join vehicle on vehicle.booking_id = booking.id
+            join deck on deck.id = vehicle.deck_id
+          where booking.sailing_id = sailing.id
+          group by deck.id
+          having deck.vessel_id <> sailing.vessel_id
+            or max(vehicle.height_cm) > deck.max_height_cm
+            or sum(vehicle.lane_cm) > deck.lane_cm
+            or sum(vehicle.weight_kg) > deck.max_weight_kg)
+        """,
+    ),
+    db_rules.always(
+      "every_passenger_is_counted",
+      "booking",
+      """
+        passenger_count = cardinality(foot_passengers) + (
+          select coalesce(sum(cardinality(passengers)), 0) from vehicle
+          where vehicle.booking_id = booking.id)
+        """,
+    ),
+    db_rules.always(
+      "party_is_whole",
+      "booking",
+      """
+        not exists (
+          select 1 from vehicle where vehicle.booking_id = booking.id
+            and (vehicle.deck_id is not null) <> (booking.status = 'booked'))
         """,
     ),
   ]

@@ -1,0 +1,52 @@
+// No route should be able to break the database's rules, so these tests write to it directly.
+import sql
+import server/scenarios
+import server/test_db
+import ./helpers { TestDeck, add_agent, add_booking, add_sailing, add_vessel, car, with_server }
+
+with scenarios
+
+// Booking 1 is a car on deck 1, which fills sailing 1 in every way.
+fn with_full_sailing(scene: fn()) {
+  with_server(() => {
+    deck = TestDeck { max_height_cm: 150, max_weight_kg: 1500, lane_cm: 500 }
+    _ = add_booking(add_agent("ann"), add_sailing(add_vessel("Puffin", 1, [deck]), 12), [car])
+    _ = add_vessel("Tern")
+    scene()
+  })
+}
+
+fn is_refused_by(rule: Str, statements: [Sql]) -> Bool {
+  with db.Pool = db.new_pool(), db.Db = test_db.of_scene() {
+    db.transaction(tx => {
+      for statement in statements { tx.execute(db.unchecked(statement)) }
+    }) catch e {
+      return "{e.detail()}".contains(rule)
+    }
+  }
+
+  false
+}
+
+test "the database refuses to oversell a sailing, or to put a vehicle on the wrong deck" {
+  with_full_sailing(() => {
+    expect is_refused_by("decks_within_limits", ["update vehicle set lane_cm = 501"])
+    expect is_refused_by("decks_within_limits", ["update vehicle set weight_kg = 1501"])
+    expect is_refused_by("decks_within_limits", ["update vehicle set height_cm = 151"])
+    expect is_refused_by("decks_within_limits", ["update vehicle set deck_id = 2"])
+    expect is_refused_by("decks_within_limits", ["update deck set lane_cm = 499"])
+    expect is_refused_by("passengers_within_certificate", [
+      "update booking set foot_passengers = array['Stowaway'], passenger_count = 2",
+    ])
+    expect is_refused_by("every_passenger_is_counted", [
+      "update vehicle set passengers = array['Driver', 'Stowaway']",
+    ])
+  })
+}
+
+test "the database refuses to part a party from its vehicles" {
+  with_full_sailing(() => {
+    expect is_refused_by("party_is_whole", ["update vehicle set deck_id = null"])
+    expect is_refused_by("party_is_whole", ["update booking set status = 'withdrawn'"])
+  })
+}
