@@ -17,6 +17,7 @@ pub fn add_routes(edit router: http.Router<Text>) {
   router.query("GET /bookings", list_bookings)
   router.query("GET /bookings/:id", show_booking)
   router.with(http.Options { max_body: 512 << 10 }, group => group.change("POST /bookings", book))
+  router.change("POST /bookings/:id/withdraw", withdraw)
 }
 
 // ## Reading
@@ -162,4 +163,14 @@ fn book(agent: Agent, edit tx: Tx, new: NewBooking) -> Created<Booking> {
   }
 
   Created(find_booking(edit tx, agent.bookings(), id))
+}
+
+// ## Changing a booking
+
+// The booking is kept as a record. Withdrawing it again changes nothing.
+fn withdraw(user: User, edit tx: Tx, id: Int) -> Booking {
+  rows = user.bookings()
+  tx.must_change("update {rows} set status = 'withdrawn' where id = {id}")
+  tx.execute("update {access.vehicles_in(rows)} set deck_id = null where booking_id = {id}")
+  find_booking(edit tx, rows, id)
 }

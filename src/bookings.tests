@@ -90,3 +90,23 @@ test "a retry doesn't book twice, even if a reply is lost" {
     expect ann.get("/bookings").int_at("items.size") == 1
   })
 }
+
+test "a sailing shows the room that's left, and a withdrawal gives it back" {
+  with_server(() => {
+    (ann, bo) = (add_agent("ann"), add_agent("bo"))
+    sailing = add_sailing(add_vessel("Puffin", 3), 10)
+    empty = bo.get("/sailings/{sailing}").json_at("room")
+    id = add_booking(ann, sailing, [car], on_foot: 2)
+    expect bo.get("/sailings").json_at("items.0.room")
+      == `{"passengers":0,"decks":[{"id":1,"height_cm":450,"lane_cm":9500,"weight_kg":98500}]}`
+
+    expect bo.post("/bookings/{id}/withdraw", "").status() == 404
+    expect ann.get("/bookings/{id}").int_at("vehicles.0.deck_id") == 1
+    for client in [ann, ann, dispatcher()] {
+      withdrawn = client.post("/bookings/{id}/withdraw", "")
+      expect withdrawn.text_at("status") == "withdrawn"
+      expect withdrawn.json_at("vehicles.0.deck_id") == "null"
+      expect bo.get("/sailings/{sailing}").json_at("room") == empty
+    }
+  })
+}

@@ -7,7 +7,9 @@ import server/http { Created, SignedIn }
 import server/row_ids { Id }
 import server/verbs { Verbs }
 import ./access { Dispatcher, Sailings }
+import ./capacity
 import ./common { Paging }
+import ./stowage { Room }
 
 pub fn add_routes(edit router: http.Router<Text>) {
   router.query("GET /sailings", list_sailings)
@@ -27,10 +29,18 @@ pub data Sailing {
   destination: Text,
   departs_at: Moment,
   is_canceled: Bool,
+  room: Room? = none,  // A canceled sailing has none.
 }
 
 pub Sailing is Json
-pub Sailing is Row
+pub Sailing is Row { skip room }
+pub Sailing is row_ids.Searchable
+
+fn with_room(edit tx: Tx, take sailing: Sailing) -> Sailing {
+  if sailing.is_canceled { return sailing }
+  room = capacity.room_on(edit tx, sailing.id.value, sailing.vessel_id)
+  Sailing { ..sailing, room }
+}
 
 data Search is http.Query {
   origin: PortCode? = none,
@@ -42,11 +52,12 @@ fn list_sailings(_: SignedIn<Text>, edit tx: Tx, search: Search, paging: Paging)
   var rows = access.sailings().where("departs_at >= {search.from else Clock.now()}")
   if search.origin is some(code) { rows = rows.where("origin = {code}") }
   if search.destination is some(code) { rows = rows.where("destination = {code}") }
-  tx.page<Sailing>(rows, "departs_at, id", paging.page())
+  page = tx.page<Sailing>(rows, "departs_at, id", paging.page())
+  Page { items: page.items.map(sailing => with_room(edit tx, sailing)), next: page.next }
 }
 
 fn show_sailing(_: SignedIn<Text>, edit tx: Tx, id: Int) -> Sailing {
-  error.found(tx.find<Sailing>(access.sailings(), id))
+  with_room(edit tx, error.found(tx.find<Sailing>(access.sailings(), id)))
 }
 
 // RFC 3339 can't write a later time, and an offset from UTC could get one past its parser.
@@ -77,5 +88,5 @@ fn schedule_sailing(dispatcher: Dispatcher, edit tx: Tx, new: NewSailing) -> Cre
     """)
     else fail error.conflict("That vessel already sails at that time.", code: "vessel_busy")
 
-  Created(sailing)
+  Created(with_room(edit tx, sailing))
 }

@@ -1,5 +1,6 @@
 // Decides whether a party fits on a sailing, and which deck each of its vehicles gets.
 
+import json { Json }
 import sql { Row }
 
 // `lane_cm` includes the gap behind it.
@@ -11,6 +12,7 @@ pub DeckRoom is Row
 
 // What's left on a sailing.
 pub data Room { passengers: Size, decks: List<DeckRoom> }
+pub Room is Json
 
 // `deck` is a position in the Room's decks.
 pub data Parked { vehicle: Vehicle, deck: Size }
