@@ -197,6 +197,8 @@ pub fn User.bookings(self) -> BookingRows {
   }
 }
 
+pub fn bookings(_: Dispatcher) -> BookingRows { Bookings.rows() }
+
 // With no caller, for work that crosses agencies. package.stet says which modules may call this.
 pub fn every_booking() -> BookingRows { Bookings.rows() }
 

@@ -7,9 +7,9 @@ import server/http { Created }
 import server/row
 import server/row_ids { Id }
 import server/verbs { Verbs }
-import ./access { Agent, BookingRows, Bookings, User, Vehicles }
+import ./access { Agent, BookingRows, Bookings, Dispatcher, User, Vehicles }
 import ./capacity
-import ./common { Centimeters, Kilograms, Name, Paging }
+import ./common { Centimeters, Kilograms, Name, Paging, Priority }
 import ./sailings { Sailing }
 import ./stowage
 
@@ -18,6 +18,7 @@ pub fn add_routes(edit router: http.Router<Text>) {
   router.query("GET /bookings/:id", show_booking)
   router.with(http.Options { max_body: 512 << 10 }, group => group.change("POST /bookings", book))
   router.change("POST /bookings/:id/withdraw", withdraw)
+  router.change("PUT /bookings/:id/priority", set_priority)
 }
 
 // ## Reading
@@ -172,5 +173,13 @@ fn withdraw(user: User, edit tx: Tx, id: Int) -> Booking {
   rows = user.bookings()
   tx.must_change("update {rows} set status = 'withdrawn' where id = {id}")
   tx.execute("update {access.vehicles_in(rows)} set deck_id = null where booking_id = {id}")
+  find_booking(edit tx, rows, id)
+}
+
+data NewPriority is Json { priority: Priority }
+
+fn set_priority(dispatcher: Dispatcher, edit tx: Tx, id: Int, new: NewPriority) -> Booking {
+  rows = access.bookings(dispatcher)
+  tx.must_change("update {rows} set priority = {new.priority} where id = {id}")
   find_booking(edit tx, rows, id)
 }

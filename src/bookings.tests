@@ -2,7 +2,7 @@ import tasks
 import server/scenarios { move_clock }
 import ./helpers {
   TestDeck, TestVehicle, add_agency, add_agent, add_agent_at, add_booking, add_sailing, add_vessel,
-  car, dispatcher, listed_ids, try_booking, with_server,
+  car, dispatcher, listed_ids, prioritize, try_booking, with_server,
 }
 
 with scenarios
@@ -108,5 +108,21 @@ test "a sailing shows the room that's left, and a withdrawal gives it back" {
       expect withdrawn.json_at("vehicles.0.deck_id") == "null"
       expect bo.get("/sailings/{sailing}").json_at("room") == empty
     }
+  })
+}
+
+test "only a dispatcher sets a priority" {
+  with_server(() => {
+    (ann, sailing) = (add_agent("ann"), add_sailing(add_vessel("Puffin"), 10))
+    id = add_booking(ann, sailing, [car])
+    expect ann.put("/bookings/{id}/priority", `{"priority":9}`).status() == 403
+    expect ann.post("/bookings", `{"sailing_id":1,"foot_passengers":["A"],"priority":9}`).status()
+      == 400
+    expect ann.get("/bookings/{id}").int_at("priority") == 0
+
+    prioritize(id, 9)
+    expect ann.get("/bookings/{id}").int_at("priority") == 9
+    expect dispatcher().put("/bookings/{id}/priority", `{"priority":-1}`).status() == 400
+    expect dispatcher().put("/bookings/9/priority", `{"priority":1}`).status() == 404
   })
 }

@@ -11,3 +11,6 @@ pub type Paging = owned.Wanted<50>
 // These bounds are far past any ferry's. They keep every total well inside an Int.
 pub type Centimeters = Int where 1 <= it <= 10_000_000
 pub type Kilograms = Int where 1 <= it <= 1_000_000_000
+
+// A higher priority is rebooked sooner.
+pub type Priority = Int where 0 <= it <= 1000

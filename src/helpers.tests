@@ -120,3 +120,8 @@ pub fn add_booking(
 ) -> Int {
   created_id(try_booking(agent, sailing_id, vehicles, on_foot))
 }
+
+pub fn prioritize(booking_id: Int, priority: Int) {
+  body = json.object().put("priority", priority).finish()
+  expect dispatcher().put("/bookings/{booking_id}/priority", body).int_at("priority") == priority
+}
