@@ -31,18 +31,20 @@ pub spec fn weight_used(plan: [Parked], deck: Int) -> Int {
   plan.sum(parked => if parked.deck == deck { parked.vehicle.weight_kg } else { 0 })
 }
 
-// The plan has all of these vehicles and no others, none is on a deck that's too low for it, and no
-// deck is over its lane space or its weight.
+// The plan has all of these vehicles and no others, and none is on a deck that's too low for it.
+pub spec fn parks_all(plan: [Parked], vehicles: [Vehicle], decks: [DeckRoom]) -> Bool {
+  plan.size == vehicles.size and every i in 0..plan.size {
+    plan[i].vehicle == vehicles[i]
+      and plan[i].deck < decks.size
+      and vehicles[i].height_cm <= decks[plan[i].deck].height_cm
+  }
+}
+
+// It also leaves no deck over its lane space or its weight.
 pub spec fn is_safe(plan: [Parked], vehicles: [Vehicle], decks: [DeckRoom]) -> Bool {
-  plan.size == vehicles.size
-    and every i in 0..plan.size {
-      plan[i].vehicle == vehicles[i]
-        and plan[i].deck < decks.size
-        and vehicles[i].height_cm <= decks[plan[i].deck].height_cm
-    }
-    and every d in 0..decks.size {
-      lane_used(plan, d) <= decks[d].lane_cm and weight_used(plan, d) <= decks[d].weight_kg
-    }
+  parks_all(plan, vehicles, decks) and every d in 0..decks.size {
+    lane_used(plan, d) <= decks[d].lane_cm and weight_used(plan, d) <= decks[d].weight_kg
+  }
 }
 
 fn DeckRoom.can_take(self, vehicle: Vehicle) -> Bool {
@@ -144,4 +146,26 @@ pub fn Room.offer(self, passengers: Size, vehicles: [Vehicle]) -> Answer {
   if passengers > @passengers or is_plainly_too_much(vehicles, @decks) { return :no_room }
   var tries_left: Size = max_tries
   search(vehicles, @decks, edit tries_left)
+}
+
+// Takes the room for a party that fits. `plan` is from `offer`.
+pub fn Room.board(edit self, passengers: Size, plan: [Parked]) {
+  claim @passengers == old @passengers - passengers and @decks.size == (old @decks).size
+  claim every d in 0..@decks.size {
+    @decks[d].height_cm == (old @decks)[d].height_cm
+      and @decks[d].lane_cm == (old @decks)[d].lane_cm - lane_used(plan, d)
+      and @decks[d].weight_kg == (old @decks)[d].weight_kg - weight_used(plan, d)
+  }
+
+  @passengers -= passengers
+  for at, parked in plan {
+    invariant @decks.size == (old @decks).size
+    invariant every d in 0..@decks.size {
+      @decks[d].height_cm == (old @decks)[d].height_cm
+        and @decks[d].lane_cm == (old @decks)[d].lane_cm - lane_used(plan[..at], d)
+        and @decks[d].weight_kg == (old @decks)[d].weight_kg - weight_used(plan[..at], d)
+    }
+
+    @decks[parked.deck] = @decks[parked.deck].after_taking(parked.vehicle)
+  }
 }
