@@ -39,7 +39,7 @@ spec fn is_fair(turn: Turn, ahead: [Turn], room: Room) -> Bool {
   match turn.answer {
     :fits(plan) => could_board(turn.party, plan, ahead, room)
     :no_room => every plan: [Parked] { not could_board(turn.party, plan, ahead, room) }
-    :undecided => true
+    :undecided => not stowage.is_small(turn.party.vehicles.size, room.decks.size)
   }
 }
 

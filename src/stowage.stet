@@ -63,16 +63,38 @@ fn DeckRoom.after_taking(self, vehicle: Vehicle) -> DeckRoom {
   }
 }
 
+// How many tries it takes to put every vehicle on every deck.
+spec fn all_tries(vehicles: Int, decks: Int) -> Int {
+  claim result >= 0
+
+  if vehicles <= 0 or decks <= 0 { 0 } else { decks * (1 + all_tries(vehicles - 1, decks)) }
+}
+
+// The search never gives up on a party of this size.
+pub spec fn is_small(vehicles: Int, decks: Int) -> Bool {
+  (vehicles <= 3 and decks <= 20) or (vehicles <= 6 and decks <= 5)
+}
+
+proof fn small_parties_have_enough_tries(vehicles: Int, decks: Int) {
+  require is_small(vehicles, decks)
+  claim all_tries(vehicles, decks) <= max_tries
+}
+
 // Parks the last vehicle on each deck in turn, until the others can be parked too.
 fn search(vehicles: [Vehicle], decks: [DeckRoom], edit tries_left: Size) -> Answer {
+  claim terminates
   claim if result is :fits(plan) { is_safe(plan, vehicles, decks) }
   claim if result is :no_room {
     every plan: [Parked] { not is_safe(plan, vehicles, decks) }
   }
 
+  claim old tries_left - tries_left <= all_tries(vehicles.size, decks.size)
+  claim if result is :undecided { old tries_left < all_tries(vehicles.size, decks.size) }
+
   vehicle = vehicles.last() else return :fits([])
   others = vehicles[..vehicles.size - 1]
   for at, deck in decks {
+    invariant old tries_left - tries_left <= at * (1 + all_tries(others.size, decks.size))
     invariant every plan: [Parked] {
       if is_safe(plan, vehicles, decks) { plan[others.size].deck >= at }
     }
@@ -143,7 +165,13 @@ pub fn Room.offer(self, passengers: Size, vehicles: [Vehicle]) -> Answer {
     passengers > @passengers or every plan: [Parked] { not is_safe(plan, vehicles, @decks) }
   }
 
+  claim if result is :undecided { not is_small(vehicles.size, @decks.size) }
+
   if passengers > @passengers or is_plainly_too_much(vehicles, @decks) { return :no_room }
+  proof if is_small(vehicles.size, @decks.size) {
+    small_parties_have_enough_tries(vehicles.size, @decks.size)
+  }
+
   var tries_left: Size = max_tries
   search(vehicles, @decks, edit tries_left)
 }
