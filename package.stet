@@ -7,5 +7,5 @@ limits src/main.stet
 
   // One file says which rows a statement can reach. Plain SQL can reach any.
   only src/access may use server/tables
-  only src/capacity may use src/access.every_booking
+  only src/capacity, src/rebooking may use src/access.every_booking
   nobody may use db.unchecked

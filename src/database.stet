@@ -138,5 +138,26 @@ pub Migrations is db.Schema {
             and (vehicle.deck_id is not null) <> (booking.status = 'booked'))
         """,
     ),
+    db_rules.always(
+      "waiting_exactly_when_canceled",
+      "sailing",
+      """
+        not exists (
+          select 1 from booking where booking.sailing_id = sailing.id
+            and booking.status <> 'withdrawn'
+            and (booking.status = 'waiting') <> sailing.is_canceled)
+        """,
+    ),
+    db_rules.on_update(
+      "moves_later_on_same_route",
+      "booking",
+      """
+        new.sailing_id = old.sailing_id or exists (
+          select 1 from sailing lost, sailing given
+          where lost.id = old.sailing_id and given.id = new.sailing_id and lost.is_canceled
+            and given.origin = lost.origin and given.destination = lost.destination
+            and given.departs_at > lost.departs_at)
+        """,
+    ),
   ]
 }

@@ -50,3 +50,26 @@ test "the database refuses to part a party from its vehicles" {
     expect is_refused_by("party_is_whole", ["update booking set status = 'withdrawn'"])
   })
 }
+
+test "the database refuses to leave a party on a canceled sailing, or to move it the wrong way" {
+  with_full_sailing(() => {
+    cancel: Sql = "update sailing set is_canceled = true where id = 1"
+    expect is_refused_by("waiting_exactly_when_canceled", [cancel])
+
+    // Sailing 2 is earlier, 3 and 4 have another port, and only 5 will do.
+    for (hour, from, to) in [
+      (10, "OBAN", "MULL"),
+      (13, "OBAN", "COLL"),
+      (14, "COLL", "MULL"),
+      (15, "OBAN", "MULL"),
+    ] {
+      _ = add_sailing(1, hour, from, to)
+    }
+
+    rule = "moves_later_on_same_route"
+    expect is_refused_by(rule, [cancel, "update booking set sailing_id = 2"])
+    expect is_refused_by(rule, [cancel, "update booking set sailing_id = 3"])
+    expect is_refused_by(rule, [cancel, "update booking set sailing_id = 4"])
+    expect is_refused_by(rule, ["update booking set sailing_id = 5"])
+  })
+}

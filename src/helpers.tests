@@ -125,3 +125,13 @@ pub fn prioritize(booking_id: Int, priority: Int) {
   body = json.object().put("priority", priority).finish()
   expect dispatcher().put("/bookings/{booking_id}/priority", body).int_at("priority") == priority
 }
+
+pub fn cancel(sailing_id: Int) -> Reply { dispatcher().post("/sailings/{sailing_id}/cancel", "") }
+
+// The sailing that a party is booked on, or none if it's waiting.
+pub fn sailing_of(booking_id: Int) -> Int? {
+  booking = dispatcher().get("/bookings/{booking_id}")
+  if booking.text_at("status") == "waiting" { return none }
+  expect booking.text_at("status") == "booked"
+  booking.int_at("sailing_id")
+}

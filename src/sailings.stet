@@ -9,12 +9,14 @@ import server/verbs { Verbs }
 import ./access { Dispatcher, Sailings }
 import ./capacity
 import ./common { Paging }
+import ./rebooking
 import ./stowage { Room }
 
 pub fn add_routes(edit router: http.Router<Text>) {
   router.query("GET /sailings", list_sailings)
   router.query("GET /sailings/:id", show_sailing)
   router.change("POST /sailings", schedule_sailing)
+  router.change("POST /sailings/:id/cancel", cancel_sailing)
 }
 
 // A port has one spelling, or rebooking would take "Oban" and "OBAN " for different places.
@@ -89,4 +91,17 @@ fn schedule_sailing(dispatcher: Dispatcher, edit tx: Tx, new: NewSailing) -> Cre
     else fail error.conflict("That vessel already sails at that time.", code: "vessel_busy")
 
   Created(with_room(edit tx, sailing))
+}
+
+// The sailing is canceled and its parties are rebooked together, or not at all.
+fn cancel_sailing(dispatcher: Dispatcher, edit tx: Tx, id: Int) -> rebooking.Outcome {
+  sailing = error.found(tx.find<Sailing>(access.sailings(), id))
+  if sailing.is_canceled {
+    fail error.conflict("That sailing is canceled.", code: "canceled")
+  }
+
+  tx.must_change(
+    "update {access.sailings_to_change(dispatcher)} set is_canceled = true where id = {id}"
+  )
+  rebooking.after_cancellation(edit tx, id)
 }

@@ -5,6 +5,7 @@ import sql { Row }
 
 // `lane_cm` includes the gap behind it.
 pub data Vehicle { id: Int, lane_cm: Size, height_cm: Size, weight_kg: Size }
+pub Vehicle is Row
 
 // A deck's height, and the lane space and weight that it can still take.
 pub data DeckRoom { id: Int, height_cm: Size, lane_cm: Size, weight_kg: Size }

@@ -1,0 +1,123 @@
+import tasks
+import server/scenarios { move_clock }
+import ./helpers {
+  TestDeck, TestVehicle, add_agent, add_booking, add_sailing, add_vessel, cancel, car, dispatcher,
+  prioritize, sailing_of, try_booking, with_server,
+}
+
+with scenarios
+
+fn add_vessel_for(cars: Int) -> Int {
+  add_vessel("For {cars}", 100, [TestDeck { lane_cm: cars * 500 }])
+}
+
+test "parties get the earliest room in priority order, and ties go to the earlier booking" {
+  with_server(() => {
+    (ann, small) = (add_agent("ann"), add_vessel_for(1))
+    lost = add_sailing(add_vessel_for(4), 10)
+    (evening, noon, afternoon) =
+      (add_sailing(small, 18), add_sailing(small, 12), add_sailing(small, 15))
+    ids = List.filled_by(4, _ => add_booking(ann, lost, [car]))
+    prioritize(ids[3], 9)
+    prioritize(ids[2], 1)
+
+    expect cancel(lost).body == `{"rebooked":3,"waiting":1}`
+    expect ids.map(id => sailing_of(id)) == [some(evening), none, some(afternoon), some(noon)]
+    expect ann.get("/bookings/{ids[0]}").int_at("first_sailing_id") == lost
+  })
+}
+
+test "a party moves whole or waits whole, and takes nobody's place" {
+  with_server(() => {
+    (ann, lost) = (add_agent("ann"), add_sailing(add_vessel_for(4), 10))
+    next = add_sailing(add_vessel_for(2), 12)
+    already_there = add_booking(ann, next, [car])
+    convoy = add_booking(ann, lost, [car, car], on_foot: 3)
+    single = add_booking(ann, lost, [car], on_foot: 1)
+    prioritize(convoy, 9)
+
+    expect cancel(lost).status() == 200
+    expect sailing_of(already_there) == some(next) and sailing_of(single) == some(next)
+    expect ann.get("/bookings/{single}").int_at("vehicles.0.deck_id") == 2
+
+    waiting = ann.get("/bookings/{convoy}")
+    expect waiting.text_at("status") == "waiting" and waiting.int_at("passenger_count") == 5
+    expect [0, 1].all(i => waiting.json_at("vehicles.{i}.deck_id") == "null")
+    expect ann.get("/sailings/{next}").int_at("room.passengers") == 97
+  })
+}
+
+test "rebooking passes over sailings that are no use to the party" {
+  with_server(() => {
+    (ann, high) = (add_agent("ann"), add_vessel("High"))
+    lost = add_sailing(high, 11)
+    van = add_booking(ann, lost, [TestVehicle { height_cm: 260 }])
+    _ = add_sailing(high, 10)
+    _ = add_sailing(add_vessel("Twin"), 11)
+    _ = add_sailing(high, 12, "MULL", "OBAN")
+    _ = add_sailing(high, 13, "OBAN", "COLL")
+    _ = add_sailing(high, 14, "COLL", "MULL")
+    _ = add_sailing(add_vessel("Low", 100, [TestDeck { max_height_cm: 259 }]), 15)
+    _ = cancel(add_sailing(high, 16))
+    (right, last) = (add_sailing(high, 17), add_sailing(high, 18))
+
+    _ = cancel(lost)
+    expect sailing_of(van) == some(right)
+    _ = cancel(right)
+    expect sailing_of(van) == some(last)
+  })
+}
+
+test "a delayed sailing can be canceled, and nobody is put on one that has left" {
+  with_server(() => {
+    (ann, vessel) = (add_agent("ann"), add_vessel("Puffin"))
+    (lost, _, next) = (add_sailing(vessel, 10), add_sailing(vessel, 11), add_sailing(vessel, 12))
+    id = add_booking(ann, lost, [], on_foot: 1)
+    move_clock(2h)
+    _ = cancel(lost)
+    expect sailing_of(id) == some(next)
+  })
+}
+
+test "only a dispatcher cancels, and then the sailing takes no bookings" {
+  with_server(() => {
+    (ann, vessel) = (add_agent("ann"), add_vessel("Puffin"))
+    (lost, _) = (add_sailing(vessel, 10), add_sailing(vessel, 12))
+    withdrawn = add_booking(ann, lost, [car])
+    _ = ann.post("/bookings/{withdrawn}/withdraw", "")
+    expect ann.post("/sailings/{lost}/cancel", "").status() == 403
+    expect cancel(lost).body == `{"rebooked":0,"waiting":0}`
+    expect ann.get("/bookings/{withdrawn}").text_at("status") == "withdrawn"
+    expect cancel(lost).text_at("code") == "canceled" and cancel(9).status() == 404
+    expect try_booking(ann, lost, [car]).text_at("code") == "canceled"
+  })
+}
+
+test "a booking that races a cancellation is refused or rebooked" {
+  with_server(() => {
+    (ann, vessel) = (add_agent("ann"), add_vessel("Puffin"))
+    (lost, next) = (add_sailing(vessel, 10), add_sailing(vessel, 12))
+    (booked, canceled) =
+      simulate(only: [], () => tasks.all(() => try_booking(ann, lost, [car]), () => cancel(lost)))
+    if booked.status() == 201 {
+      expect canceled.int_at("rebooked") == 1 and sailing_of(booked.int_at("id")) == some(next)
+    } else {
+      expect booked.text_at("code") == "canceled" and canceled.int_at("rebooked") == 0
+    }
+  })
+}
+
+test "a cancellation is never left half done, whatever fails" {
+  set_time_limit(5m)
+  with_server(() => {
+    (ann, lost) = (add_agent("ann"), add_sailing(add_vessel_for(2), 10))
+    next = add_sailing(add_vessel_for(1), 23)
+    ids = List.filled_by(2, _ => add_booking(ann, lost, [car]))
+    reply = simulate(() => cancel(lost))
+
+    is_canceled = dispatcher().get("/sailings/{lost}").json_at("is_canceled") == "true"
+    expect is_canceled or reply.end is not :status(200)
+    expect ids.map(id => sailing_of(id))
+      == if is_canceled { [some(next), none] } else { [some(lost), some(lost)] }
+  })
+}
