@@ -106,6 +106,8 @@ fn search(vehicles: [Vehicle], decks: [DeckRoom], edit tries_left: Size) -> Answ
 
     var left = copy decks
     left[at] = deck.after_taking(vehicle)
+
+    // allow(deep-input): It goes one level deeper for each vehicle, and a party has up to 50.
     match search(others, left, edit tries_left) {
       :fits(plan) => return :fits(plan + [Parked { vehicle, deck: at }])
       :undecided => return :undecided
