@@ -10,6 +10,7 @@ import server/verbs { Verbs }
 import ./access { Agent, BookingRows, Bookings, Dispatcher, User, Vehicles }
 import ./capacity
 import ./common { Centimeters, Kilograms, Name, Paging, Priority }
+import ./rebooking
 import ./sailings { Sailing }
 import ./stowage
 
@@ -173,7 +174,10 @@ fn withdraw(user: User, edit tx: Tx, id: Int) -> Booking {
   rows = user.bookings()
   tx.must_change("update {rows} set status = 'withdrawn' where id = {id}")
   tx.execute("update {access.vehicles_in(rows)} set deck_id = null where booking_id = {id}")
-  find_booking(edit tx, rows, id)
+
+  booking = find_booking(edit tx, rows, id)
+  rebooking.offer_room(edit tx, booking.sailing_id)
+  booking
 }
 
 data NewPriority is Json { priority: Priority }

@@ -159,5 +159,9 @@ pub Migrations is db.Schema {
             and given.departs_at > lost.departs_at)
         """,
     ),
+    db.step(
+      "index_waiting_list",
+      "create index booking_waiting on booking (sailing_id) where status = 'waiting'",
+    ),
   ]
 }

@@ -47,6 +47,21 @@ pub fn after_cancellation(edit tx: Tx, sailing_id: Int) -> Outcome {
   Outcome { rebooked: stranded - waiting.size, waiting: waiting.size }
 }
 
+// Call this whenever a sailing gains room, in the same transaction. Then no waiting party ever fits
+// on a sailing that it could take, so a new booking can't get ahead of one.
+pub fn offer_room(edit tx: Tx, sailing_id: Int) {
+  crossing = tx.find<Crossing>(open_sailings(), sailing_id) else return
+  stranded_earlier = access.every_booking().where("""
+    sailing_id in (
+      select sailing.id from {access.sailings()}
+      where sailing.origin = {crossing.origin} and sailing.destination = {crossing.destination}
+        and sailing.departs_at < {crossing.departs_at} and sailing.is_canceled)
+    """)
+
+  waiting = parties_waiting_in(edit tx, stranded_earlier)
+  if not waiting.is_empty() { _ = fill(edit tx, crossing, waiting) }
+}
+
 fn open_sailings() -> sql.Rows<access.Sailings> {
   access.sailings().where("not is_canceled and departs_at > {Clock.now()}")
 }

@@ -121,3 +121,75 @@ test "a cancellation is never left half done, whatever fails" {
       == if is_canceled { [some(next), none] } else { [some(lost), some(lost)] }
   })
 }
+
+test "a new sailing goes to the waiting list first, across cancellations and by today's priority" {
+  with_server(() => {
+    (ann, vessel) = (add_agent("ann"), add_vessel_for(1))
+    lost = [10, 11, 15].map(hour => add_sailing(vessel, hour))
+    ids = lost.map(sailing => add_booking(ann, sailing, [car]))
+    for sailing in lost { _ = cancel(sailing) }
+    prioritize(ids[1], 1)
+    prioritize(ids[2], 9)
+
+    _ = add_sailing(vessel, 12, "OBAN", "COLL")
+    _ = add_sailing(vessel, 13, "COLL", "MULL")
+    _ = add_sailing(vessel, 10)
+    expect ids.all(id => sailing_of(id) is none)
+
+    // This is too early for the party that lost the 15:00.
+    relief = add_sailing(vessel, 14)
+    expect ids.map(id => sailing_of(id)) == [none, some(relief), none]
+    expect try_booking(ann, relief, [car]).text_at("code") == "no_room"
+  })
+}
+
+test "room that's given back goes to the waiting list, even if a new booking races for it" {
+  with_server(() => {
+    (ann, bo, vessel) = (add_agent("ann"), add_agent("bo"), add_vessel_for(1))
+    (lost, next) = (add_sailing(vessel, 10), add_sailing(vessel, 12))
+    (stranded, leaving) = (add_booking(ann, lost, [car]), add_booking(bo, next, [car]))
+    _ = cancel(lost)
+    (withdrawn, late) = simulate(
+      only: [],
+      () => tasks.all(
+        () => bo.post("/bookings/{leaving}/withdraw", ""),
+        () => try_booking(bo, next, [car]),
+      ),
+    )
+
+    expect withdrawn.status() == 200 and late.text_at("code") == "no_room"
+    expect sailing_of(stranded) == some(next)
+  })
+}
+
+test "a party that has left the waiting list isn't rebooked, nor is room on a departed sailing used" {
+  with_server(() => {
+    (ann, vessel) = (add_agent("ann"), add_vessel_for(2))
+    (lost, next) = (add_sailing(vessel, 10), add_sailing(vessel, 11))
+    (gone, patient) = (add_booking(ann, lost, [car]), add_booking(ann, lost, [car]))
+    no_show = add_booking(ann, next, [car, car])
+    _ = cancel(lost)
+    expect ann.post("/bookings/{gone}/withdraw", "").status() == 200
+
+    move_clock(2h)
+    expect ann.post("/bookings/{no_show}/withdraw", "").status() == 200
+    expect sailing_of(patient) is none
+
+    relief = add_sailing(vessel, 12)
+    expect sailing_of(patient) == some(relief)
+    expect ann.get("/bookings/{gone}").text_at("status") == "withdrawn"
+  })
+}
+
+test "two cancellations at once don't give away the same room, or lose anyone" {
+  with_server(() => {
+    (ann, vessel) = (add_agent("ann"), add_vessel_for(1))
+    sailings = [10, 11, 12].map(hour => add_sailing(vessel, hour))
+    ids = [0, 1].map(i => add_booking(ann, sailings[i], [car]))
+    statuses = simulate(only: [], () => tasks.map_index(2, i => cancel(sailings[i]).status()))
+    expect statuses == [200, 200]
+
+    places = ids.map(id => sailing_of(id))
+    expect places.has(some(sailings[2])) and places.has(none)
+  })
+}

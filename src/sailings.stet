@@ -90,6 +90,7 @@ fn schedule_sailing(dispatcher: Dispatcher, edit tx: Tx, new: NewSailing) -> Cre
     """)
     else fail error.conflict("That vessel already sails at that time.", code: "vessel_busy")
 
+  rebooking.offer_room(edit tx, sailing.id.value)
   Created(with_room(edit tx, sailing))
 }
 
