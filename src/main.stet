@@ -11,6 +11,7 @@ import server/http
 import ./access { Role }
 import ./accounts
 import ./database
+import ./stranded
 import ./bookings
 import ./sailings
 import ./vessels
@@ -20,6 +21,7 @@ fn add_routes(edit router: http.Router<Text>) {
   vessels.add_routes(edit router)
   sailings.add_routes(edit router)
   bookings.add_routes(edit router)
+  stranded.add_routes(edit router)
   router.health("/healthz", () => true)
 }
 
