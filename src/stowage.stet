@@ -155,7 +155,9 @@ fn is_plainly_too_much(vehicles: [Vehicle], decks: [DeckRoom]) -> Bool {
 pub fn in_parking_order(vehicles: [Vehicle]) -> List<Vehicle> {
   claim is_permutation(result, vehicles)
 
-  vehicles.sorted_by(vehicle => (vehicle.height_cm, vehicle.lane_cm, vehicle.weight_kg))
+  vehicles.sorted_by(
+    vehicle => (vehicle.height_cm, vehicle.lane_cm, vehicle.weight_kg, -vehicle.id)
+  )
 }
 
 // Earlier decks are preferred, so list the lowest first, to keep the high ones for tall vehicles.
