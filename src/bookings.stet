@@ -18,7 +18,10 @@ pub fn add_routes(edit router: http.Router<Text>) {
   router.query("GET /bookings", list_bookings)
   router.query("GET /bookings/:id", show_booking)
   router.with(http.Options { max_body: 512 << 10 }, group => group.change("POST /bookings", book))
-  router.change("POST /bookings/:id/withdraw", withdraw)
+  router.with(
+    rebooking.route_limits,
+    group => group.change("POST /bookings/:id/withdraw", withdraw),
+  )
   router.change("PUT /bookings/:id/priority", set_priority)
 }
 

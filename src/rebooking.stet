@@ -3,12 +3,18 @@
 import json { Json }
 import sql { Row }
 import server/db { Tx }
+import server/http
 import server/row
 import ./access { BookingRows }
 import ./capacity
 import ./common { Priority }
 import ./queue { Party }
 import ./stowage { Vehicle }
+
+// For the routes that rebook. A party that the search gives up on costs about half a millisecond
+// for each sailing, so under the usual limits a few hundred of them could block a cancellation.
+// `cpu` is for one sailing, and is as long as the database lets a transaction sit idle.
+pub const route_limits = http.Options { cpu: 3s, time_limit: 2m }
 
 data Crossing is Row {
   id: Int,

@@ -15,8 +15,10 @@ import ./stowage { Room }
 pub fn add_routes(edit router: http.Router<Text>) {
   router.query("GET /sailings", list_sailings)
   router.query("GET /sailings/:id", show_sailing)
-  router.change("POST /sailings", schedule_sailing)
-  router.change("POST /sailings/:id/cancel", cancel_sailing)
+  router.with(rebooking.route_limits, group => {
+    group.change("POST /sailings", schedule_sailing)
+    group.change("POST /sailings/:id/cancel", cancel_sailing)
+  })
 }
 
 // A port has one spelling, or rebooking would take "Oban" and "OBAN " for different places.

@@ -1,0 +1,33 @@
+#!/usr/bin/env python3
+"""Hundreds of parties that the search gives up on mustn't block a cancellation.
+
+It takes over a minute. Run it in an empty folder, with PROGRAM, PORT and an empty DATABASE_URL.
+"""
+import pathlib
+import sys
+
+sys.path.insert(0, str(pathlib.Path(__file__).resolve().parent.parent / "test"))
+from harness import car, running, timed
+
+with running() as server:
+    # Each of the small vessel's decks has room for one car and most of another. So every search
+    # for a way to park nine cars runs out of tries.
+    agent = server.add_agent("Blue")
+    large = server.add_vessel("Large", 100_000, decks=1, lane_cm=10_000_000)
+    small = server.add_vessel("Small", 100, decks=8, lane_cm=999)
+    lost = server.add_sailing(large, 0)
+    later = [server.add_sailing(small, 2 + hour) for hour in range(60)]
+
+    party = {"sailing_id": lost, "vehicles": [car()] * 9}
+    status, refusal = server.call("POST", "/bookings", {**party, "sailing_id": later[0]}, agent)
+    assert (status, refusal["code"]) == (409, "no_plan_found")
+    timed("800 bookings", lambda: [server.ok("POST", "/bookings", party, agent) for _ in range(800)])
+
+    outcome = timed("the cancellation", lambda: server.ok("POST", f"/sailings/{lost}/cancel"))
+    assert outcome == {"rebooked": 0, "waiting": 800}
+
+    walker = server.ok("POST", "/bookings", {"sailing_id": later[0], "foot_passengers": ["A"]}, agent)
+    timed("a withdrawal", lambda: server.ok("POST", f"/bookings/{walker['id']}/withdraw"))
+    timed("a sailing that takes none of them", lambda: server.add_sailing(small, 1))
+    timed("a sailing that takes them all", lambda: server.add_sailing(large, 1))
+    assert server.every_item("/stranded") == []
