@@ -14,3 +14,16 @@
 4. After a cancellation, nobody with a lower priority gets a place that my party could have had, and nor does a new booking.
 5. We're only ever moved to a later sailing between the same ports.
 6. No other agency sees or changes our bookings, and only dispatchers set priorities, and schedule or cancel sailings.
+
+## Other rules
+- Each vehicle takes 50 cm of lane space beyond its length. A deck's lanes count as one, so a vehicle isn't fitted to a particular lane.
+- A party's tallest vehicle is parked first, and each gets the lowest deck that leaves room for the rest. It keeps that deck, even if moving it would make room for another party.
+- The search for a way to park a party gives up after 20,000 tries. A new booking then gets `no_plan_found`, and a waiting party is passed over for that sailing, which is the one exception to rule 4.
+- Drivers count as passengers. A vehicle may travel with nobody, but a party can't be empty.
+- Of parties with the same priority, the one that booked first goes first.
+- A party gets the earliest sailing with room that leaves after the one it last lost, and hasn't left yet. If it loses that one too, it's reported as stranded from that one.
+- A waiting party waits until it fits or is withdrawn. It's booked without being asked, and isn't moved again if an earlier sailing gains room.
+- Booking closes at the departure time. A booking can be withdrawn at any time, and is kept as a record.
+- A vessel can't have two sailings that leave at the same moment. Nothing else about its timetable is checked.
+- Vessels and sailings can't be edited, and a cancellation can't be undone. To change a sailing, schedule the new one and then cancel the old. Its parties only follow if the new one is later.
+- Agencies and vessels have unique names, as do one vessel's decks.
