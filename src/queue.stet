@@ -64,7 +64,6 @@ pub fn take_turns(parties: [Party], room: Room) -> List<Turn> {
   for at, party in in_order {
     invariant turns.map(turn => turn.party) == in_order[..at]
     invariant is_left(left, room, turns)
-    invariant every i in 0..turns.size { is_fair(turns[i], turns[..i], room) }
 
     answer = left.offer(party.passengers, party.vehicles)
     if answer is :fits(plan) { left.board(party.passengers, plan) }

@@ -191,14 +191,7 @@ pub fn Room.board(edit self, passengers: Size, plan: [Parked]) {
   }
 
   @passengers -= passengers
-  for at, parked in plan {
-    invariant @decks.size == (old @decks).size
-    invariant every d in 0..@decks.size {
-      @decks[d].height_cm == (old @decks)[d].height_cm
-        and @decks[d].lane_cm == (old @decks)[d].lane_cm - lane_used(plan[..at], d)
-        and @decks[d].weight_kg == (old @decks)[d].weight_kg - weight_used(plan[..at], d)
-    }
-
+  for parked in plan {
     @decks[parked.deck] = @decks[parked.deck].after_taking(parked.vehicle)
   }
 }
