@@ -10,10 +10,10 @@ import server/db { Db }
 import server/http
 import ./access { Role }
 import ./accounts
-import ./database
-import ./stranded
 import ./bookings
+import ./database
 import ./sailings
+import ./stranded
 import ./vessels
 
 fn add_routes(edit router: http.Router<Text>) {
