@@ -10,15 +10,16 @@ sys.path.insert(0, str(pathlib.Path(__file__).resolve().parent.parent / "test"))
 from harness import car, running, timed
 
 with running() as server:
-    # Each of the small vessel's decks has room for one car and most of another. So every search
-    # for a way to park nine cars runs out of tries.
+    # The party's lengths are even and the small vessel's lanes odd, so each deck wastes a
+    # centimeter that can't be spared. Every search runs out of tries before it finds that out.
     agent = server.add_agent("Blue")
-    large = server.add_vessel("Large", 100_000, decks=1, lane_cm=10_000_000)
-    small = server.add_vessel("Small", 100, decks=8, lane_cm=999)
+    large = server.add_vessel("Large", 100_000, decks=2, lane_cm=10_000_000)
+    small = server.add_vessel("Small", 100, decks=3, lane_cm=4871)
     lost = server.add_sailing(large, 0)
     later = [server.add_sailing(small, 2 + hour) for hour in range(60)]
 
-    party = {"sailing_id": lost, "vehicles": [car()] * 9}
+    lengths = [352] + [350 + 6 * number for number in range(1, 30)]
+    party = {"sailing_id": lost, "vehicles": [{**car(), "length_cm": length} for length in lengths]}
     status, refusal = server.call("POST", "/bookings", {**party, "sailing_id": later[0]}, agent)
     assert (status, refusal["code"]) == (409, "no_plan_found")
     timed("800 bookings", lambda: [server.ok("POST", "/bookings", party, agent) for _ in range(800)])

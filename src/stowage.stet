@@ -1,14 +1,20 @@
 // Decides whether a party fits on a sailing, and which deck each of its vehicles gets.
 
+part proofs/stowage
+
 import json { Json }
 import sql { Row }
 
+// No request can give a larger measure, and two of these can be multiplied without overflow.
+pub type Needed = Int where 1 <= it <= 1_000_000_000
+pub type Spare = Int where 0 <= it <= 1_000_000_000
+
 // `lane_cm` includes the gap behind it.
-pub data Vehicle { id: Int, lane_cm: Size, height_cm: Size, weight_kg: Size }
+pub data Vehicle { id: Int, lane_cm: Needed, height_cm: Needed, weight_kg: Needed }
 pub Vehicle is Row
 
 // A deck's height, and the lane space and weight that it can still take.
-pub data DeckRoom { id: Int, height_cm: Size, lane_cm: Size, weight_kg: Size }
+pub data DeckRoom { id: Int, height_cm: Spare, lane_cm: Spare, weight_kg: Spare }
 pub DeckRoom is Row
 
 // What's left on a sailing.
@@ -48,6 +54,10 @@ pub spec fn is_safe(plan: [Parked], vehicles: [Vehicle], decks: [DeckRoom]) -> B
   }
 }
 
+pub spec fn cannot_park(vehicles: [Vehicle], decks: [DeckRoom]) -> Bool {
+  every plan: [Parked] { not is_safe(plan, vehicles, decks) }
+}
+
 fn DeckRoom.can_take(self, vehicle: Vehicle) -> Bool {
   vehicle.height_cm <= @height_cm
     and vehicle.lane_cm <= @lane_cm
@@ -76,23 +86,17 @@ pub spec fn is_small(vehicles: Int, decks: Int) -> Bool {
   (vehicles <= 3 and decks <= 20) or (vehicles <= 6 and decks <= 5)
 }
 
-proof fn small_parties_have_enough_tries(vehicles: Int, decks: Int) {
-  require is_small(vehicles, decks)
-  claim all_tries(vehicles, decks) <= max_tries
-}
-
 // Parks the last vehicle on each deck in turn, until the others can be parked too.
 fn search(vehicles: [Vehicle], decks: [DeckRoom], edit tries_left: Size) -> Answer {
   claim terminates
   claim if result is :fits(plan) { is_safe(plan, vehicles, decks) }
-  claim if result is :no_room {
-    every plan: [Parked] { not is_safe(plan, vehicles, decks) }
-  }
-
+  claim if result is :no_room { cannot_park(vehicles, decks) }
   claim old tries_left - tries_left <= all_tries(vehicles.size, decks.size)
   claim if result is :undecided { old tries_left < all_tries(vehicles.size, decks.size) }
 
   vehicle = vehicles.last() else return :fits([])
+  if is_plainly_too_much(vehicles, decks) { return :no_room }
+
   others = vehicles[..vehicles.size - 1]
   for at, deck in decks {
     invariant old tries_left - tries_left <= at * (1 + all_tries(others.size, decks.size))
@@ -118,37 +122,64 @@ fn search(vehicles: [Vehicle], decks: [DeckRoom], edit tries_left: Size) -> Answ
   :no_room
 }
 
-// What's on each deck adds up to no more than all of the decks can take.
-proof fn totals_fit(plan: [Parked], vehicles: [Vehicle], decks: [DeckRoom]) {
-  require is_safe(plan, vehicles, decks)
-  claim vehicles.sum(vehicle => vehicle.lane_cm) <= decks.sum(deck => deck.lane_cm)
-  claim vehicles.sum(vehicle => vehicle.weight_kg) <= decks.sum(deck => deck.weight_kg)
-
-  if plan.last() is some(last) {
-    others = plan.size - 1
-    left = decks.with_item_at(last.deck, decks[last.deck].after_taking(last.vehicle))
-    totals_fit(plan[..others], vehicles[..others], left)
-  }
+// How many vehicles just like this one the deck could take.
+fn DeckRoom.places_for(self, vehicle: Vehicle) -> Spare {
+  if vehicle.height_cm > @height_cm { return 0 }
+  min(@lane_cm / vehicle.lane_cm, @weight_kg / vehicle.weight_kg)
 }
 
-// These are the usual reasons for a refusal, and the search is slow to find them.
+// Whatever parks here, the rest of the deck's lane space is wasted.
+fn DeckRoom.usable_lane(self, smallest: Vehicle, largest: Vehicle) -> Spare {
+  min(@lane_cm, @places_for(smallest) * largest.lane_cm)
+}
+
+fn DeckRoom.usable_weight(self, smallest: Vehicle, largest: Vehicle) -> Spare {
+  min(@weight_kg, @places_for(smallest) * largest.weight_kg)
+}
+
+spec fn is_within(vehicle: Vehicle, limit: Vehicle) -> Bool {
+  vehicle.lane_cm <= limit.lane_cm
+    and vehicle.height_cm <= limit.height_cm
+    and vehicle.weight_kg <= limit.weight_kg
+}
+
+// Two imaginary vehicles, with the least and the most of each measure.
+fn extremes(vehicles: [Vehicle]) -> (Vehicle, Vehicle) {
+  require not vehicles.is_empty()
+  claim every vehicle in vehicles {
+    is_within(result.0, vehicle) and is_within(vehicle, result.1)
+  }
+
+  var smallest = vehicles[0], largest = vehicles[0]
+  for vehicle in vehicles {
+    smallest.lane_cm = min(smallest.lane_cm, vehicle.lane_cm)
+    smallest.height_cm = min(smallest.height_cm, vehicle.height_cm)
+    smallest.weight_kg = min(smallest.weight_kg, vehicle.weight_kg)
+    largest.lane_cm = max(largest.lane_cm, vehicle.lane_cm)
+    largest.height_cm = max(largest.height_cm, vehicle.height_cm)
+    largest.weight_kg = max(largest.weight_kg, vehicle.weight_kg)
+  }
+
+  (smallest, largest)
+}
+
+// Counts places, lane space and weight, which saves trying every way to park too many vehicles.
 fn is_plainly_too_much(vehicles: [Vehicle], decks: [DeckRoom]) -> Bool {
-  claim if result {
-    every plan: [Parked] { not is_safe(plan, vehicles, decks) }
-  }
+  claim if result { cannot_park(vehicles, decks) }
 
+  if vehicles.is_empty() { return false }
+  (smallest, largest) = extremes(vehicles)
   prove every plan: [Parked] {
-    if is_safe(plan, vehicles, decks) {
-      vehicles.sum(vehicle => vehicle.lane_cm) <= decks.sum(deck => deck.lane_cm)
-        and vehicles.sum(vehicle => vehicle.weight_kg) <= decks.sum(deck => deck.weight_kg)
-    }
+    if is_safe(plan, vehicles, decks) { totals_fit(vehicles, decks, smallest, largest) }
   } by {
-    totals_fit(plan, vehicles, decks)
+    safe_plans_keep_totals(plan, vehicles, decks, smallest, largest)
   }
 
-  vehicles.any(vehicle => not decks.any(deck => deck.can_take(vehicle)))
-    or vehicles.sum(vehicle => vehicle.lane_cm) > decks.sum(deck => deck.lane_cm)
-    or vehicles.sum(vehicle => vehicle.weight_kg) > decks.sum(deck => deck.weight_kg)
+  vehicles.size > decks.sum(deck => deck.places_for(smallest))
+    or vehicles.sum(vehicle => vehicle.lane_cm)
+      > decks.sum(deck => deck.usable_lane(smallest, largest))
+    or vehicles.sum(vehicle => vehicle.weight_kg)
+      > decks.sum(deck => deck.usable_weight(smallest, largest))
 }
 
 // The search starts from the end, and finds a way soonest if the most awkward vehicles are there.
@@ -166,13 +197,13 @@ pub fn Room.offer(self, passengers: Size, vehicles: [Vehicle]) -> Answer {
     passengers <= @passengers and is_safe(plan, vehicles, @decks)
   }
 
-  claim if result is :no_room {
-    passengers > @passengers or every plan: [Parked] { not is_safe(plan, vehicles, @decks) }
-  }
-
+  claim if result is :no_room { passengers > @passengers or cannot_park(vehicles, @decks) }
   claim if result is :undecided { not is_small(vehicles.size, @decks.size) }
 
-  if passengers > @passengers or is_plainly_too_much(vehicles, @decks) { return :no_room }
+  if passengers > @passengers { return :no_room }
+
+  // The search would only find a vehicle that fits nowhere after parking those before it.
+  if vehicles.any(vehicle => not @decks.any(deck => deck.can_take(vehicle))) { return :no_room }
   proof if is_small(vehicles.size, @decks.size) {
     small_parties_have_enough_tries(vehicles.size, @decks.size)
   }

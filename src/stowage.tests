@@ -1,7 +1,7 @@
 const car = Vehicle { id: 1, lane_cm: 500, height_cm: 150, weight_kg: 1500 }
 const van = Vehicle { id: 2, lane_cm: 700, height_cm: 260, weight_kg: 3000 }
 
-fn deck_with(height_cm: Size, lane_cm: Size, weight_kg: Size = 1_000_000) -> DeckRoom {
+fn deck_with(height_cm: Spare, lane_cm: Spare, weight_kg: Spare = 1_000_000) -> DeckRoom {
   DeckRoom { id: 0, height_cm, lane_cm, weight_kg }
 }
 
@@ -43,9 +43,23 @@ fn near_miss(decks: Size, each_holds: Size) -> Answer {
   room.offer(0, List.filled(decks * each_holds + 1, car))
 }
 
-test "a near miss is settled for a small party, and the search gives up on a large one" {
+test "a near miss is settled, even for a large party" {
   expect near_miss(3, 3) == :no_room
-  expect near_miss(5, 9) == :undecided
+  expect near_miss(5, 9) == :no_room
+}
+
+test "twelve cars and five vans are parked, though the vans can't all have the lowest deck" {
+  small = Vehicle { id: 1, lane_cm: 480, height_cm: 150, weight_kg: 1400 }
+  large = Vehicle { id: 2, lane_cm: 640, height_cm: 175, weight_kg: 2600 }
+  decks: List<DeckRoom> = [deck_with(180, 4756), deck_with(200, 1337), deck_with(450, 3235)]
+  expect decks_given(decks, List.filled(12, small) + List.filled(5, large)) is not none
+}
+
+test "the search gives up on a large party that just misses for no plain reason" {
+  // The lengths are even and the lanes odd, so each deck wastes a centimeter that can't be spared.
+  vehicles = List.filled_by(30, i => Vehicle { ..car, lane_cm: 400 + 6 * i })
+  decks: List<DeckRoom> = [deck_with(200, 4871), deck_with(200, 4871), deck_with(200, 4869)]
+  expect Room { passengers: 0, decks }.offer(0, vehicles) == :undecided
 }
 
 test "a large party is parked if there's just room" {

@@ -1,0 +1,54 @@
+// The lemmas behind stowage's claims.
+part of stowage
+
+proof fn small_parties_have_enough_tries(vehicles: Int, decks: Int) {
+  require is_small(vehicles, decks)
+  claim all_tries(vehicles, decks) <= max_tries
+}
+
+spec fn totals_fit(
+  vehicles: [Vehicle],
+  decks: [DeckRoom],
+  smallest: Vehicle,
+  largest: Vehicle,
+) -> Bool {
+  vehicles.size <= decks.sum(deck => deck.places_for(smallest))
+    and vehicles.sum(vehicle => vehicle.lane_cm)
+      <= decks.sum(deck => deck.usable_lane(smallest, largest))
+    and vehicles.sum(vehicle => vehicle.weight_kg)
+      <= decks.sum(deck => deck.usable_weight(smallest, largest))
+}
+
+proof fn parking_uses_a_place(
+  deck: DeckRoom,
+  vehicle: Vehicle,
+  smallest: Vehicle,
+  largest: Vehicle,
+) {
+  require deck.can_take(vehicle), is_within(smallest, vehicle), is_within(vehicle, largest)
+
+  spec left = deck.after_taking(vehicle)
+  claim left.places_for(smallest) + 1 <= deck.places_for(smallest)
+  claim left.usable_lane(smallest, largest) + vehicle.lane_cm <= deck.usable_lane(smallest, largest)
+  claim left.usable_weight(smallest, largest) + vehicle.weight_kg
+    <= deck.usable_weight(smallest, largest)
+}
+
+proof fn safe_plans_keep_totals(
+  plan: [Parked],
+  vehicles: [Vehicle],
+  decks: [DeckRoom],
+  smallest: Vehicle,
+  largest: Vehicle,
+) {
+  require is_safe(plan, vehicles, decks)
+  require every vehicle in vehicles { is_within(smallest, vehicle) and is_within(vehicle, largest) }
+  claim totals_fit(vehicles, decks, smallest, largest)
+
+  if plan.last() is some(last) {
+    others = plan.size - 1
+    left = decks.with_item_at(last.deck, decks[last.deck].after_taking(last.vehicle))
+    parking_uses_a_place(decks[last.deck], last.vehicle, smallest, largest)
+    safe_plans_keep_totals(plan[..others], vehicles[..others], left, smallest, largest)
+  }
+}
