@@ -86,22 +86,59 @@ pub spec fn is_small(vehicles: Int, decks: Int) -> Bool {
   (vehicles <= 3 and decks <= 20) or (vehicles <= 6 and decks <= 5)
 }
 
-// Parks the last vehicle on each deck in turn, until the others can be parked too.
-fn search(vehicles: [Vehicle], decks: [DeckRoom], edit tries_left: Size) -> Answer {
-  claim terminates
-  claim if result is :fits(plan) { is_safe(plan, vehicles, decks) }
-  claim if result is :no_room { cannot_park(vehicles, decks) }
-  claim old tries_left - tries_left <= all_tries(vehicles.size, decks.size)
-  claim if result is :undecided { old tries_left < all_tries(vehicles.size, decks.size) }
+// There's no way to park this many of a party's first vehicles on these decks.
+data DeadEnd { count: Size, decks: List<DeckRoom> }
 
+spec fn are_dead(dead_ends: Set<DeadEnd>, party: [Vehicle]) -> Bool {
+  every end in dead_ends {
+    end.count <= party.size and cannot_park(party[..end.count], end.decks)
+  }
+}
+
+// Leaves out weight that the vehicles couldn't use, so that more dead ends look alike.
+fn without_extra_weight(vehicles: [Vehicle], decks: [DeckRoom]) -> List<DeckRoom> {
+  claim cannot_park(vehicles, result) == cannot_park(vehicles, decks)
+
+  total = vehicles.sum(vehicle => vehicle.weight_kg)
+  trimmed = decks.map(deck => DeckRoom { ..deck, weight_kg: min(deck.weight_kg, total) })
+  prove every plan: [Parked] {
+    is_safe(plan, vehicles, trimmed) == is_safe(plan, vehicles, decks)
+  } by {
+    no_deck_bears_more_than_all(plan, vehicles, decks)
+  }
+
+  trimmed
+}
+
+// Parks the party's first `count` vehicles. It tries the last of those on each deck in turn, until
+// the others can be parked too. Swapping two alike leads to the same dead end, which it remembers.
+fn search(
+  party: [Vehicle],
+  count: Size,
+  decks: [DeckRoom],
+  edit dead_ends: Set<DeadEnd>,
+  edit tries_left: Size,
+) -> Answer {
+  require count <= party.size
+  proved require are_dead(dead_ends, party)
+  claim terminates
+  claim if result is :fits(plan) { is_safe(plan, party[..count], decks) }
+  claim if result is :no_room { cannot_park(party[..count], decks) }
+  claim are_dead(dead_ends, party)
+  claim old tries_left - tries_left <= all_tries(count, decks.size)
+  claim if result is :undecided { old tries_left < all_tries(count, decks.size) }
+
+  vehicles = party[..count]
   vehicle = vehicles.last() else return :fits([])
   if is_plainly_too_much(vehicles, decks) { return :no_room }
+  here = DeadEnd { count, decks: without_extra_weight(vehicles, decks) }
+  if dead_ends.has(here) { return :no_room }
 
-  others = vehicles[..vehicles.size - 1]
   for at, deck in decks {
-    invariant old tries_left - tries_left <= at * (1 + all_tries(others.size, decks.size))
+    invariant are_dead(dead_ends, party)
+    invariant old tries_left - tries_left <= at * (1 + all_tries(count - 1, decks.size))
     invariant every plan: [Parked] {
-      if is_safe(plan, vehicles, decks) { plan[others.size].deck >= at }
+      if is_safe(plan, vehicles, decks) { plan[count - 1].deck >= at }
     }
 
     if not deck.can_take(vehicle) { continue }
@@ -112,13 +149,14 @@ fn search(vehicles: [Vehicle], decks: [DeckRoom], edit tries_left: Size) -> Answ
     left[at] = deck.after_taking(vehicle)
 
     // allow(deep-input): It goes one level deeper for each vehicle, and a party has up to 50.
-    match search(others, left, edit tries_left) {
+    match search(party, count - 1, left, edit dead_ends, edit tries_left) {
       :fits(plan) => return :fits(plan + [Parked { vehicle, deck: at }])
       :undecided => return :undecided
       :no_room => {}
     }
   }
 
+  dead_ends.add(here)
   :no_room
 }
 
@@ -208,8 +246,8 @@ pub fn Room.offer(self, passengers: Size, vehicles: [Vehicle]) -> Answer {
     small_parties_have_enough_tries(vehicles.size, @decks.size)
   }
 
-  var tries_left: Size = max_tries
-  search(vehicles, @decks, edit tries_left)
+  var tries_left: Size = max_tries, dead_ends = Set<DeadEnd>()
+  search(vehicles, vehicles.size, @decks, edit dead_ends, edit tries_left)
 }
 
 // Takes the room for a party that fits. `plan` is from `offer`.

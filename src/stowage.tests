@@ -1,3 +1,5 @@
+import random
+
 const car = Vehicle { id: 1, lane_cm: 500, height_cm: 150, weight_kg: 1500 }
 const van = Vehicle { id: 2, lane_cm: 700, height_cm: 260, weight_kg: 3000 }
 
@@ -53,6 +55,23 @@ test "twelve cars and five vans are parked, though the vans can't all have the l
   large = Vehicle { id: 2, lane_cm: 640, height_cm: 175, weight_kg: 2600 }
   decks: List<DeckRoom> = [deck_with(180, 4756), deck_with(200, 1337), deck_with(450, 3235)]
   expect decks_given(decks, List.filled(12, small) + List.filled(5, large)) is not none
+}
+
+// Each deck has just the room for its share of the party, plus up to `most_spare` centimeters.
+fn is_parked_in_own_room(edit rng: random.Rng, most_spare: Int) -> Bool {
+  var lanes = List.filled_by(2 + rng.below(2), _ => rng.below(most_spare + 1))
+  vehicles = List.filled_by(7 + rng.below(44), _ => {
+    vehicle = if rng.below(3) == 0 { van } else { car }
+    lanes[rng.below(lanes.size)] += vehicle.lane_cm
+    Vehicle { ..vehicle, weight_kg: vehicle.weight_kg + rng.below(400) }
+  })
+
+  decks_given(lanes.map(lane_cm => deck_with(300, lane_cm)), in_parking_order(vehicles)) is not none
+}
+
+test "up to 50 cars and vans are parked on two or three decks, however tight the fit" (seed: u32) {
+  var rng = random.new(seed)
+  expect is_parked_in_own_room(edit rng, each(0, 300))
 }
 
 test "the search gives up on a large party that just misses for no plain reason" {

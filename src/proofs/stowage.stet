@@ -52,3 +52,15 @@ proof fn safe_plans_keep_totals(
     safe_plans_keep_totals(plan[..others], vehicles[..others], left, smallest, largest)
   }
 }
+
+proof fn no_deck_bears_more_than_all(plan: [Parked], vehicles: [Vehicle], decks: [DeckRoom]) {
+  claim if parks_all(plan, vehicles, decks) {
+    every d in 0..decks.size {
+      weight_used(plan, d) <= vehicles.sum(vehicle => vehicle.weight_kg)
+    }
+  }
+
+  if parks_all(plan, vehicles, decks) and not plan.is_empty() {
+    no_deck_bears_more_than_all(plan[..plan.size - 1], vehicles[..plan.size - 1], decks)
+  }
+}
