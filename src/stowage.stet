@@ -81,9 +81,31 @@ spec fn all_tries(vehicles: Int, decks: Int) -> Int {
   if vehicles <= 0 or decks <= 0 { 0 } else { decks * (1 + all_tries(vehicles - 1, decks)) }
 }
 
-// The search never gives up on a party of this size.
 pub spec fn is_small(vehicles: Int, decks: Int) -> Bool {
   (vehicles <= 3 and decks <= 20) or (vehicles <= 6 and decks <= 5)
+}
+
+// One deck could take them all, or there'd be a place for each even if all were as big as `limit`.
+spec fn is_ample(vehicles: [Vehicle], decks: [DeckRoom], limit: Vehicle) -> Bool {
+  (any deck in decks { takes_all(deck, vehicles) })
+    or ((every vehicle in vehicles { is_within(vehicle, limit) })
+      and vehicles.size <= decks.sum(deck => deck.places_for(limit)))
+}
+
+spec fn takes_all(deck: DeckRoom, vehicles: [Vehicle]) -> Bool {
+  (every vehicle in vehicles { vehicle.height_cm <= deck.height_cm })
+    and vehicles.sum(vehicle => vehicle.lane_cm) <= deck.lane_cm
+    and vehicles.sum(vehicle => vehicle.weight_kg) <= deck.weight_kg
+}
+
+spec fn has_ample_room(vehicles: [Vehicle], decks: [DeckRoom]) -> Bool {
+  any limit: Vehicle { is_ample(vehicles, decks, limit) }
+}
+
+// The search can only give up on these.
+pub spec fn is_hard(vehicles: [Vehicle], decks: [DeckRoom]) -> Bool {
+  not is_small(vehicles.size, decks.size)
+    and not (vehicles.size <= 50 and has_ample_room(vehicles, decks))
 }
 
 // There's no way to park this many of a party's first vehicles on these decks.
@@ -127,15 +149,21 @@ fn search(
   claim are_dead(dead_ends, party)
   claim old tries_left - tries_left <= all_tries(count, decks.size)
   claim if result is :undecided { old tries_left < all_tries(count, decks.size) }
+  claim if has_ample_room(party[..count], decks) and old tries_left >= count { result is :fits(_) }
 
   vehicles = party[..count]
   vehicle = vehicles.last() else return :fits([])
+  proof if has_ample_room(vehicles, decks) { ample_room_has_a_plan(vehicles, decks) }
   if is_plainly_too_much(vehicles, decks) { return :no_room }
   here = DeadEnd { count, decks: without_extra_weight(vehicles, decks) }
   if dead_ends.has(here) { return :no_room }
 
   for at, deck in decks {
     invariant are_dead(dead_ends, party)
+    invariant if has_ample_room(vehicles, decks) and old tries_left >= count {
+      tries_left == old tries_left
+    }
+
     invariant old tries_left - tries_left <= at * (1 + all_tries(count - 1, decks.size))
     invariant every plan: [Parked] {
       if is_safe(plan, vehicles, decks) { plan[count - 1].deck >= at }
@@ -147,6 +175,7 @@ fn search(
 
     var left = copy decks
     left[at] = deck.after_taking(vehicle)
+    proof if has_ample_room(vehicles, decks) { room_stays_ample(vehicles, decks, at) }
 
     // allow(deep-input): It goes one level deeper for each vehicle, and a party has up to 50.
     match search(party, count - 1, left, edit dead_ends, edit tries_left) {
@@ -236,7 +265,7 @@ pub fn Room.offer(self, passengers: Size, vehicles: [Vehicle]) -> Answer {
   }
 
   claim if result is :no_room { passengers > @passengers or cannot_park(vehicles, @decks) }
-  claim if result is :undecided { not is_small(vehicles.size, @decks.size) }
+  claim if result is :undecided { is_hard(vehicles, @decks) }
 
   if passengers > @passengers { return :no_room }
 

@@ -87,6 +87,12 @@ test "a large party is parked if there's just room" {
     is not none
 }
 
+test "the largest party is parked on the most decks, if each vehicle has a place" {
+  vehicles = List.filled_by(50, i => Vehicle { ..car, lane_cm: 451 + i, weight_kg: 1500 - i })
+  decks = List.filled_by(20, i => deck_with(150, if i < 10 { 1000 } else { 1500 }, 4500))
+  expect decks_given(decks, vehicles) is not none
+}
+
 type Amount = Int where 1 <= it <= 8
 type FiveAtMost = List<(Amount, Amount, Amount)> where it.size <= 5
 

@@ -64,3 +64,39 @@ proof fn no_deck_bears_more_than_all(plan: [Parked], vehicles: [Vehicle], decks:
     no_deck_bears_more_than_all(plan[..plan.size - 1], vehicles[..plan.size - 1], decks)
   }
 }
+
+// Whichever deck the last vehicle takes, there's still ample room for the others.
+proof fn room_stays_ample(vehicles: [Vehicle], decks: [DeckRoom], at: Int) {
+  require has_ample_room(vehicles, decks), not vehicles.is_empty()
+  require 0 <= at < decks.size, decks[at].can_take(vehicles[vehicles.size - 1])
+
+  spec others = vehicles[..vehicles.size - 1]
+  spec left = decks.with_item_at(at, decks[at].after_taking(vehicles[others.size]))
+  claim has_ample_room(others, left)
+
+  prove every limit: Vehicle {
+    if is_ample(vehicles, decks, limit) { is_ample(others, left, limit) }
+  }
+}
+
+proof fn ample_room_has_a_plan(vehicles: [Vehicle], decks: [DeckRoom]) {
+  require has_ample_room(vehicles, decks)
+  claim not cannot_park(vehicles, decks)
+
+  if vehicles.last() is some(vehicle) {
+    others = vehicles[..vehicles.size - 1]
+    prove any deck in decks { deck.can_take(vehicle) }
+    if decks.find_where(deck => deck.can_take(vehicle)) is some(at) {
+      left = decks.with_item_at(at, decks[at].after_taking(vehicle))
+      room_stays_ample(vehicles, decks, at)
+      ample_room_has_a_plan(others, left)
+      prove every plan: [Parked] {
+        if is_safe(plan, others, left) {
+          is_safe(plan + [Parked { vehicle, deck: at }], vehicles, decks)
+        }
+      }
+    }
+  } else {
+    prove is_safe([], vehicles, decks)
+  }
+}
