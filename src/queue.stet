@@ -1,84 +1,171 @@
-// Decides which of the waiting parties get the room on one sailing.
+// Decides which of a route's waiting parties get the room on its sailings.
 import ./common { Priority }
-import ./stowage { Answer, Parked, Room, Vehicle, lane_used, parks_all, weight_used }
+import ./stowage { Parked, Room, Vehicle, lane_used, parks_all, weight_used }
 
-// `id` is its booking's, so a lower one was booked earlier.
-pub data Party { id: Int, priority: Priority, passengers: Size, vehicles: List<Vehicle> }
+// `id` is its booking's, so a lower one was booked earlier. `lost_at` is when the sailing that it
+// lost would have left.
+pub data Party {
+  id: Int,
+  priority: Priority,
+  lost_at: Moment,
+  passengers: Size,
+  vehicles: List<Vehicle>,
+}
 
-// The party boards if the answer is `fits`, and otherwise keeps waiting.
-pub data Turn { party: Party, answer: Answer }
+pub data Sailing { id: Int, departs_at: Moment, room: Room }
+
+// Here and in the claims, a sailing is known by its position in the timetable.
+pub type Outcome = boards(sailing: Size, plan: List<Parked>) | waits
+pub data Turn { party: Party, outcome: Outcome }
 
 spec fn outranks(a: Party, b: Party) -> Bool {
   a.priority > b.priority or (a.priority == b.priority and a.id < b.id)
 }
 
-spec fn passengers_taken(turns: [Turn]) -> Int {
-  turns.sum(turn => if turn.answer is :fits(_) { turn.party.passengers } else { 0 })
+spec fn passengers_taken(turns: [Turn], at: Int) -> Int {
+  turns.sum(turn => if turn.outcome is :boards(sailing, _) and sailing == at {
+    turn.party.passengers
+  } else {
+    0
+  })
 }
 
-spec fn lane_taken(turns: [Turn], deck: Int) -> Int {
-  turns.sum(turn => if turn.answer is :fits(plan) { lane_used(plan, deck) } else { 0 })
+spec fn lane_taken(turns: [Turn], at: Int, deck: Int) -> Int {
+  turns.sum(turn => if turn.outcome is :boards(sailing, plan) and sailing == at {
+    lane_used(plan, deck)
+  } else {
+    0
+  })
 }
 
-spec fn weight_taken(turns: [Turn], deck: Int) -> Int {
-  turns.sum(turn => if turn.answer is :fits(plan) { weight_used(plan, deck) } else { 0 })
+spec fn weight_taken(turns: [Turn], at: Int, deck: Int) -> Int {
+  turns.sum(turn => if turn.outcome is :boards(sailing, plan) and sailing == at {
+    weight_used(plan, deck)
+  } else {
+    0
+  })
 }
 
-// With this plan, the whole party fits beside those who boarded in the turns `ahead` of it.
-spec fn could_board(party: Party, plan: [Parked], ahead: [Turn], room: Room) -> Bool {
-  parks_all(plan, party.vehicles, room.decks)
-    and passengers_taken(ahead) + party.passengers <= room.passengers
-    and every d in 0..room.decks.size {
-      lane_taken(ahead, d) + lane_used(plan, d) <= room.decks[d].lane_cm
-        and weight_taken(ahead, d) + weight_used(plan, d) <= room.decks[d].weight_kg
+// With this plan, the whole party fits on a later sailing, beside those who boarded it in `turns`.
+spec fn fits(party: Party, plan: [Parked], turns: [Turn], sailing: Sailing, at: Int) -> Bool {
+  sailing.departs_at > party.lost_at
+    and parks_all(plan, party.vehicles, sailing.room.decks)
+    and passengers_taken(turns, at) + party.passengers <= sailing.room.passengers
+    and every d in 0..sailing.room.decks.size {
+      lane_taken(turns, at, d) + lane_used(plan, d) <= sailing.room.decks[d].lane_cm
+        and weight_taken(turns, at, d) + weight_used(plan, d) <= sailing.room.decks[d].weight_kg
     }
 }
 
-// A party that boards does so whole, and one that's told there's no room couldn't have.
-spec fn is_fair(turn: Turn, ahead: [Turn], room: Room) -> Bool {
-  match turn.answer {
-    :fits(plan) => could_board(turn.party, plan, ahead, room)
-    :no_room => every plan: [Parked] { not could_board(turn.party, plan, ahead, room) }
-    :undecided => not stowage.is_small(turn.party.vehicles.size, room.decks.size)
+spec fn cannot_board(party: Party, turns: [Turn], sailing: Sailing, at: Int) -> Bool {
+  every plan: [Parked] { not fits(party, plan, turns, sailing, at) }
+}
+
+// `left` is the room that remains on the sailing after these turns.
+spec fn is_left(left: Room, turns: [Turn], sailing: Sailing, at: Int) -> Bool {
+  left.passengers == sailing.room.passengers - passengers_taken(turns, at)
+    and left.decks.size == sailing.room.decks.size
+    and every d in 0..left.decks.size {
+      left.decks[d].height_cm == sailing.room.decks[d].height_cm
+        and left.decks[d].lane_cm == sailing.room.decks[d].lane_cm - lane_taken(turns, at, d)
+        and left.decks[d].weight_kg == sailing.room.decks[d].weight_kg - weight_taken(turns, at, d)
+    }
+}
+
+// Only parking is in doubt, and the search is allowed to give up on it.
+spec fn is_in_doubt(party: Party, turns: [Turn], sailing: Sailing, at: Int) -> Bool {
+  sailing.departs_at > party.lost_at and any left: Room {
+    is_left(left, turns, sailing, at)
+      and party.passengers <= left.passengers
+      and stowage.is_hard(party.vehicles, left.decks)
   }
 }
 
-pub fn take_turns(parties: [Party], room: Room) -> List<Turn> {
+spec fn may_pass_over(party: Party, ahead: [Turn], sailing: Sailing, at: Int) -> Bool {
+  cannot_board(party, ahead, sailing, at) or is_in_doubt(party, ahead, sailing, at)
+}
+
+// A party boards whole, on the earliest sailing that has room after those `ahead` of it.
+spec fn is_fair(turn: Turn, ahead: [Turn], timetable: [Sailing]) -> Bool {
+  match turn.outcome {
+    :boards(sailing, plan) => sailing < timetable.size
+      and fits(turn.party, plan, ahead, timetable[sailing], sailing)
+      and every at in 0..sailing { may_pass_over(turn.party, ahead, timetable[at], at) }
+    :waits => every at in 0..timetable.size { may_pass_over(turn.party, ahead, timetable[at], at) }
+  }
+}
+
+spec fn are_left(left: [Room], turns: [Turn], timetable: [Sailing]) -> Bool {
+  left.size == timetable.size
+    and every at in 0..left.size { is_left(left[at], turns, timetable[at], at) }
+}
+
+// `before_search` lets the caller attend to other things, since the searches can add up to minutes.
+pub fn take_turns<E>(
+  parties: [Party],
+  timetable: [Sailing],
+  before_search: fn() fails E,
+) -> List<Turn> {
+  require every at in 1..timetable.size { timetable[at - 1].departs_at <= timetable[at].departs_at }
+
   // Each party has one turn, and never after a party that it outranks.
-  claim is_permutation(result.map(turn => turn.party), parties)
-  claim every i in 0..result.size {
-    every j in 0..i { not outranks(result[i].party, result[j].party) }
+  claim if succeeds { is_permutation(result.map(turn => turn.party), parties) }
+  claim if succeeds {
+    every i in 0..result.size {
+      every j in 0..i { not outranks(result[i].party, result[j].party) }
+    }
   }
 
-  claim every i in 0..result.size { is_fair(result[i], result[..i], room) }
+  claim if succeeds {
+    every i in 0..result.size { is_fair(result[i], result[..i], timetable) }
+  }
 
-  // All of those who board fit together.
-  claim passengers_taken(result) <= room.passengers
-  claim every d in 0..room.decks.size {
-    lane_taken(result, d) <= room.decks[d].lane_cm
-      and weight_taken(result, d) <= room.decks[d].weight_kg
+  // All of those who board a sailing fit together.
+  claim if succeeds {
+    every at, sailing in timetable {
+      passengers_taken(result, at) <= sailing.room.passengers
+        and every d, deck in sailing.room.decks {
+          lane_taken(result, at, d) <= deck.lane_cm
+            and weight_taken(result, at, d) <= deck.weight_kg
+        }
+    }
   }
 
   in_order = parties.sorted_by(party => (-party.priority, party.id))
-  var left = copy room, turns = List<Turn>()
-  for at, party in in_order {
-    invariant turns.map(turn => turn.party) == in_order[..at]
-    invariant is_left(left, room, turns)
+  var left = timetable.map(sailing => sailing.room), turns = List<Turn>()
+  for done, party in in_order {
+    invariant turns.map(turn => turn.party) == in_order[..done]
+    invariant are_left(left, turns, timetable)
+    invariant every i in 0..turns.size { is_fair(turns[i], turns[..i], timetable) }
 
-    answer = left.offer(party.passengers, party.vehicles)
-    if answer is :fits(plan) { left.board(party.passengers, plan) }
-    turns.push(Turn { party, answer })
+    outcome = choose_sailing(party, timetable, left, turns, before_search)
+    if outcome is :boards(at, plan) { left[at].board(party.passengers, plan) }
+    turns.push(Turn { party, outcome })
   }
 
   turns
 }
 
-spec fn is_left(left: Room, room: Room, turns: [Turn]) -> Bool {
-  left.passengers == room.passengers - passengers_taken(turns)
-    and left.decks.size == room.decks.size
-    and every d in 0..room.decks.size {
-      left.decks[d].height_cm == room.decks[d].height_cm
-        and left.decks[d].lane_cm == room.decks[d].lane_cm - lane_taken(turns, d)
-        and left.decks[d].weight_kg == room.decks[d].weight_kg - weight_taken(turns, d)
+fn choose_sailing<E>(
+  party: Party,
+  timetable: [Sailing],
+  left: [Room],
+  ahead: [Turn],
+  before_search: fn() fails E,
+) -> Outcome {
+  proved require are_left(left, ahead, timetable)
+  claim if succeeds { is_fair(Turn { party, outcome: result }, ahead, timetable) }
+
+  for at, sailing in timetable {
+    invariant every passed in 0..at { may_pass_over(party, ahead, timetable[passed], passed) }
+
+    if sailing.departs_at <= party.lost_at { continue }
+    before_search()
+    match left[at].offer(party.passengers, party.vehicles) {
+      :fits(plan) => return :boards(at, plan)
+      :no_room | :undecided => {}
     }
+  }
+
+  :waits
 }

@@ -1,15 +1,29 @@
 import ./stowage { DeckRoom }
 
+fn at_hour(hour: Int) -> Moment { Moment.from_seconds(hour * 3600) }
+
+// It lost a sailing at 10:00.
 fn party_of(id: Int, priority: Priority, cars: Size, passengers: Size = 1) -> Party {
   car = Vehicle { id: 0, lane_cm: 500, height_cm: 150, weight_kg: 1500 }
-  Party { id, priority, passengers, vehicles: List.filled(cars, car) }
+  Party { id, priority, lost_at: at_hour(10), passengers, vehicles: List.filled(cars, car) }
 }
 
-// The sailing has room for three cars and ten passengers.
-fn who_boards(parties: [Party]) -> List<Int> {
+// It has room for three cars and ten passengers.
+fn sailing_at(hour: Int) -> Sailing {
   deck = DeckRoom { id: 1, height_cm: 200, lane_cm: 1500, weight_kg: 9000 }
-  turns = take_turns(parties, Room { passengers: 10, decks: [deck] })
-  turns.filter(turn => turn.answer is :fits(_)).map(turn => turn.party.id)
+  Sailing { id: hour, departs_at: at_hour(hour), room: Room { passengers: 10, decks: [deck] } }
+}
+
+fn who_boards(parties: [Party]) -> List<Int> {
+  turns = take_turns(parties, [sailing_at(12)], () => {})
+  turns.filter(turn => turn.outcome is :boards(_, _)).map(turn => turn.party.id)
+}
+
+fn outcomes(parties: [Party], timetable: [Sailing]) -> List<Text> {
+  take_turns(parties, timetable, () => {}).map(turn => match turn.outcome {
+    :boards(at, _) => "{turn.party.id} leaves at {timetable[at].id}"
+    :waits => "{turn.party.id} waits"
+  })
 }
 
 test "a higher priority goes first, and then an earlier booking" {
@@ -21,4 +35,18 @@ test "a higher priority goes first, and then an earlier booking" {
 test "a party that doesn't fit takes nothing, and holds nobody up" {
   expect who_boards([party_of(1, 9, 4), party_of(2, 0, 3, passengers: 10)]) == [2]
   expect who_boards([party_of(1, 9, 3, passengers: 11), party_of(2, 0, 3)]) == [2]
+}
+
+test "each party gets the earliest room that's later than the sailing it lost" {
+  late = Party { ..party_of(5, 9, 1), lost_at: at_hour(12) }
+  parties: List<Party> = [
+    party_of(1, 0, 2),
+    party_of(2, 0, 2),
+    party_of(3, 0, 2),
+    party_of(4, 0, 1),
+    late,
+  ]
+  expect outcomes(parties, [9, 10, 12, 14].map(hour => sailing_at(hour)))
+    == ["5 leaves at 14", "1 leaves at 12", "2 leaves at 14", "3 waits", "4 leaves at 12"]
+  expect outcomes([late], []) == ["5 waits"]
 }

@@ -5,15 +5,15 @@ import sql { Row }
 import server/db { Tx }
 import server/http
 import server/row
-import ./access { BookingRows }
+import ./access { Sailings }
 import ./capacity
 import ./common { Priority }
-import ./queue { Party }
+import ./queue { Party, Turn }
 import ./stowage { Vehicle }
 
-// For the routes that rebook. A party that the search gives up on costs about half a millisecond
-// for each sailing, so under the usual limits a few hundred of them could block a cancellation.
-// `cpu` is for one sailing, and is as long as the database lets a transaction sit idle.
+// For the routes that rebook. A party that the search gives up on costs milliseconds for each
+// sailing, so under the usual limits a few of them could block a cancellation. `cpu` is for the
+// work between two statements, and is as long as the database lets a transaction sit idle.
 pub const route_limits = http.Options { cpu: 3s, time_limit: 2m }
 
 data Crossing is Row {
@@ -28,55 +28,52 @@ data Crossing is Row {
 pub data Outcome { rebooked: Int, waiting: Int }
 pub Outcome is Json
 
-// Rebooks the parties of a sailing that has just been canceled. Filling the later sailings in
-// order gives each party the earliest one that still has room after those who outrank it.
+// Rebooks the parties of a sailing that has just been canceled.
 pub fn after_cancellation(edit tx: Tx, sailing_id: Int) -> Outcome {
   on_sailing = access.every_booking().where("sailing_id = {sailing_id}")
-  tx.execute("update {on_sailing} set status = 'waiting' where status = 'booked'")
+  stranded =
+    tx.execute_and_count("update {on_sailing} set status = 'waiting' where status = 'booked'")
   tx.execute("update {access.vehicles_in(on_sailing)} set deck_id = null where deck_id is not null")
 
   canceled = row.required(tx.find<Crossing>(access.sailings(), sailing_id))
-  later = tx.all<Crossing>("""
-    select * from {open_sailings()}
-    where origin = {canceled.origin} and destination = {canceled.destination}
-      and departs_at > {canceled.departs_at}
-    order by departs_at, id
-    """)
+  rebook(edit tx, canceled, "departs_at > {canceled.departs_at}")
 
-  var waiting = parties_waiting_in(edit tx, on_sailing)
-  stranded = waiting.size
-  for crossing in later {
-    if waiting.is_empty() { break }
-    waiting = fill(edit tx, crossing, waiting)
-  }
-
-  Outcome { rebooked: stranded - waiting.size, waiting: waiting.size }
+  waiting = row.required(tx.one<Int>("select count(*) from {on_sailing} where status = 'waiting'"))
+  Outcome { rebooked: stranded - waiting, waiting }
 }
 
 // Call this whenever a sailing gains room, in the same transaction. Then no waiting party ever fits
 // on a sailing that it could take, so a new booking can't get ahead of one.
 pub fn offer_room(edit tx: Tx, sailing_id: Int) {
-  crossing = tx.find<Crossing>(open_sailings(), sailing_id) else return
-  stranded_earlier = access.every_booking().where("""
-    sailing_id in (
-      select sailing.id from {access.sailings()}
-      where sailing.origin = {crossing.origin} and sailing.destination = {crossing.destination}
-        and sailing.departs_at < {crossing.departs_at} and sailing.is_canceled)
+  changed = row.required(tx.find<Crossing>(access.sailings(), sailing_id))
+  rebook(edit tx, changed, "id = {sailing_id}")
+}
+
+// Offers the waiting list some of the sailings between the same ports as `changed`.
+fn rebook(edit tx: Tx, changed: Crossing, is_offered: sql.Fragment<Sailings>) {
+  route =
+    access.sailings().where("origin = {changed.origin} and destination = {changed.destination}")
+  crossings = tx.all<Crossing>("""
+    select * from {route} where not is_canceled and departs_at > {Clock.now()} and ({is_offered})
+    order by departs_at, id
     """)
+  last = crossings.last() else return
 
-  waiting = parties_waiting_in(edit tx, stranded_earlier)
-  if not waiting.is_empty() { _ = fill(edit tx, crossing, waiting) }
+  waiting = parties_waiting_on(edit tx, route.where("departs_at < {last.departs_at}"))
+  if waiting.is_empty() { return }
+
+  (timetable, turns) = take_turns(edit tx, waiting, crossings)
+  save(edit tx, timetable, turns)
 }
 
-fn open_sailings() -> sql.Rows<access.Sailings> {
-  access.sailings().where("not is_canceled and departs_at > {Clock.now()}")
-}
-
-data PartyRow is Row { id: Int, priority: Priority, passenger_count: Size }
+data PartyRow is Row { id: Int, priority: Priority, lost_at: Moment, passenger_count: Size }
 data VehicleRow is Row { booking_id: Int, vehicle: Vehicle }
 
-fn parties_waiting_in(edit tx: Tx, bookings: BookingRows) -> List<Party> {
-  waiting = bookings.where("status = 'waiting'")
+fn parties_waiting_on(edit tx: Tx, route: sql.Rows<Sailings>) -> List<Party> {
+  waiting = access.every_booking().where(
+    "status = 'waiting' and sailing_id in (select sailing.id from {route} where sailing.is_canceled)"
+  )
+
   var vehicles = Map<Int, List<Vehicle>>()
   for found in tx.all<VehicleRow>("""
     select booking_id, id, lane_cm, height_cm, weight_kg from {access.vehicles_in(waiting)} order by id
@@ -84,41 +81,67 @@ fn parties_waiting_in(edit tx: Tx, bookings: BookingRows) -> List<Party> {
     vehicles.get_or_insert(found.booking_id, []).push(found.vehicle)
   }
 
-  tx.all<PartyRow>("select id, priority, passenger_count from {waiting}").map(party => Party {
+  parties = tx.all<PartyRow>("""
+    select booking.id, priority, departs_at as lost_at, passenger_count
+    from {waiting} join {access.sailings()} on sailing.id = booking.sailing_id
+    """)
+  parties.map(party => Party {
     id: party.id,
     priority: party.priority,
+    lost_at: party.lost_at,
     passengers: party.passenger_count,
     vehicles: if vehicles.get(party.id) is some(own) { stowage.in_parking_order(own) } else { [] },
   })
 }
 
-// Books those that fit onto the sailing, and returns the others.
-fn fill(edit tx: Tx, crossing: Crossing, waiting: [Party]) -> List<Party> {
-  room = capacity.room_on(edit tx, crossing.id, crossing.vessel_id)
-  var boarding = List<Int>(), vehicles_by_deck = Map<Int, List<Int>>(), others = List<Party>()
-  for turn in queue.take_turns(waiting, room) {
-    match turn.answer {
-      :fits(plan) => {
-        boarding.push(turn.party.id)
-        for parked in plan {
-          vehicles_by_deck.get_or_insert(room.decks[parked.deck].id, []).push(parked.vehicle.id)
-        }
-      }
-      :no_room | :undecided => others.push(turn.party)
+// The first few sailings usually take everyone, so it only reads the room on more if they don't.
+fn take_turns(
+  edit tx: Tx,
+  waiting: [Party],
+  crossings: [Crossing],
+) -> (List<queue.Sailing>, List<Turn>) {
+  var timetable = List<queue.Sailing>(), last_heard = Clock.monotonic()
+  loop {
+    for crossing in crossings[timetable.size..].first_items(3 * timetable.size + 1) {
+      room = capacity.room_on(edit tx, crossing.id, crossing.vessel_id)
+      timetable.push(queue.Sailing { id: crossing.id, departs_at: crossing.departs_at, room })
+    }
+
+    turns = queue.take_turns(waiting, timetable, () => keep_alive(edit tx, edit last_heard))
+    if timetable.size == crossings.size or turns.all(turn => turn.outcome is :boards(_, _)) {
+      return (timetable, turns)
+    }
+  }
+}
+
+// The database ends a transaction that sits idle. Waiting for it also lets other requests run.
+fn keep_alive(edit tx: Tx, edit last_heard: MonotonicTime) {
+  if Clock.monotonic() - last_heard < 100ms { return }
+  _ = tx.one<Int>("select 1")
+  last_heard = Clock.monotonic()
+}
+
+fn save(edit tx: Tx, timetable: [queue.Sailing], turns: [Turn]) {
+  var parties_by_sailing = Map<Int, List<Int>>(), vehicles_by_deck = Map<Int, List<Int>>()
+  for turn in turns {
+    :boards(at, plan) = turn.outcome else continue
+    sailing = timetable[at]
+    parties_by_sailing.get_or_insert(sailing.id, []).push(turn.party.id)
+    for parked in plan {
+      vehicles_by_deck.get_or_insert(sailing.room.decks[parked.deck].id, []).push(parked.vehicle.id)
     }
   }
 
-  if boarding.is_empty() { return others }
-
   bookings = access.every_booking()
-  tx.execute(
-    "update {bookings} set status = 'booked', sailing_id = {crossing.id} where id = any({boarding})"
-  )
+  for sailing_id, ids in parties_by_sailing {
+    tx.execute(
+      "update {bookings} set status = 'booked', sailing_id = {sailing_id} where id = any({ids})"
+    )
+  }
+
   for deck_id, ids in vehicles_by_deck {
     tx.execute(
       "update {access.vehicles_in(bookings)} set deck_id = {deck_id} where id = any({ids})"
     )
   }
-
-  others
 }

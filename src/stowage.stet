@@ -81,7 +81,7 @@ spec fn all_tries(vehicles: Int, decks: Int) -> Int {
   if vehicles <= 0 or decks <= 0 { 0 } else { decks * (1 + all_tries(vehicles - 1, decks)) }
 }
 
-pub spec fn is_small(vehicles: Int, decks: Int) -> Bool {
+spec fn is_small(vehicles: Int, decks: Int) -> Bool {
   (vehicles <= 3 and decks <= 20) or (vehicles <= 6 and decks <= 5)
 }
 
@@ -265,7 +265,7 @@ pub fn Room.offer(self, passengers: Size, vehicles: [Vehicle]) -> Answer {
   }
 
   claim if result is :no_room { passengers > @passengers or cannot_park(vehicles, @decks) }
-  claim if result is :undecided { is_hard(vehicles, @decks) }
+  claim if result is :undecided { passengers <= @passengers and is_hard(vehicles, @decks) }
 
   if passengers > @passengers { return :no_room }
 
