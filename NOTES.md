@@ -4,6 +4,7 @@
 - **Is a deck's weight limit for each vehicle or for all of them?** It's taken as the total, since the spec speaks of overselling weight.
 - **May a party with a high priority take a place that someone already has?** No. Priority only orders the parties that are waiting. So when several sailings are canceled one after another, each is rebooked into the room that the ones before it left.
 - **May a small party go ahead of a larger one that doesn't fit?** Yes, whatever their priorities, so that one coach can't hold up everyone behind it.
+- **What should happen if nobody can tell whether a party fits?** Parking is bin packing, so for a large party that would only just fit, the search may give up. If no other sailing takes that party, the sailing is held for it, and may leave with room unsold. If a later one does, the party goes there and nothing is held. That's the one way in which a party with a lower priority can leave sooner in room that the other could have used. Holding it anyway would strand people for nobody's good.
 - **May a sailing be canceled after its departure time?** Yes, since a delayed sailing often is. The service doesn't know which vessels have left, so it trusts the dispatcher.
 - **Who adds vessels, agencies and accounts?** Dispatchers, as the spec names no other staff.
 
@@ -11,14 +12,15 @@
 1. A sailing is never oversold on lane space, weight or passengers, even when two agents grab the last spot at once.
 2. No vehicle gets a deck that's too low for it.
 3. My party is never split or lost. All of us and our vehicles are on one sailing that's running, or all of us are on the waiting list.
-4. After a cancellation, nobody with a lower priority gets a place that my party could have had, and nor does a new booking.
+4. After a cancellation, nobody with a lower priority gets a place that my party could have had, and nor does a new booking. (The open question about the search says what happens when a fit can't be settled.)
 5. We're only ever moved to a later sailing between the same ports.
 6. No other agency sees or changes our bookings, and only dispatchers set priorities, and schedule or cancel sailings.
 
 ## Other rules
 - Each vehicle takes 50 cm of lane space beyond its length. A deck's lanes count as one, so a vehicle isn't fitted to a particular lane.
 - A party's tallest vehicle is parked first, and each gets the lowest deck that leaves room for the rest. It keeps that deck, even if moving it would make room for another party.
-- The search for a way to park a party gives up after 20,000 tries. A new booking then gets `no_plan_found`, and a waiting party is passed over for that sailing, which is the one exception to rule 4.
+- The search for a way to park a party gives up after 20,000 tries. A new booking then gets `no_plan_found`.
+- A held sailing takes no new booking, even on foot, and no waiting party that ranks below the one that holds it. The hold ends when that party is rebooked or withdrawn, or when a change to the room settles whether it fits.
 - Drivers count as passengers. A vehicle may travel with nobody, but a party can't be empty.
 - Of parties with the same priority, the one that booked first goes first.
 - A party gets the earliest sailing with room that leaves after the one it last lost, and hasn't left yet. If it loses that one too, it's reported as stranded from that one.

@@ -182,6 +182,14 @@ pub Vehicles is row_ids.Table {
   fn column() -> row_ids.Column { Vehicles.whole(Bookings.whole()).ids_in("id") }
 }
 
+pub type Holds {}
+
+Holds is tables.OfParent {
+  Parent = Bookings
+  name = "hold"
+  parent_column = "booking_id"
+}
+
 pub type BookingRows = sql.Writable<Bookings, sql.Everyone>
 
 fn bookings_of(agency_id: Int) -> BookingRows {
@@ -204,4 +212,8 @@ pub fn every_booking() -> BookingRows { Bookings.rows() }
 
 pub fn vehicles_in(bookings: BookingRows) -> sql.Writable<Vehicles, sql.Children> {
   Vehicles.under(bookings.as_parents()).writable()
+}
+
+pub fn holds_of(bookings: BookingRows) -> sql.Writable<Holds, sql.Children> {
+  Holds.under(bookings.as_parents()).writable()
 }

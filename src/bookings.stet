@@ -18,11 +18,10 @@ pub fn add_routes(edit router: http.Router<Text>) {
   router.query("GET /bookings", list_bookings)
   router.query("GET /bookings/:id", show_booking)
   router.with(http.Options { max_body: 512 << 10 }, group => group.change("POST /bookings", book))
-  router.with(
-    rebooking.route_limits,
-    group => group.change("POST /bookings/:id/withdraw", withdraw),
-  )
-  router.change("PUT /bookings/:id/priority", set_priority)
+  router.with(rebooking.route_limits, group => {
+    group.change("POST /bookings/:id/withdraw", withdraw)
+    group.change("PUT /bookings/:id/priority", set_priority)
+  })
 }
 
 // ## Reading
@@ -74,12 +73,17 @@ fn show_booking(user: User, edit tx: Tx, id: Int) -> Booking {
   find_booking(edit tx, user.bookings(), id)
 }
 
-data Filter is http.Query { sailing_id: Int? = none, status: Status? = none }
+data Filter is http.Query { sailing_id: Int? = none, status: Status? = none, holding: Int? = none }
 
 fn list_bookings(user: User, edit tx: Tx, filter: Filter, paging: Paging) -> Page<Booking> {
   var rows = user.bookings()
   if filter.sailing_id is some(id) { rows = rows.where("sailing_id = {id}") }
   if filter.status is some(status) { rows = rows.where("status = {status}") }
+  if filter.holding is some(id) {
+    holds = access.holds_of(user.bookings())
+    rows = rows.where("id in (select hold.booking_id from {holds} where hold.sailing_id = {id})")
+  }
+
   page = tx.page<Booking>(rows, "id", paging.page())
   Page { items: page.items.map(booking => with_vehicles(edit tx, rows, booking)), next: page.next }
 }
@@ -149,6 +153,10 @@ fn book(agent: Agent, edit tx: Tx, new: NewBooking) -> Created<Booking> {
     fail error.conflict("That sailing has left.", code: "departed")
   }
 
+  if capacity.is_held(edit tx, new.sailing_id) {
+    fail error.conflict("That sailing is held for the waiting list.", code: "held")
+  }
+
   deck_ids = choose_decks(capacity.room_on(edit tx, new.sailing_id, sailing.vessel_id), new)
   id = row.required(tx.execute_one<Int>("""
     insert into {agent.bookings()}
@@ -188,5 +196,9 @@ data NewPriority is Json { priority: Priority }
 fn set_priority(dispatcher: Dispatcher, edit tx: Tx, id: Int, new: NewPriority) -> Booking {
   rows = access.bookings(dispatcher)
   tx.must_change("update {rows} set priority = {new.priority} where id = {id}")
+
+  // The new order may let a party past a hold, and it may be this one.
+  sailing_id = find_booking(edit tx, rows, id).sailing_id
+  rebooking.offer_room(edit tx, sailing_id)
   find_booking(edit tx, rows, id)
 }

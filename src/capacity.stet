@@ -24,3 +24,9 @@ pub fn room_on(edit tx: Tx, sailing_id: Int, vessel_id: Int) -> Room {
 
   Room { passengers, decks }
 }
+
+// Whether the sailing's room is kept for a waiting party, and so isn't on sale.
+pub fn is_held(edit tx: Tx, sailing_id: Int) -> Bool {
+  holds = access.holds_of(access.every_booking())
+  tx.one<Int>("select sailing_id from {holds} where sailing_id = {sailing_id}") is not none
+}

@@ -163,5 +163,26 @@ pub Migrations is db.Schema {
       "index_waiting_list",
       "create index booking_waiting on booking (sailing_id) where status = 'waiting'",
     ),
+
+    // A waiting party may fit on the sailing, but the search for a way to park it gave up.
+    db.step(
+      "create_hold",
+      """
+        create table hold (
+          sailing_id bigint primary key references sailing,
+          booking_id bigint not null references booking);
+        create index hold_by_booking on hold (booking_id)
+        """,
+    ),
+    db_rules.always(
+      "held_for_a_waiting_party",
+      "hold",
+      "exists (select 1 from booking where booking.id = hold.booking_id and status = 'waiting')",
+    ),
+    db_rules.on_insert(
+      "held_room_is_not_sold",
+      "booking",
+      "not exists (select 1 from hold where hold.sailing_id = new.sailing_id)",
+    ),
   ]
 }

@@ -73,3 +73,24 @@ test "the database refuses to leave a party on a canceled sailing, or to move it
     expect is_refused_by(rule, ["update booking set sailing_id = 5"])
   })
 }
+
+test "the database refuses to sell held room, or to hold it for a party that isn't waiting" {
+  with_full_sailing(() => {
+    _ = add_sailing(2, 10)
+    hold: Sql = "insert into hold values (2, 1)"
+    expect is_refused_by("held_for_a_waiting_party", [hold])
+
+    _ = helpers.cancel(1)
+    expect is_refused_by("held_for_a_waiting_party", [
+      hold,
+      "update booking set status = 'withdrawn'",
+    ])
+    expect is_refused_by("held_room_is_not_sold", [
+      hold,
+      """
+        insert into booking (agency_id, first_sailing_id, sailing_id, foot_passengers, passenger_count)
+        values (1, 2, 2, array['Cy'], 1)
+        """,
+    ])
+  })
+}

@@ -135,3 +135,19 @@ pub fn sailing_of(booking_id: Int) -> Int? {
   expect booking.text_at("status") == "booked"
   booking.int_at("sailing_id")
 }
+
+// This party fits on `tight_decks` to the centimeter, but the search gives up on it. Its tallest
+// car has the only odd length, and so has to be on the second deck, while the search tries the
+// first.
+pub fn hard_convoy() -> List<TestVehicle> {
+  [TestVehicle { length_cm: 351, height_cm: 151 }]
+    + List.filled_by(29, i => TestVehicle { length_cm: 356 + 6 * i })
+}
+
+pub const tight_decks: List<TestDeck> = [
+  TestDeck { name: "first", lane_cm: 4870 },
+  TestDeck { name: "second", lane_cm: 4871 },
+  TestDeck { name: "third", lane_cm: 4870 },
+]
+
+pub const roomy_decks: List<TestDeck> = [TestDeck { lane_cm: 20_000 }]

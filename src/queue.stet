@@ -1,4 +1,6 @@
 // Decides which of a route's waiting parties get the room on its sailings.
+part proofs/queue
+
 import ./common { Priority }
 import ./stowage { Parked, Room, Vehicle, lane_used, parks_all, weight_used }
 
@@ -14,8 +16,9 @@ pub data Party {
 
 pub data Sailing { id: Int, departs_at: Moment, room: Room }
 
-// Here and in the claims, a sailing is known by its position in the timetable.
-pub type Outcome = boards(sailing: Size, plan: List<Parked>) | waits
+// Here and in the claims, a sailing is known by its position in the timetable. A party that waits
+// holds each sailing that the search gave up on. It may fit there, so nobody behind it may board.
+pub type Outcome = boards(sailing: Size, plan: List<Parked>) | waits(holds: List<Size>)
 pub data Turn { party: Party, outcome: Outcome }
 
 spec fn outranks(a: Party, b: Party) -> Bool {
@@ -81,23 +84,43 @@ spec fn is_in_doubt(party: Party, turns: [Turn], sailing: Sailing, at: Int) -> B
   }
 }
 
-spec fn may_pass_over(party: Party, ahead: [Turn], sailing: Sailing, at: Int) -> Bool {
-  cannot_board(party, ahead, sailing, at) or is_in_doubt(party, ahead, sailing, at)
+spec fn is_held(turns: [Turn], at: Int) -> Bool {
+  any turn in turns { turn.outcome is :waits(holds) and holds.has(at) }
 }
 
-// A party boards whole, on the earliest sailing that has room after those `ahead` of it.
+// It's held for someone ahead, or there's no arrangement in which the party would fit.
+spec fn is_closed_to(party: Party, ahead: [Turn], sailing: Sailing, at: Int) -> Bool {
+  is_held(ahead, at) or cannot_board(party, ahead, sailing, at)
+}
+
+// A party boards whole, on the earliest sailing that has room after those `ahead` of it. It only
+// passes over one that's in doubt, and then holds that one if no other takes it.
 spec fn is_fair(turn: Turn, ahead: [Turn], timetable: [Sailing]) -> Bool {
   match turn.outcome {
     :boards(sailing, plan) => sailing < timetable.size
+      and not is_held(ahead, sailing)
       and fits(turn.party, plan, ahead, timetable[sailing], sailing)
-      and every at in 0..sailing { may_pass_over(turn.party, ahead, timetable[at], at) }
-    :waits => every at in 0..timetable.size { may_pass_over(turn.party, ahead, timetable[at], at) }
+      and every at in 0..sailing {
+        is_closed_to(turn.party, ahead, timetable[at], at)
+          or is_in_doubt(turn.party, ahead, timetable[at], at)
+      }
+    :waits(holds) => (every at in holds { at < timetable.size })
+      and every at, sailing in timetable {
+        if holds.has(at) {
+          not is_held(ahead, at) and is_in_doubt(turn.party, ahead, sailing, at)
+        } else {
+          is_closed_to(turn.party, ahead, sailing, at)
+        }
+      }
   }
 }
 
-spec fn are_left(left: [Room], turns: [Turn], timetable: [Sailing]) -> Bool {
-  left.size == timetable.size
-    and every at in 0..left.size { is_left(left[at], turns, timetable[at], at) }
+// What's left on each sailing, which is none if it's held.
+spec fn are_left(left: [Room?], turns: [Turn], timetable: [Sailing]) -> Bool {
+  left.size == timetable.size and every at in 0..left.size {
+    (left[at] is none) == is_held(turns, at)
+      and if left[at] is some(room) { is_left(room, turns, timetable[at], at) }
+  }
 }
 
 // `before_search` lets the caller attend to other things, since the searches can add up to minutes.
@@ -131,41 +154,79 @@ pub fn take_turns<E>(
     }
   }
 
+  // If my party is left waiting, nobody after it got on a sailing that it could have had.
+  claim if succeeds {
+    every mine in 0..result.size {
+      every other in mine..result.size {
+        if result[mine].outcome is :waits(_) and result[other].outcome is :boards(at, _) {
+          at < timetable.size
+            and cannot_board(result[mine].party, result[..mine], timetable[at], at)
+        }
+      }
+    }
+  }
+
+  // Nor would it fit in any room that's left on sale.
+  claim if succeeds {
+    every turn in result {
+      every at, sailing in timetable {
+        if turn.outcome is :waits(_) { is_closed_to(turn.party, result, sailing, at) }
+      }
+    }
+  }
+
   in_order = parties.sorted_by(party => (-party.priority, party.id))
-  var left = timetable.map(sailing => sailing.room), turns = List<Turn>()
+  var left = timetable.map(sailing => some(sailing.room)), turns = List<Turn>()
   for done, party in in_order {
     invariant turns.map(turn => turn.party) == in_order[..done]
     invariant are_left(left, turns, timetable)
     invariant every i in 0..turns.size { is_fair(turns[i], turns[..i], timetable) }
 
     outcome = choose_sailing(party, timetable, left, turns, before_search)
-    if outcome is :boards(at, plan) { left[at].board(party.passengers, plan) }
+    match outcome {
+      :boards(at, plan) => if edit left[at] is some(room) { room.board(party.passengers, plan) }
+      :waits(holds) => close(edit left, holds)
+    }
+
+    proof holds_add_up(turns, Turn { party, outcome })
     turns.push(Turn { party, outcome })
   }
 
+  proof fair_turns_leave_nobody_behind(turns, timetable)
   turns
+}
+
+fn close(edit left: [Room?], holds: [Size]) {
+  claim every at in 0..left.size {
+    left[at] == if holds.has(at) { none } else { (old left)[at] }
+  }
+
+  for at in holds { left[at] = none }
 }
 
 fn choose_sailing<E>(
   party: Party,
   timetable: [Sailing],
-  left: [Room],
+  left: [Room?],
   ahead: [Turn],
   before_search: fn() fails E,
 ) -> Outcome {
   proved require are_left(left, ahead, timetable)
   claim if succeeds { is_fair(Turn { party, outcome: result }, ahead, timetable) }
 
+  var in_doubt = List<Size>()
   for at, sailing in timetable {
-    invariant every passed in 0..at { may_pass_over(party, ahead, timetable[passed], passed) }
+    invariant is_fair(Turn { party, outcome: :waits(in_doubt) }, ahead, timetable[..at])
 
     if sailing.departs_at <= party.lost_at { continue }
+    room = left[at] else continue
     before_search()
-    match left[at].offer(party.passengers, party.vehicles) {
+    match room.offer(party.passengers, party.vehicles) {
       :fits(plan) => return :boards(at, plan)
-      :no_room | :undecided => {}
+      :undecided => in_doubt.push(at)
+      :no_room => {}
     }
   }
 
-  :waits
+  :waits(in_doubt)
 }

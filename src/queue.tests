@@ -22,7 +22,8 @@ fn who_boards(parties: [Party]) -> List<Int> {
 fn outcomes(parties: [Party], timetable: [Sailing]) -> List<Text> {
   take_turns(parties, timetable, () => {}).map(turn => match turn.outcome {
     :boards(at, _) => "{turn.party.id} leaves at {timetable[at].id}"
-    :waits => "{turn.party.id} waits"
+    :waits([]) => "{turn.party.id} waits"
+    :waits(holds) => "{turn.party.id} holds {holds.map(at => timetable[at].id)}"
   })
 }
 
@@ -49,4 +50,28 @@ test "each party gets the earliest room that's later than the sailing it lost" {
   expect outcomes(parties, [9, 10, 12, 14].map(hour => sailing_at(hour)))
     == ["5 leaves at 14", "1 leaves at 12", "2 leaves at 14", "3 waits", "4 leaves at 12"]
   expect outcomes([late], []) == ["5 waits"]
+}
+
+// The lengths are even and the lanes odd, which the search gives up on.
+fn hard_party(id: Int, priority: Priority) -> Party {
+  vehicles =
+    List.filled_by(30, i => Vehicle { id: i, lane_cm: 400 + 6 * i, height_cm: 150, weight_kg: 1 })
+  Party { ..party_of(id, priority, 0), vehicles }
+}
+
+fn with_lanes(hour: Int, lanes: [Int]) -> Sailing {
+  decks = lanes.map(lane_cm => DeckRoom { id: 1, height_cm: 200, lane_cm, weight_kg: 9000 })
+  Sailing { ..sailing_at(hour), room: Room { passengers: 10, decks } }
+}
+
+test "a party that may fit holds the sailing against those behind it, unless another takes it" {
+  parties: List<Party> = [party_of(1, 9, 0), hard_party(2, 5), hard_party(3, 5), party_of(4, 0, 1)]
+  tight = with_lanes(12, [4871, 4871, 4869])
+  expect outcomes(parties, [tight]) == ["1 leaves at 12", "2 holds [12]", "3 waits", "4 waits"]
+  expect outcomes(parties, [tight, sailing_at(14)])
+    == ["1 leaves at 12", "2 holds [12]", "3 waits", "4 leaves at 14"]
+  expect outcomes(parties, [tight, with_lanes(14, [15_000])])
+    == ["1 leaves at 12", "2 leaves at 14", "3 holds [12]", "4 waits"]
+  expect outcomes(parties, [tight, with_lanes(14, [30_000])])
+    == ["1 leaves at 12", "2 leaves at 14", "3 leaves at 14", "4 leaves at 12"]
 }

@@ -42,19 +42,25 @@ pub fn after_cancellation(edit tx: Tx, sailing_id: Int) -> Outcome {
   Outcome { rebooked: stranded - waiting, waiting }
 }
 
-// Call this whenever a sailing gains room, in the same transaction. Then no waiting party ever fits
-// on a sailing that it could take, so a new booking can't get ahead of one.
+// Call this whenever a sailing gains room or the waiting list changes, in the same transaction.
+// Then no waiting party ever fits in room that's on sale, so a new booking can't get ahead of one.
 pub fn offer_room(edit tx: Tx, sailing_id: Int) {
   changed = row.required(tx.find<Crossing>(access.sailings(), sailing_id))
   rebook(edit tx, changed, "id = {sailing_id}")
 }
 
-// Offers the waiting list some of the sailings between the same ports as `changed`.
+// Offers the waiting list some of the sailings between the same ports as `changed`. Those that are
+// held are always offered again, since the party that holds one may have gone or been outranked.
 fn rebook(edit tx: Tx, changed: Crossing, is_offered: sql.Fragment<Sailings>) {
   route =
     access.sailings().where("origin = {changed.origin} and destination = {changed.destination}")
+  released = tx.execute_all<Int>("""
+    delete from {access.holds_of(access.every_booking())}
+    where sailing_id in (select sailing.id from {route}) returning sailing_id
+    """)
   crossings = tx.all<Crossing>("""
-    select * from {route} where not is_canceled and departs_at > {Clock.now()} and ({is_offered})
+    select * from {route}
+    where not is_canceled and departs_at > {Clock.now()} and (({is_offered}) or id = any({released}))
     order by departs_at, id
     """)
   last = crossings.last() else return
@@ -122,17 +128,26 @@ fn keep_alive(edit tx: Tx, edit last_heard: MonotonicTime) {
 }
 
 fn save(edit tx: Tx, timetable: [queue.Sailing], turns: [Turn]) {
+  bookings = access.every_booking()
   var parties_by_sailing = Map<Int, List<Int>>(), vehicles_by_deck = Map<Int, List<Int>>()
   for turn in turns {
-    :boards(at, plan) = turn.outcome else continue
-    sailing = timetable[at]
-    parties_by_sailing.get_or_insert(sailing.id, []).push(turn.party.id)
-    for parked in plan {
-      vehicles_by_deck.get_or_insert(sailing.room.decks[parked.deck].id, []).push(parked.vehicle.id)
+    match turn.outcome {
+      :boards(at, plan) => {
+        parties_by_sailing.get_or_insert(timetable[at].id, []).push(turn.party.id)
+        for parked in plan {
+          deck = timetable[at].room.decks[parked.deck]
+          vehicles_by_deck.get_or_insert(deck.id, []).push(parked.vehicle.id)
+        }
+      }
+      :waits(holds) => for at in holds {
+        tx.execute("""
+          insert into {access.holds_of(bookings).under_parent(turn.party.id)} (sailing_id)
+          values ({timetable[at].id})
+          """)
+      }
     }
   }
 
-  bookings = access.every_booking()
   for sailing_id, ids in parties_by_sailing {
     tx.execute(
       "update {bookings} set status = 'booked', sailing_id = {sailing_id} where id = any({ids})"

@@ -1,8 +1,9 @@
 import tasks
-import server/scenarios { move_clock }
+import server/scenarios { TestClient, move_clock }
 import ./helpers {
   TestDeck, TestVehicle, add_agent, add_booking, add_sailing, add_vessel, cancel, car, dispatcher,
-  prioritize, sailing_of, try_booking, with_server,
+  hard_convoy, listed_ids, prioritize, roomy_decks, sailing_of, tight_decks, try_booking,
+  with_server,
 }
 
 with scenarios
@@ -191,5 +192,102 @@ test "two cancellations at once don't give away the same room, or lose anyone" {
 
     places = ids.map(id => sailing_of(id))
     expect places.has(some(sailings[2])) and places.has(none)
+  })
+}
+
+test "a large party that only fits one way goes ahead of a car with a lower priority" {
+  with_server(() => {
+    (ann, lost) = (add_agent("ann"), add_sailing(add_vessel("Large", 100, roomy_decks), 10))
+    decks: List<TestDeck> = [
+      TestDeck { name: "low", max_height_cm: 180, lane_cm: 4756 },
+      TestDeck { name: "middle", max_height_cm: 200, lane_cm: 1337 },
+      TestDeck { name: "high", lane_cm: 3235 },
+    ]
+    next = add_sailing(add_vessel("Small", 100, decks), 12)
+    small = TestVehicle { length_cm: 430, weight_kg: 1400 }
+    van = TestVehicle { length_cm: 590, height_cm: 175, weight_kg: 2600 }
+    single = add_booking(ann, lost, [small])
+    convoy = add_booking(ann, lost, List.filled(12, small) + List.filled(5, van))
+    prioritize(convoy, 1000)
+
+    _ = cancel(lost)
+    expect sailing_of(convoy) == some(next) and sailing_of(single) is none
+  })
+}
+
+// Sailing 1 is about to be canceled, and sailing 2 is a tight fit for booking 1, which is Ann's.
+// Booking 2 is a car of Bo's, with a lower priority.
+fn with_hard_party(scene: fn(TestClient, TestClient)) {
+  with_server(() => {
+    (ann, bo) = (add_agent("ann"), add_agent("bo"))
+    lost = add_sailing(add_vessel("Roomy", 100, roomy_decks), 10)
+    _ = add_sailing(add_vessel("Tight", 100, tight_decks), 12)
+    prioritize(add_booking(ann, lost, hard_convoy()), 5)
+    _ = add_booking(bo, lost, [car])
+    scene(ann, bo)
+  })
+}
+
+fn is_held(sailing_id: Int) -> Bool {
+  dispatcher().get("/sailings/{sailing_id}").json_at("is_held") == "true"
+}
+
+test "nobody with a lower priority, and no new booking, takes room that a party may fit in" {
+  with_hard_party((ann, bo) => {
+    expect try_booking(ann, 2, hard_convoy()).text_at("code") == "no_plan_found" and not is_held(2)
+    expect cancel(1).body == `{"rebooked":0,"waiting":2}`
+    expect is_held(2) and try_booking(bo, 2, [], on_foot: 1).text_at("code") == "held"
+    expect [dispatcher(), ann, bo].map(client => listed_ids(client.get("/bookings?holding=2")))
+      == [[1], [1], []]
+
+    // Other sailings are still open.
+    small = add_sailing(add_vessel_for(1), 14)
+    expect sailing_of(2) == some(small) and is_held(2) and not is_held(small)
+    expect listed_ids(ann.get("/bookings?holding={small}")).is_empty()
+  })
+}
+
+type Release = withdrawn | rebooked | demoted | outranked
+
+test "a held sailing goes to the next in line once its party leaves or is outranked" {
+  release = each(Release.all)
+  with_hard_party((ann, bo) => {
+    _ = cancel(1)
+    match release {
+      :withdrawn => expect ann.post("/bookings/1/withdraw", "").status() == 200
+      :rebooked => expect some(add_sailing(1, 14)) == sailing_of(1)
+      :demoted => {
+        prioritize(2, 4)
+        expect sailing_of(2) is none
+        prioritize(1, 3)
+      }
+      :outranked =>
+        expect dispatcher().put("/bookings/2/priority", `{"priority":6}`).int_at("sailing_id") == 2
+    }
+
+    expect sailing_of(2) == some(2) and not is_held(2)
+    expect try_booking(bo, 2, [car]).status() == 201
+  })
+}
+
+test "a party can still be withdrawn once the sailing that it holds has left or is canceled" {
+  has_left = each(true, false)
+  with_hard_party((ann, _) => {
+    _ = cancel(1)
+    if has_left { move_clock(3h) } else { expect cancel(2).status() == 200 }
+    expect ann.post("/bookings/1/withdraw", "").status() == 200
+    expect not is_held(2) and sailing_of(2) is none
+  })
+}
+
+test "a booking that races a hold either comes first or is refused" {
+  with_hard_party((_, bo) => {
+    (booked, canceled) =
+      simulate(only: [], () => tasks.all(() => try_booking(bo, 2, [car]), () => cancel(1)))
+    if booked.status() == 201 {
+      expect canceled.int_at("rebooked") == 1 and not is_held(2)
+    } else {
+      expect booked.text_at("code") == "held" and canceled.int_at("rebooked") == 0 and is_held(2)
+    }
   })
 }

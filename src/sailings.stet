@@ -34,16 +34,23 @@ pub data Sailing {
   departs_at: Moment,
   is_canceled: Bool,
   room: Room? = none,  // A canceled sailing has none.
+  is_held: Bool = false,
 }
 
 pub Sailing is Json
-pub Sailing is Row { skip room }
+
+pub Sailing is Row {
+  skip room
+  skip is_held
+}
+
 pub Sailing is row_ids.Searchable
 
 fn with_room(edit tx: Tx, take sailing: Sailing) -> Sailing {
   if sailing.is_canceled { return sailing }
   room = capacity.room_on(edit tx, sailing.id.value, sailing.vessel_id)
-  Sailing { ..sailing, room }
+  is_held = capacity.is_held(edit tx, sailing.id.value)
+  Sailing { ..sailing, room, is_held }
 }
 
 data Search is http.Query {
