@@ -22,13 +22,20 @@ with running() as server:
     party = {"sailing_id": lost, "vehicles": [{**car(), "length_cm": length} for length in lengths]}
     status, refusal = server.call("POST", "/bookings", {**party, "sailing_id": later[0]}, agent)
     assert (status, refusal["code"]) == (409, "no_plan_found")
+    walker = server.ok("POST", "/bookings", {"sailing_id": later[0], "foot_passengers": ["A"]}, agent)
     timed("800 bookings", lambda: [server.ok("POST", "/bookings", party, agent) for _ in range(800)])
 
     outcome = timed("the cancellation", lambda: server.ok("POST", f"/sailings/{lost}/cancel"))
     assert outcome == {"rebooked": 0, "waiting": 800}
 
-    walker = server.ok("POST", "/bookings", {"sailing_id": later[0], "foot_passengers": ["A"]}, agent)
+    assert all(sailing["is_held"] for sailing in server.every_item("/sailings")[1:])
     timed("a withdrawal", lambda: server.ok("POST", f"/bookings/{walker['id']}/withdraw"))
     timed("a sailing that takes none of them", lambda: server.add_sailing(small, 1))
-    timed("a sailing that takes them all", lambda: server.add_sailing(large, 1))
+    relief = timed("a sailing that takes them all", lambda: server.add_sailing(large, 1))
     assert server.every_item("/stranded") == []
+    assert not any(sailing["is_held"] for sailing in server.every_item("/sailings"))
+
+    # Nothing is held for a party that a later sailing takes, so each is tried on all 60 first.
+    server.add_sailing(large, 100)
+    outcome = timed("the costliest cancellation", lambda: server.ok("POST", f"/sailings/{relief}/cancel"))
+    assert outcome == {"rebooked": 800, "waiting": 0}

@@ -21,6 +21,10 @@ pub data Sailing { id: Int, departs_at: Moment, room: Room }
 pub type Outcome = boards(sailing: Size, plan: List<Parked>) | waits(holds: List<Size>)
 pub data Turn { party: Party, outcome: Outcome }
 
+// A try takes up to a microsecond. Without this, hundreds of hard parties could use up the time
+// that a cancellation has.
+const shared_tries = 2_000_000
+
 spec fn outranks(a: Party, b: Party) -> Bool {
   a.priority > b.priority or (a.priority == b.priority and a.id < b.id)
 }
@@ -123,7 +127,8 @@ spec fn are_left(left: [Room?], turns: [Turn], timetable: [Sailing]) -> Bool {
   }
 }
 
-// `before_search` lets the caller attend to other things, since the searches can add up to minutes.
+// `before_search` lets the caller attend to other things, since the searches can take seconds in
+// all.
 pub fn take_turns<E>(
   parties: [Party],
   timetable: [Sailing],
@@ -177,12 +182,13 @@ pub fn take_turns<E>(
 
   in_order = parties.sorted_by(party => (-party.priority, party.id))
   var left = timetable.map(sailing => some(sailing.room)), turns = List<Turn>()
+  var budget: Size = shared_tries
   for done, party in in_order {
     invariant turns.map(turn => turn.party) == in_order[..done]
     invariant are_left(left, turns, timetable)
     invariant every i in 0..turns.size { is_fair(turns[i], turns[..i], timetable) }
 
-    outcome = choose_sailing(party, timetable, left, turns, before_search)
+    outcome = choose_sailing(party, timetable, left, turns, edit budget, before_search)
     match outcome {
       :boards(at, plan) => if edit left[at] is some(room) { room.board(party.passengers, plan) }
       :waits(holds) => close(edit left, holds)
@@ -209,6 +215,7 @@ fn choose_sailing<E>(
   timetable: [Sailing],
   left: [Room?],
   ahead: [Turn],
+  edit budget: Size,
   before_search: fn() fails E,
 ) -> Outcome {
   proved require are_left(left, ahead, timetable)
@@ -221,7 +228,7 @@ fn choose_sailing<E>(
     if sailing.departs_at <= party.lost_at { continue }
     room = left[at] else continue
     before_search()
-    match room.offer(party.passengers, party.vehicles) {
+    match room.offer_on_budget(party.passengers, party.vehicles, edit budget) {
       :fits(plan) => return :boards(at, plan)
       :undecided => in_doubt.push(at)
       :no_room => {}

@@ -29,6 +29,7 @@ pub type Answer = fits(List<Parked>) | no_room | undecided
 
 // Sharing vehicles out among decks is bin packing, which can take exponential time.
 const max_tries = 20_000
+const min_tries = 200
 
 pub spec fn lane_used(plan: [Parked], deck: Int) -> Int {
   plan.sum(parked => if parked.deck == deck { parked.vehicle.lane_cm } else { 0 })
@@ -258,14 +259,30 @@ pub fn in_parking_order(vehicles: [Vehicle]) -> List<Vehicle> {
   )
 }
 
+spec fn is_right(answer: Answer, room: Room, passengers: Int, vehicles: [Vehicle]) -> Bool {
+  match answer {
+    :fits(plan) => passengers <= room.passengers and is_safe(plan, vehicles, room.decks)
+    :no_room => passengers > room.passengers or cannot_park(vehicles, room.decks)
+    :undecided => passengers <= room.passengers and is_hard(vehicles, room.decks)
+  }
+}
+
 // Earlier decks are preferred, so list the lowest first, to keep the high ones for tall vehicles.
 pub fn Room.offer(self, passengers: Size, vehicles: [Vehicle]) -> Answer {
-  claim if result is :fits(plan) {
-    passengers <= @passengers and is_safe(plan, vehicles, @decks)
-  }
+  claim is_right(result, self, passengers, vehicles)
 
-  claim if result is :no_room { passengers > @passengers or cannot_park(vehicles, @decks) }
-  claim if result is :undecided { passengers <= @passengers and is_hard(vehicles, @decks) }
+  var budget: Size = max_tries
+  @offer_on_budget(passengers, vehicles, edit budget)
+}
+
+// For many searches that share a budget of tries. Once that's spent, large parties get few.
+pub fn Room.offer_on_budget(
+  self,
+  passengers: Size,
+  vehicles: [Vehicle],
+  edit budget: Size,
+) -> Answer {
+  claim is_right(result, self, passengers, vehicles)
 
   if passengers > @passengers { return :no_room }
 
@@ -275,8 +292,11 @@ pub fn Room.offer(self, passengers: Size, vehicles: [Vehicle]) -> Answer {
     small_parties_have_enough_tries(vehicles.size, @decks.size)
   }
 
-  var tries_left: Size = max_tries, dead_ends = Set<DeadEnd>()
-  search(vehicles, vehicles.size, @decks, edit dead_ends, edit tries_left)
+  tries: Size = if vehicles.size <= 6 { max_tries } else { budget.clamp(min_tries, max_tries) }
+  var tries_left = tries, dead_ends = Set<DeadEnd>()
+  answer = search(vehicles, vehicles.size, @decks, edit dead_ends, edit tries_left)
+  budget -= min(tries - tries_left, budget)
+  answer
 }
 
 // Takes the room for a party that fits. `plan` is from `offer`.

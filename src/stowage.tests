@@ -87,6 +87,15 @@ test "a large party is parked if there's just room" {
     is not none
 }
 
+test "searches share a budget, and an easy party is still parked once it's spent" {
+  vehicles = List.filled_by(30, i => Vehicle { ..car, lane_cm: 400 + 6 * i })
+  tight = Room { passengers: 0, decks: [4871, 4871, 4869].map(lane => deck_with(200, lane)) }
+  var budget: Size = 30_000
+  expect tight.offer_on_budget(0, vehicles, edit budget) == :undecided and budget == 10_000
+  expect tight.offer_on_budget(0, vehicles, edit budget) == :undecided and budget == 0
+  expect tight.offer_on_budget(0, vehicles[..25], edit budget) is :fits(_) and budget == 0
+}
+
 test "the largest party is parked on the most decks, if each vehicle has a place" {
   vehicles = List.filled_by(50, i => Vehicle { ..car, lane_cm: 451 + i, weight_kg: 1500 - i })
   decks = List.filled_by(20, i => deck_with(150, if i < 10 { 1000 } else { 1500 }, 4500))
