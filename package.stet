@@ -9,3 +9,6 @@ limits src/main.stet
   only src/access may use server/tables
   only src/capacity, src/rebooking may use src/access.every_booking
   nobody may use db.unchecked
+
+  // So no route can free room, or reorder the waiting list, and forget to offer that list the room.
+  only src/rebooking may use src/access.sailings_to_change, src/access.View.bookings_to_change

@@ -196,16 +196,28 @@ fn bookings_of(agency_id: Int) -> BookingRows {
   Bookings.rows().restrict_to("agency_id = {agency_id}")
 }
 
-pub fn Agent.bookings(self) -> BookingRows { bookings_of(@agency_id) }
+pub fn Agent.bookings_to_add(self) -> BookingRows { bookings_of(@agency_id) }
 
-pub fn User.bookings(self) -> BookingRows {
+fn User.bookings(self) -> BookingRows {
   match @standing {
     :agent(agency_id) => bookings_of(agency_id)
     :dispatcher => Bookings.rows()
   }
 }
 
-pub fn bookings(_: Dispatcher) -> BookingRows { Bookings.rows() }
+// A caller's bookings and what goes with them.
+pub type View { rows: BookingRows }
+
+pub fn Agent.view(self) -> View { View { rows: bookings_of(@agency_id) } }
+pub fn User.view(self) -> View { View { rows: @bookings() } }
+pub fn full_view(_: Dispatcher) -> View { View { rows: Bookings.rows() } }
+
+pub fn View.bookings(self) -> sql.Rows<Bookings> { @rows.read_only() }
+pub fn View.vehicles(self) -> sql.Rows<Vehicles> { vehicles_in(@rows).read_only() }
+pub fn View.holds(self) -> sql.Rows<Holds> { holds_of(@rows).read_only() }
+
+// Routes change a booking through `rebooking.change_booking`, which alone may call this.
+pub fn View.bookings_to_change(self) -> BookingRows { copy @rows }
 
 // With no caller, for work that crosses agencies. package.stet says which modules may call this.
 pub fn every_booking() -> BookingRows { Bookings.rows() }

@@ -7,7 +7,7 @@ import server/http { Created }
 import server/row
 import server/row_ids { Id }
 import server/verbs { Verbs }
-import ./access { Agent, BookingRows, Bookings, Dispatcher, User, Vehicles }
+import ./access { Agent, Bookings, Dispatcher, User, Vehicles, View }
 import ./capacity
 import ./common { Centimeters, Kilograms, Name, Paging, Priority }
 import ./rebooking
@@ -57,35 +57,35 @@ data Booking is Json {
 Booking is Row { skip vehicles }
 Booking is row_ids.Searchable
 
-fn with_vehicles(edit tx: Tx, rows: BookingRows, take booking: Booking) -> Booking {
-  vehicles = tx.all<Vehicle>(
-    "select * from {access.vehicles_in(rows)} where booking_id = {booking.id} order by id"
-  )
+fn with_vehicles(edit tx: Tx, view: View, take booking: Booking) -> Booking {
+  vehicles =
+    tx.all<Vehicle>("select * from {view.vehicles()} where booking_id = {booking.id} order by id")
   Booking { ..booking, vehicles }
 }
 
 // Another agency's booking gets 404, as if it didn't exist.
-fn find_booking(edit tx: Tx, rows: BookingRows, id: Int) -> Booking {
-  with_vehicles(edit tx, rows, error.found(tx.find<Booking>(rows, id)))
+fn find_booking(edit tx: Tx, view: View, id: Int) -> Booking {
+  with_vehicles(edit tx, view, error.found(tx.find<Booking>(view.bookings(), id)))
 }
 
 fn show_booking(user: User, edit tx: Tx, id: Int) -> Booking {
-  find_booking(edit tx, user.bookings(), id)
+  find_booking(edit tx, user.view(), id)
 }
 
 data Filter is http.Query { sailing_id: Int? = none, status: Status? = none, holding: Int? = none }
 
 fn list_bookings(user: User, edit tx: Tx, filter: Filter, paging: Paging) -> Page<Booking> {
-  var rows = user.bookings()
+  view = user.view()
+  var rows = view.bookings()
   if filter.sailing_id is some(id) { rows = rows.where("sailing_id = {id}") }
   if filter.status is some(status) { rows = rows.where("status = {status}") }
   if filter.holding is some(id) {
-    holds = access.holds_of(user.bookings())
-    rows = rows.where("id in (select hold.booking_id from {holds} where hold.sailing_id = {id})")
+    rows =
+      rows.where("id in (select hold.booking_id from {view.holds()} where hold.sailing_id = {id})")
   }
 
   page = tx.page<Booking>(rows, "id", paging.page())
-  Page { items: page.items.map(booking => with_vehicles(edit tx, rows, booking)), next: page.next }
+  Page { items: page.items.map(booking => with_vehicles(edit tx, view, booking)), next: page.next }
 }
 
 // ## Booking
@@ -159,7 +159,7 @@ fn book(agent: Agent, edit tx: Tx, new: NewBooking) -> Created<Booking> {
 
   deck_ids = choose_decks(capacity.room_on(edit tx, new.sailing_id, sailing.vessel_id), new)
   id = row.required(tx.execute_one<Int>("""
-    insert into {agent.bookings()}
+    insert into {agent.bookings_to_add()}
       (agency_id, first_sailing_id, sailing_id, foot_passengers, passenger_count)
     values ({agent.agency_id}, {sailing.id}, {sailing.id}, {new.foot_passengers}::text[],
       {new.passenger_count()})
@@ -168,37 +168,35 @@ fn book(agent: Agent, edit tx: Tx, new: NewBooking) -> Created<Booking> {
 
   for at, vehicle in new.vehicles {
     tx.execute("""
-      insert into {access.vehicles_in(agent.bookings()).under_parent(id)}
+      insert into {access.vehicles_in(agent.bookings_to_add()).under_parent(id)}
         (length_cm, height_cm, weight_kg, lane_cm, passengers, deck_id)
       values ({vehicle.length_cm}, {vehicle.height_cm}, {vehicle.weight_kg},
         {vehicle.length_cm + gap_cm}, {vehicle.passengers}::text[], {deck_ids[at]})
       """)
   }
 
-  Created(find_booking(edit tx, agent.bookings(), id))
+  Created(find_booking(edit tx, agent.view(), id))
 }
 
 // ## Changing a booking
 
 // The booking is kept as a record. Withdrawing it again changes nothing.
 fn withdraw(user: User, edit tx: Tx, id: Int) -> Booking {
-  rows = user.bookings()
-  tx.must_change("update {rows} set status = 'withdrawn' where id = {id}")
-  tx.execute("update {access.vehicles_in(rows)} set deck_id = null where booking_id = {id}")
+  rebooking.change_booking(edit tx, user.view(), id, (same, booking) => {
+    same.must_change("update {booking} set status = 'withdrawn' where id = {id}")
+    same.execute("update {access.vehicles_in(booking)} set deck_id = null where booking_id = {id}")
+  })
 
-  booking = find_booking(edit tx, rows, id)
-  rebooking.offer_room(edit tx, booking.sailing_id)
-  booking
+  find_booking(edit tx, user.view(), id)
 }
 
 data NewPriority is Json { priority: Priority }
 
 fn set_priority(dispatcher: Dispatcher, edit tx: Tx, id: Int, new: NewPriority) -> Booking {
-  rows = access.bookings(dispatcher)
-  tx.must_change("update {rows} set priority = {new.priority} where id = {id}")
+  view = access.full_view(dispatcher)
+  rebooking.change_booking(edit tx, view, id, (same, booking) => {
+    same.must_change("update {booking} set priority = {new.priority} where id = {id}")
+  })
 
-  // The new order may let a party past a hold, and it may be this one.
-  sailing_id = find_booking(edit tx, rows, id).sailing_id
-  rebooking.offer_room(edit tx, sailing_id)
-  find_booking(edit tx, rows, id)
+  find_booking(edit tx, view, id)
 }

@@ -16,6 +16,9 @@ import ./sailings
 import ./stranded
 import ./vessels
 
+// A new booking is the one change that isn't followed by rebooking, since it frees no room.
+claim never uses access.Agent.bookings_to_add except [bookings.book]
+
 fn add_routes(edit router: http.Router<Text>) {
   accounts.add_routes(edit router)
   vessels.add_routes(edit router)

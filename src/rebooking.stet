@@ -1,11 +1,13 @@
-// Moves parties from the waiting list onto sailings. It works across agencies, in the transaction
-// of the request that calls it, and returns nothing but counts.
+// Makes each change that can free room or strand a party, and moves parties from the waiting list
+// onto sailings. It works across agencies, in the transaction of the request that calls it, and
+// returns nothing about their bookings but counts for a dispatcher.
+import error
 import json { Json }
 import sql { Row }
 import server/db { Tx }
 import server/http
 import server/row
-import ./access { Sailings }
+import ./access { BookingRows, Dispatcher, Sailings, View }
 import ./capacity
 import ./common { Priority }
 import ./queue { Party, Turn }
@@ -28,8 +30,47 @@ data Crossing is Row {
 pub data Outcome { rebooked: Int, waiting: Int }
 pub Outcome is Json
 
-// Rebooks the parties of a sailing that has just been canceled.
-pub fn after_cancellation(edit tx: Tx, sailing_id: Int) -> Outcome {
+// ## Changes that the waiting list has to hear of
+// Each ends by offering it the room, in the same transaction. So no waiting party ever fits in room
+// that's on sale, and a new booking can't get ahead of one.
+
+// Returns the new sailing's id, or none if the vessel already sails at that time.
+pub fn schedule_sailing(
+  edit tx: Tx,
+  dispatcher: Dispatcher,
+  vessel_id: Int,
+  origin: Str,
+  destination: Str,
+  departs_at: Moment,
+) -> Int? {
+  claim if succeeds and result is some(id) { offer_room(sailing_id: id) returned _ }
+
+  id = try tx.execute_one<Int>("""
+    insert into {access.sailings_to_change(dispatcher)} (vessel_id, origin, destination, departs_at)
+    values ({vessel_id}, {origin}, {destination}, {departs_at})
+    on conflict do nothing returning id
+    """)
+  offer_room(edit tx, id)
+  id
+}
+
+// `change` is given that one booking. This fails with 404 if it isn't in the view.
+pub fn change_booking(edit tx: Tx, view: View, id: Int, change: fn(edit Tx, BookingRows)) {
+  claim if succeeds { offer_room returned _ }
+
+  sailing_id = error.found(tx.one<Int>("select sailing_id from {view.bookings()} where id = {id}"))
+  change(edit tx, view.bookings_to_change().where("id = {id}"))
+  offer_room(edit tx, sailing_id)
+}
+
+// Cancels a sailing that's running, and rebooks its parties.
+pub fn cancel_sailing(edit tx: Tx, dispatcher: Dispatcher, sailing_id: Int) -> Outcome {
+  claim if succeeds { rebook returned _ }
+
+  tx.must_change(
+    "update {access.sailings_to_change(dispatcher)} set is_canceled = true where id = {sailing_id}"
+  )
+
   on_sailing = access.every_booking().where("sailing_id = {sailing_id}")
   stranded =
     tx.execute_and_count("update {on_sailing} set status = 'waiting' where status = 'booked'")
@@ -42,9 +83,11 @@ pub fn after_cancellation(edit tx: Tx, sailing_id: Int) -> Outcome {
   Outcome { rebooked: stranded - waiting, waiting }
 }
 
-// Call this whenever a sailing gains room or the waiting list changes, in the same transaction.
-// Then no waiting party ever fits in room that's on sale, so a new booking can't get ahead of one.
-pub fn offer_room(edit tx: Tx, sailing_id: Int) {
+// ## Offering room
+
+fn offer_room(edit tx: Tx, sailing_id: Int) {
+  claim if succeeds { rebook returned _ }
+
   changed = row.required(tx.find<Crossing>(access.sailings(), sailing_id))
   rebook(edit tx, changed, "id = {sailing_id}")
 }
@@ -106,6 +149,11 @@ fn take_turns(
   waiting: [Party],
   crossings: [Crossing],
 ) -> (List<queue.Sailing>, List<Turn>) {
+  // It stops early only if nobody is left waiting.
+  claim if succeeds {
+    result.0.size == crossings.size or every turn in result.1 { turn.outcome is :boards(_, _) }
+  }
+
   var timetable = List<queue.Sailing>(), last_heard = Clock.monotonic()
   loop {
     for crossing in crossings[timetable.size..].first_items(3 * timetable.size + 1) {

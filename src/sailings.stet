@@ -4,6 +4,7 @@ import json { Json }
 import sql { Row }
 import server/db { Page, Tx }
 import server/http { Created, SignedIn }
+import server/row
 import server/row_ids { Id }
 import server/verbs { Verbs }
 import ./access { Dispatcher, Sailings }
@@ -92,15 +93,15 @@ fn schedule_sailing(dispatcher: Dispatcher, edit tx: Tx, new: NewSailing) -> Cre
     fail error.not_found("There's no such vessel.")
   }
 
-  sailing = tx.execute_one<Sailing>("""
-    insert into {access.sailings_to_change(dispatcher)} (vessel_id, origin, destination, departs_at)
-    values ({new.vessel_id}, {new.origin}, {new.destination}, {new.departs_at})
-    on conflict do nothing returning *
-    """)
-    else fail error.conflict("That vessel already sails at that time.", code: "vessel_busy")
-
-  rebooking.offer_room(edit tx, sailing.id.value)
-  Created(with_room(edit tx, sailing))
+  id = rebooking.schedule_sailing(
+    edit tx,
+    dispatcher,
+    new.vessel_id,
+    new.origin,
+    new.destination,
+    new.departs_at,
+  ) else fail error.conflict("That vessel already sails at that time.", code: "vessel_busy")
+  Created(with_room(edit tx, row.required(tx.find<Sailing>(access.sailings(), id))))
 }
 
 // The sailing is canceled and its parties are rebooked together, or not at all.
@@ -110,8 +111,5 @@ fn cancel_sailing(dispatcher: Dispatcher, edit tx: Tx, id: Int) -> rebooking.Out
     fail error.conflict("That sailing is canceled.", code: "canceled")
   }
 
-  tx.must_change(
-    "update {access.sailings_to_change(dispatcher)} set is_canceled = true where id = {id}"
-  )
-  rebooking.after_cancellation(edit tx, id)
+  rebooking.cancel_sailing(edit tx, dispatcher, id)
 }

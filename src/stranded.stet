@@ -25,7 +25,8 @@ data Stranded is Json, Row {
 data Filter is http.Query { agency_id: Int? = none, sailing_id: Int? = none }
 
 fn list_stranded(dispatcher: Dispatcher, filter: Filter, paging: Paging) -> Page<Stranded> {
-  var waiting = access.bookings(dispatcher).where("status = 'waiting'")
+  view = access.full_view(dispatcher)
+  var waiting = view.bookings().where("status = 'waiting'")
   if filter.agency_id is some(id) { waiting = waiting.where("agency_id = {id}") }
   if filter.sailing_id is some(id) { waiting = waiting.where("sailing_id = {id}") }
 
@@ -39,7 +40,7 @@ fn list_stranded(dispatcher: Dispatcher, filter: Filter, paging: Paging) -> Page
       join {access.agencies(dispatcher)} on agency.id = booking.agency_id
       join {access.sailings()} on sailing.id = booking.sailing_id
       cross join lateral (
-        select count(*) as vehicles from {access.vehicles_in(access.bookings(dispatcher))}
+        select count(*) as vehicles from {view.vehicles()}
         where vehicle.booking_id = booking.id) party
     group by agency.id, agency.name,
       sailing.id, sailing.origin, sailing.destination, sailing.departs_at
