@@ -28,6 +28,12 @@ pub Agent is verbs.Caller<Text> {
   checks = ["agent"]
 
   fn admit(take by: SignedIn<Text>, _given: (), edit tx: Tx) -> Agent {
+    claim if succeeds {
+      any standing_of(_, caller) returned :agent(own) {
+        caller.id == by.id and own == result.agency_id
+      }
+    }
+
     :agent(agency_id) = standing_of(edit tx, by) else fail error.forbidden("Only agents do that.")
     Agent { agency_id }
   }
@@ -40,6 +46,10 @@ pub User is verbs.Caller<Text> {
   checks = ["account"]
 
   fn admit(take by: SignedIn<Text>, _given: (), edit tx: Tx) -> User {
+    claim if succeeds {
+      any standing_of(_, caller) returned found { caller.id == by.id and found == result.standing }
+    }
+
     User { standing: standing_of(edit tx, by) }
   }
 }
@@ -48,6 +58,13 @@ type Standing = agent(agency_id: Int) | dispatcher
 data RoleAndAgency is Row { role: Role, agency_id: Int? }
 
 fn standing_of(edit tx: Tx, caller: SignedIn<Text>) -> Standing {
+  claim before own_account(asked) { asked.id == caller.id }
+  claim if succeeds {
+    any Tx.one<RoleAndAgency>(_, _) returned some(account) {
+      if result is :agent(own) { account.agency_id == own } else { account.role == :dispatcher }
+    }
+  }
+
   account = row.required(tx.one<RoleAndAgency>("select * from {own_account(caller)}"))
   match account.role {
     :agent => :agent(account.agency_id else panic("a constraint gives every agent an agency"))
@@ -196,28 +213,42 @@ fn bookings_of(agency_id: Int) -> BookingRows {
   Bookings.rows().restrict_to("agency_id = {agency_id}")
 }
 
-pub fn Agent.bookings_to_add(self) -> BookingRows { bookings_of(@agency_id) }
+// A caller's bookings and what goes with them.
+pub type View { standing: Standing }
 
-fn User.bookings(self) -> BookingRows {
+pub fn Agent.view(self) -> View {
+  claim result.standing == :agent(@agency_id)
+
+  View { standing: :agent(@agency_id) }
+}
+
+pub fn User.view(self) -> View {
+  claim result.standing == @standing
+
+  View { standing: @standing }
+}
+
+pub fn full_view(_: Dispatcher) -> View { View { standing: :dispatcher } }
+
+fn View.rows(self) -> BookingRows {
+  claim if @standing is :agent(own) {
+    any bookings_of(agency_id) returned rows { agency_id == own and identical(result, rows) }
+  }
+
   match @standing {
     :agent(agency_id) => bookings_of(agency_id)
     :dispatcher => Bookings.rows()
   }
 }
 
-// A caller's bookings and what goes with them.
-pub type View { rows: BookingRows }
-
-pub fn Agent.view(self) -> View { View { rows: bookings_of(@agency_id) } }
-pub fn User.view(self) -> View { View { rows: @bookings() } }
-pub fn full_view(_: Dispatcher) -> View { View { rows: Bookings.rows() } }
-
-pub fn View.bookings(self) -> sql.Rows<Bookings> { @rows.read_only() }
-pub fn View.vehicles(self) -> sql.Rows<Vehicles> { vehicles_in(@rows).read_only() }
-pub fn View.holds(self) -> sql.Rows<Holds> { holds_of(@rows).read_only() }
+pub fn View.bookings(self) -> sql.Rows<Bookings> { @rows().read_only() }
+pub fn View.vehicles(self) -> sql.Rows<Vehicles> { vehicles_in(@rows()).read_only() }
+pub fn View.holds(self) -> sql.Rows<Holds> { holds_of(@rows()).read_only() }
 
 // Routes change a booking through `rebooking.change_booking`, which alone may call this.
-pub fn View.bookings_to_change(self) -> BookingRows { copy @rows }
+pub fn View.bookings_to_change(self) -> BookingRows { @rows() }
+
+pub fn Agent.bookings_to_add(self) -> BookingRows { @view().rows() }
 
 // With no caller, for work that crosses agencies. package.stet says which modules may call this.
 pub fn every_booking() -> BookingRows { Bookings.rows() }

@@ -1,11 +1,13 @@
 // These find each route by themselves, including any that's added later.
 import server/access_test { Customer }
+import server/db
 import server/request_search
-import server/scenarios
+import server/scenarios { Reply, TestClient, anonymous }
 import server/test_db
+import server/two_worlds
 import ./helpers {
   TestDeck, TestVehicle, add_agency, add_agent_at, add_booking, add_sailing, add_vessel, cancel,
-  dispatcher, prioritize, with_server,
+  add_agent, car, dispatcher, try_booking, prioritize, with_server,
 }
 
 with scenarios
@@ -53,4 +55,89 @@ test "each route keeps agencies apart" {
 test "no request breaks a rule of the database, or gets a 500" (seed: request_search.Seed) {
   set_time_limit(5m)
   request_search.run(with_server, seed, set_up_agency)
+}
+
+// Each of these plays a scene twice, with a difference in Ann's bookings, and then has Bo try every
+// route in both. The room that's left is no secret, and nor is how many ids have been used up.
+
+const bos_searches: List<Text> = [
+  "/bookings?limit=1", "/bookings?status=waiting", "/bookings?sailing_id=1", "/bookings?holding=2",
+]
+
+fn with_priority(priority: Int, take booking: Reply) -> Reply {
+  prioritize(booking.int_at("id"), priority)
+  booking
+}
+
+test "an agent can't tell who travels with another agency, in what, or at what priority" {
+  set_time_limit(5m)
+  is_stranded = each(false, true)
+  two_worlds.run(with_server, worlds => {
+    (ann, bo) = (add_agent("ann"), add_agent("bo"))
+    vessel = add_vessel("Puffin", 100, [TestDeck { lane_cm: 1000 }])
+    (first, second) = (add_sailing(vessel, 10), add_sailing(vessel, 12))
+    _ = add_booking(bo, second, [car])
+
+    // The two parties take up the same room.
+    van = TestVehicle { length_cm: 600, height_cm: 260, weight_kg: 2500, passengers: ["Ada"] }
+    bike = TestVehicle { length_cm: 300, height_cm: 120, weight_kg: 500, passengers: [] }
+    _ = worlds.secretly_either(
+      owner: ann,
+      outsiders: [bo, anonymous()],
+      () => with_priority(0, try_booking(ann, first, [car, car])),
+      () => with_priority(9, try_booking(ann, first, [van, bike], on_foot: 1)),
+    )
+
+    // When Bo then withdraws, it's his request that rebooks Ann's party.
+    if is_stranded { _ = cancel(first) }
+    worlds.also_get(bos_searches)
+  })
+}
+
+test "an agent can't tell which agency has a booking, or holds a sailing" {
+  set_time_limit(5m)
+  two_worlds.run(with_server, worlds => {
+    (ann, bo, cy) = (add_agent("ann"), add_agent("bo"), add_agent("cy"))
+    lost = add_sailing(add_vessel("Puffin"), 10)
+    held = add_sailing(add_vessel("Tern", 100, [TestDeck { lane_cm: 500 }]), 12)
+    _ = worlds.secretly_either(
+      owner: ann,
+      outsiders: [bo, anonymous()],
+      () => try_booking(ann, lost, [car, car]),
+      () => try_booking(cy, lost, [car, car]),
+    )
+
+    _ = add_booking(bo, lost, [car, car])
+    _ = cancel(lost)
+
+    // A party that's hard enough to hold a sailing has too many ids to try in every route.
+    with db.Pool = db.new_pool(), db.Db = test_db.of_scene() {
+      expect db.execute(db.unchecked("insert into hold values (2, 1)")) == 1
+    }
+
+    expect try_booking(bo, held, [car]).text_at("code") == "held"
+    worlds.also_get(bos_searches)
+  })
+}
+
+test "an agent can't tell that another agency has a party waiting, except by a gap in the ids" {
+  set_time_limit(5m)
+  two_worlds.run(
+    with_server,
+    worlds => {
+      (ann, bo) = (add_agent("ann"), add_agent("bo"))
+      lost = add_sailing(add_vessel("Puffin"), 10)
+      next = add_sailing(add_vessel("Tern", 100, [TestDeck { lane_cm: 500 }]), 12)
+      for sailing in [lost, next] { _ = add_booking(bo, sailing, [car]) }
+      _ = worlds.secretly(
+        owner: ann,
+        outsiders: [bo, anonymous()],
+        () => with_priority(9, try_booking(ann, lost, [car, car])),
+      )
+
+      _ = cancel(lost)
+      worlds.also_get(bos_searches)
+    },
+    except: ["POST /bookings"],
+  )
 }

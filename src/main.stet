@@ -11,10 +11,21 @@ import server/http
 import ./access { Role }
 import ./accounts
 import ./bookings
+import ./capacity
 import ./database
+import ./rebooking
 import ./sailings
 import ./stranded
 import ./vessels
+
+// A statement reaches bookings through its caller's view, except in these functions. They
+// return only a sailing's room and whether it's held, nothing at all, or counts for a dispatcher.
+claim never uses access.every_booking except [
+  capacity.room_on,
+  capacity.is_held,
+  rebooking.rebook,
+  rebooking.cancel_sailing,
+]
 
 // A new booking is the one change that isn't followed by rebooking, since it frees no room.
 claim never uses access.Agent.bookings_to_add except [bookings.book]
