@@ -1,23 +1,27 @@
 // Runs a day of random requests on the server and on a slow, plain model of the spec. After every
 // change, the model takes each waiting party in turn, and tries it on the whole timetable.
+import json { Json }
 import random
-import server/scenarios { TestClient }
+import server/scenarios { TestClient, move_clock }
 import server/test_db
 import ./helpers {
-  TestDeck, TestVehicle, add_agent, add_sailing, add_vessel, cancel, car, prioritize, try_booking,
-  with_server,
+  TestDeck, TestVehicle, add_agent, add_sailing, add_vessel, cancel, car, dispatcher, listed_ids,
+  prioritize, try_booking, with_server,
 }
 
 with scenarios
 
-const truck = TestVehicle { length_cm: 950, height_cm: 400, weight_kg: 6000 }
-
-// The tallest vehicle comes first, since it's the first to get a deck.
-const convoys: List<List<TestVehicle>> = [[], [car], [car], [car, car], [truck], [truck, car]]
+const kinds: List<TestVehicle> = [
+  car,
+  car,
+  TestVehicle { length_cm: 200, height_cm: 120, weight_kg: 300, passengers: [] },
+  TestVehicle { length_cm: 550, height_cm: 200, weight_kg: 2600, passengers: ["Ada", "Bo"] },
+  TestVehicle { length_cm: 950, height_cm: 400, weight_kg: 6000 },
+]
 
 data ModelVessel { max_passengers: Int, decks: List<TestDeck> }
 
-// Each has two decks, the lower first. Lane space, weight and passengers all run out on some.
+// Lane space, weight, height and passengers each run out on some.
 const fleet: List<ModelVessel> = [
   ModelVessel {
     max_passengers: 12,
@@ -33,12 +37,34 @@ const fleet: List<ModelVessel> = [
       TestDeck { max_height_cm: 399, lane_cm: 1499 },
     ],
   },
+  ModelVessel {
+    max_passengers: 20,
+    decks: [
+      TestDeck { lane_cm: 1600 },
+      TestDeck { name: "port", max_height_cm: 200, lane_cm: 1000 },
+      TestDeck { name: "low", max_height_cm: 150, lane_cm: 750 },
+      TestDeck { name: "starboard", max_height_cm: 200, lane_cm: 1100, max_weight_kg: 3000 },
+    ],
+  },
+  ModelVessel { max_passengers: 30, decks: [TestDeck { lane_cm: 4000 }] },
+  ModelVessel { max_passengers: 4, decks: [] },
 ]
 
-data ModelSailing { vessel: Int, hour: Int, destination: Text, is_canceled: Bool = false }
+const agents: List<Text> = ["ann", "bo", "cy"]
+
+data ModelSailing {
+  vessel: Int,
+  hour: Int,
+  origin: Text,
+  destination: Text,
+  is_canceled: Bool = false,
+}
+
+// `decks` has a position in the vessel's list for each vehicle.
 type Place = aboard(decks: List<Int>) | waiting | withdrawn
 
 data ModelParty {
+  agency: Int,
   vehicles: List<TestVehicle>,
   on_foot: Size,
   sailing: Int,
@@ -46,48 +72,100 @@ data ModelParty {
   priority: Int = 0,
 }
 
-// Each thing's id on the server is one more than its position here.
-data Model { sailings: List<ModelSailing> = [], parties: List<ModelParty> = [], moves: Int = 0 }
+// Each thing's id on the server is one more than its position here. It's just after `hour`.
+data Model {
+  hour: Int = 9,
+  sailings: List<ModelSailing> = [],
+  parties: List<ModelParty> = [],
+  moves: Int = 0,
+}
 
-fn Model.is_oversold(self, sailing: Int) -> Bool {
-  vessel = fleet[@sailings[sailing].vessel]
-  var people = 0, loads = List.filled(2, List<TestVehicle>())
+fn positions(count: Int) -> List<Int> { List.filled_by(count, at => at) }
+
+fn ModelParty.people(self) -> Int { @on_foot + @vehicles.sum(vehicle => vehicle.passengers.size) }
+
+fn ModelVessel.lowest_first(self) -> List<Int> {
+  positions(@decks.size).sorted_by(at => @decks[at].max_height_cm)
+}
+
+fn deck_id(vessel: Int, deck: Int) -> Int {
+  fleet[..vessel].sum(other => other.decks.size) + deck + 1
+}
+
+// ## The rules
+
+data ModelDeckRoom { id: Int, height_cm: Int, lane_cm: Int, weight_kg: Int }
+data ModelRoom is Json { passengers: Int, decks: List<ModelDeckRoom> }
+
+fn ModelDeckRoom.load(edit self, vehicle: TestVehicle) {
+  @lane_cm -= vehicle.length_cm + 50
+  @weight_kg -= vehicle.weight_kg
+}
+
+// The decks are in the vessel's order.
+fn Model.room_on(self, sailing: Int) -> ModelRoom {
+  vessel = @sailings[sailing].vessel
+  var room = ModelRoom { passengers: fleet[vessel].max_passengers, decks: [] }
+  for at, deck in fleet[vessel].decks {
+    room.decks.push(ModelDeckRoom {
+      id: deck_id(vessel, at),
+      height_cm: deck.max_height_cm,
+      lane_cm: deck.lane_cm,
+      weight_kg: deck.max_weight_kg,
+    })
+  }
+
   for party in @parties {
     if party.sailing == sailing and party.place is :aboard(decks) {
-      people += party.on_foot + party.vehicles.sum(vehicle => vehicle.passengers.size)
-      for at, vehicle in party.vehicles { loads[decks[at]].push(vehicle) }
+      room.passengers -= party.people()
+      for at, vehicle in party.vehicles { room.decks[decks[at]].load(vehicle) }
     }
   }
 
-  people > vessel.max_passengers or [0, 1].any(at => {
-    loads[at].any(vehicle => vehicle.height_cm > vessel.decks[at].max_height_cm)
-      or loads[at].sum(vehicle => vehicle.length_cm + 50) > vessel.decks[at].lane_cm
-      or loads[at].sum(vehicle => vehicle.weight_kg) > vessel.decks[at].max_weight_kg
-  })
+  room
 }
 
+// Tries every arrangement, by counting with a digit for each vehicle. The tallest has the first
+// digit, so it's the last to leave the lowest deck.
 fn Model.try_boarding(edit self, party: Int, sailing: Int) -> Bool {
-  before = copy @parties[party]
-  for decks in [[0, 0], [0, 1], [1, 0], [1, 1]] {
-    @parties[party].sailing = sailing
-    @parties[party].place = :aboard(copy decks[..before.vehicles.size])
-    if not @is_oversold(sailing) { return true }
+  room = @room_on(sailing)
+  if @parties[party].people() > room.passengers { return false }
+
+  vehicles = copy @parties[party].vehicles
+  tallest_first = positions(vehicles.size).sorted_by(at => -vehicles[at].height_cm)
+  choices = fleet[@sailings[sailing].vessel].lowest_first()
+  for arrangement in 0..choices.size.pow(vehicles.size) {
+    var decks = List.filled(vehicles.size, 0), left = copy room.decks, digits = arrangement
+    for at in reverse tallest_first {
+      decks[at] = choices[digits % choices.size]
+      digits /= choices.size
+      left[decks[at]].load(vehicles[at])
+    }
+
+    if left.all(deck => deck.lane_cm >= 0 and deck.weight_kg >= 0)
+        and tallest_first.all(at => vehicles[at].height_cm <= left[decks[at]].height_cm) {
+      @parties[party].sailing = sailing
+      @parties[party].place = :aboard(decks)
+      return true
+    }
   }
 
-  @parties[party] = before
   false
 }
 
+fn Model.by_time(self) -> List<Int> {
+  positions(@sailings.size).sorted_by(at => @sailings[at].hour)
+}
+
 fn Model.rebook(edit self) {
-  by_rank = List.filled_by(@parties.size, at => at).sorted_by(at => -@parties[at].priority)
-  by_time = List.filled_by(@sailings.size, at => at).sorted_by(at => @sailings[at].hour)
-  for party in by_rank {
+  for party in positions(@parties.size).sorted_by(at => -@parties[at].priority) {
     if @parties[party].place != :waiting { continue }
     lost = copy @sailings[@parties[party].sailing]
-    for at in by_time {
+    for at in @by_time() {
       other = copy @sailings[at]
-      is_of_use =
-        not other.is_canceled and other.hour > lost.hour and other.destination == lost.destination
+      is_of_use = not other.is_canceled
+        and other.hour > max(lost.hour, @hour)
+        and (other.origin, other.destination) == (lost.origin, lost.destination)
       if is_of_use and @try_boarding(party, at) {
         @moves += 1
         break
@@ -96,11 +174,14 @@ fn Model.rebook(edit self) {
   }
 }
 
+// ## Requests
+
 fn Model.schedule(edit self, edit rng: random.Rng) {
   new = ModelSailing {
-    vessel: rng.below(2),
-    hour: 10 + rng.below(14),
-    destination: if rng.below(5) == 0 { "COLL" } else { "MULL" },
+    vessel: rng.below(fleet.size),
+    hour: @hour + 1 + rng.below(23 - @hour),
+    origin: if rng.below(8) == 0 { "IONA" } else { "OBAN" },
+    destination: if rng.below(8) == 0 { "COLL" } else { "MULL" },
   }
 
   if @sailings.any(
@@ -110,54 +191,86 @@ fn Model.schedule(edit self, edit rng: random.Rng) {
   }
 
   // A request that's refused may use up an id, so the test sends none for a sailing.
-  expect add_sailing(new.vessel + 1, new.hour, "OBAN", new.destination) == @sailings.size + 1
+  expect add_sailing(new.vessel + 1, new.hour, new.origin, new.destination) == @sailings.size + 1
   @sailings.push(new)
 }
 
-fn Model.book(edit self, edit rng: random.Rng, agent: TestClient) {
-  sailing = rng.below(@sailings.size)
-  vehicles = convoys[rng.below(convoys.size)]
+fn Model.book(edit self, edit rng: random.Rng, clients: [TestClient]) {
+  (agency, sailing) = (rng.below(clients.size), rng.below(@sailings.size))
+  vehicles =
+    List.filled_by([0, 1, 1, 1, 2, 2, 3, 4, 5][rng.below(9)], _ => kinds[rng.below(kinds.size)])
   on_foot: Size = rng.below(2) + if vehicles.is_empty() { 1 } else { 0 }
-  @parties.push(ModelParty { vehicles, on_foot, sailing })
-  fits = not @sailings[sailing].is_canceled and @try_boarding(@parties.size - 1, sailing)
-  if not fits { _ = @parties.pop() }
-  expect try_booking(agent, sailing + 1, vehicles, on_foot).status() == if fits { 201 } else { 409 }
+  @parties.push(ModelParty { agency, vehicles, on_foot, sailing })
+
+  reply = try_booking(clients[agency], sailing + 1, vehicles, on_foot)
+  refusal: Str = if @sailings[sailing].is_canceled {
+    "canceled"
+  } else if @sailings[sailing].hour <= @hour {
+    "departed"
+  } else if not @try_boarding(@parties.size - 1, sailing) {
+    "no_room"
+  } else {
+    expect reply.status() == 201
+    return
+  }
+
+  expect reply.status() == 409 and reply.text_at("code") == refusal
+  _ = @parties.pop()
 }
 
 fn Model.cancel_sailing(edit self, sailing: Int) {
-  expect cancel(sailing + 1).status() == if @sailings[sailing].is_canceled { 409 } else { 200 }
+  reply = cancel(sailing + 1)
+  expect reply.status() == if @sailings[sailing].is_canceled { 409 } else { 200 }
+  if @sailings[sailing].is_canceled { return }
+
   @sailings[sailing].is_canceled = true
-  for edit party in @parties {
-    if party.sailing == sailing and party.place is :aboard(_) { party.place = :waiting }
-  }
+  aboard = positions(@parties.size)
+    .filter(at => @parties[at].sailing == sailing and @parties[at].place is :aboard(_))
+  for at in aboard { @parties[at].place = :waiting }
+  @rebook()
+
+  waiting = aboard.count(at => @parties[at].place == :waiting)
+  expect (reply.int_at("rebooked"), reply.int_at("waiting")) == (aboard.size - waiting, waiting)
 }
 
-fn Model.take_step(edit self, edit rng: random.Rng, agent: TestClient) {
-  match rng.below(20) {
-    0..=1 => @schedule(edit rng)
-    2..=3 => @cancel_sailing(rng.below(@sailings.size))
-    4..=5 if not @parties.is_empty() => {
-      party = rng.below(@parties.size)
-      expect agent.post("/bookings/{party + 1}/withdraw", "").status() == 200
-      @parties[party].place = :withdrawn
-    }
-    6..=9 if not @parties.is_empty() => {
+// It's usually the party's own agent who asks.
+fn Model.withdraw(edit self, edit rng: random.Rng, clients: [TestClient]) {
+  party = rng.below(@parties.size)
+  agency = if rng.below(3) == 0 { rng.below(clients.size) } else { @parties[party].agency }
+  is_own = agency == @parties[party].agency
+  reply = clients[agency].post("/bookings/{party + 1}/withdraw", "")
+  expect reply.status() == if is_own { 200 } else { 404 }
+  if is_own { @parties[party].place = :withdrawn }
+}
+
+fn Model.take_step(edit self, edit rng: random.Rng, clients: [TestClient]) {
+  match rng.below(40) {
+    0..=4 => @schedule(edit rng)
+    5..=8 => @cancel_sailing(rng.below(@sailings.size))
+    9..=13 if not @parties.is_empty() => @withdraw(edit rng, clients)
+    14..=19 if not @parties.is_empty() => {
       party = rng.below(@parties.size)
       @parties[party].priority = rng.below(3)
       prioritize(party + 1, @parties[party].priority)
     }
-    else => @book(edit rng, agent)
+    20..=21 if @hour < 20 => {
+      move_clock(1h)
+      @hour += 1
+    }
+    else => @book(edit rng, clients)
   }
 
   @rebook()
 }
 
+// ## What's compared
+
 fn Model.lines(self) -> List<Text> {
   @parties.map(party => {
-    first_deck_id = 2 * @sailings[party.sailing].vessel + 1
+    vessel = @sailings[party.sailing].vessel
     match party.place {
       :aboard(decks) =>
-        "booked {party.sailing + 1} {decks.map(at => "{first_deck_id + at}").join(",")}"
+        "booked {party.sailing + 1} {decks.map(at => "{deck_id(vessel, at)}").join(",")}"
       :waiting => "waiting {party.sailing + 1} "
       :withdrawn => "withdrawn {party.sailing + 1} "
     }
@@ -173,22 +286,64 @@ fn stored_lines() -> List<Text> {
     .map(cells => cells.map(cell => cell else "").join(" "))
 }
 
+fn Model.compare_timetable(self) {
+  shown = dispatcher().get("/sailings")
+  to_come = @by_time().filter(at => @sailings[at].hour > @hour)
+  expect listed_ids(shown) == to_come.map(at => at + 1)
+  for line, at in to_come {
+    if @sailings[at].is_canceled { continue }
+    room = @room_on(at)
+    decks = fleet[@sailings[at].vessel].lowest_first().map(deck => room.decks[deck])
+    expect shown.json_at("items.{line}.room") == json.encode(ModelRoom { ..room, decks })
+    expect shown.json_at("items.{line}.is_held") == "false"
+  }
+}
+
+fn Model.compare_stranded(self) {
+  var expected = List<List<Int>>()
+  for sailing in @by_time() {
+    for agency in 0..agents.size {
+      own = @parties.filter(
+        party => (party.place, party.sailing, party.agency) == (Place.waiting, sailing, agency)
+      )
+      if own.is_empty() { continue }
+      (people, vehicles) = (own.sum(party => party.people()), own.sum(party => party.vehicles.size))
+      expected.push([sailing + 1, agency + 1, own.size, people, vehicles])
+    }
+  }
+
+  shown = dispatcher().get("/stranded")
+  fields: List<Text> = ["sailing_id", "agency_id", "parties", "passengers", "vehicles"]
+  expect expected == positions(shown.int_at("items.size"))
+    .map(line => fields.map(field => shown.int_at("items.{line}.{field}")))
+}
+
+fn Model.compare_bookings(self, clients: [TestClient]) {
+  for agency, client in clients {
+    own = positions(@parties.size).filter(at => @parties[at].agency == agency)
+    expect listed_ids(client.get("/bookings")) == own.map(at => at + 1)
+  }
+}
+
 test "the server agrees with a plain model" {
-  set_time_limit(5m)
+  set_time_limit(10m)
   var rng = random.new(each(0..12))
   with_server(() => {
-    agent = add_agent("ann")
+    clients = agents.map(name => add_agent(name))
     for at, vessel in fleet {
       _ = add_vessel("Vessel {at}", vessel.max_passengers, vessel.decks)
     }
 
     var model = Model {}
     for _ in 0..4 { model.schedule(edit rng) }
-    for _ in 0..150 {
-      model.take_step(edit rng, agent)
+    for step in 1..=150 {
+      model.take_step(edit rng, clients)
       expect stored_lines() == model.lines()
+      model.compare_stranded()
+      if step % 5 == 0 { model.compare_timetable() }
     }
 
-    expect model.moves > 0  // A day with no rebooking would show little.
+    model.compare_bookings(clients)
+    expect model.moves > 0 and model.hour > 9  // A day with no rebooking would show little.
   })
 }
