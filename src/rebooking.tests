@@ -144,6 +144,18 @@ test "a new sailing goes to the waiting list first, across cancellations and by 
   })
 }
 
+test "an earlier cancellation doesn't move a waiting party to a sailing that's no later" {
+  with_server(() => {
+    (ann, vessel) = (add_agent("ann"), add_vessel("Puffin"))
+    (early, lost) = (add_sailing(vessel, 10), add_sailing(vessel, 12))
+    _ = add_sailing(add_vessel("Twin"), 12)
+    _ = add_sailing(add_vessel("Launch", 10, []), 14)
+    id = add_booking(ann, lost, [car])
+    expect cancel(lost).int_at("waiting") == 1
+    expect cancel(early).body == `{"rebooked":0,"waiting":0}` and sailing_of(id) is none
+  })
+}
+
 test "room that's given back goes to the waiting list, even if a new booking races for it" {
   with_server(() => {
     (ann, bo, vessel) = (add_agent("ann"), add_agent("bo"), add_vessel_for(1))
@@ -244,6 +256,10 @@ test "nobody with a lower priority, and no new booking, takes room that a party 
     small = add_sailing(add_vessel_for(1), 14)
     expect sailing_of(2) == some(small) and is_held(2) and not is_held(small)
     expect listed_ids(ann.get("/bookings?holding={small}")).is_empty()
+
+    // A change between other ports leaves the hold alone.
+    _ = add_sailing(1, 14, "OBAN", "COLL")
+    expect is_held(2)
   })
 }
 
