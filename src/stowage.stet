@@ -182,7 +182,10 @@ fn search(
     match search(party, count - 1, left, edit dead_ends, edit tries_left) {
       :fits(plan) => return :fits(plan + [Parked { vehicle, deck: at }])
       :undecided => return :undecided
-      :no_room => {}
+      :no_room => {
+        // Without this step, the proof takes a long search.
+        proof deck_is_ruled_out(vehicles, decks, at)
+      }
     }
   }
 

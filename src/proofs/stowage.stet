@@ -100,3 +100,25 @@ proof fn ample_room_has_a_plan(vehicles: [Vehicle], decks: [DeckRoom]) {
     prove is_safe([], vehicles, decks)
   }
 }
+
+// If the others can't be parked once the last vehicle has this deck, no plan gives it this deck.
+proof fn deck_is_ruled_out(vehicles: [Vehicle], decks: [DeckRoom], at: Int) {
+  require not vehicles.is_empty(),
+    0 <= at < decks.size,
+    decks[at].can_take(vehicles[vehicles.size - 1])
+
+  spec last = vehicles.size - 1
+  spec left = decks.with_item_at(at, decks[at].after_taking(vehicles[last]))
+
+  require cannot_park(vehicles[..last], left)
+
+  claim every plan: [Parked] {
+    if is_safe(plan, vehicles, decks) { plan[last].deck != at }
+  }
+
+  prove every plan: [Parked] {
+    if is_safe(plan, vehicles, decks) and plan[last].deck == at {
+      is_safe(plan[..last], vehicles[..last], left)
+    }
+  }
+}
