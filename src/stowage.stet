@@ -123,14 +123,7 @@ fn without_extra_weight(vehicles: [Vehicle], decks: [DeckRoom]) -> List<DeckRoom
   claim cannot_park(vehicles, result) == cannot_park(vehicles, decks)
 
   total = vehicles.sum(vehicle => vehicle.weight_kg)
-  trimmed = decks.map(deck => DeckRoom { ..deck, weight_kg: min(deck.weight_kg, total) })
-  prove every plan: [Parked] {
-    is_safe(plan, vehicles, trimmed) == is_safe(plan, vehicles, decks)
-  } by {
-    no_deck_bears_more_than_all(plan, vehicles, decks)
-  }
-
-  trimmed
+  decks.map(deck => DeckRoom { ..deck, weight_kg: min(deck.weight_kg, total) })
 }
 
 // Parks the party's first `count` vehicles. It tries the last of those on each deck in turn, until

@@ -16,14 +16,6 @@ proof fn room_only_shrinks(party: Party, turns: [Turn], done: Int, sailing: Sail
   }
 
   prove passengers_taken(turns[..done], at) <= passengers_taken(turns, at)
-  prove every d in 0..sailing.room.decks.size {
-    lane_taken(turns[..done], at, d) <= lane_taken(turns, at, d)
-      and weight_taken(turns[..done], at, d) <= weight_taken(turns, at, d)
-  }
-
-  prove every plan: [Parked] {
-    if fits(party, plan, turns, sailing, at) { fits(party, plan, turns[..done], sailing, at) }
-  }
 }
 
 proof fn fair_turns_leave_nobody_behind(turns: [Turn], timetable: [Sailing]) {

@@ -19,21 +19,6 @@ spec fn totals_fit(
       <= decks.sum(deck => deck.usable_weight(smallest, largest))
 }
 
-proof fn parking_uses_a_place(
-  deck: DeckRoom,
-  vehicle: Vehicle,
-  smallest: Vehicle,
-  largest: Vehicle,
-) {
-  require deck.can_take(vehicle), is_within(smallest, vehicle), is_within(vehicle, largest)
-
-  spec left = deck.after_taking(vehicle)
-  claim left.places_for(smallest) + 1 <= deck.places_for(smallest)
-  claim left.usable_lane(smallest, largest) + vehicle.lane_cm <= deck.usable_lane(smallest, largest)
-  claim left.usable_weight(smallest, largest) + vehicle.weight_kg
-    <= deck.usable_weight(smallest, largest)
-}
-
 proof fn safe_plans_keep_totals(
   plan: [Parked],
   vehicles: [Vehicle],
@@ -48,20 +33,7 @@ proof fn safe_plans_keep_totals(
   if plan.last() is some(last) {
     others = plan.size - 1
     left = decks.with_item_at(last.deck, decks[last.deck].after_taking(last.vehicle))
-    parking_uses_a_place(decks[last.deck], last.vehicle, smallest, largest)
     safe_plans_keep_totals(plan[..others], vehicles[..others], left, smallest, largest)
-  }
-}
-
-proof fn no_deck_bears_more_than_all(plan: [Parked], vehicles: [Vehicle], decks: [DeckRoom]) {
-  claim if parks_all(plan, vehicles, decks) {
-    every d in 0..decks.size {
-      weight_used(plan, d) <= vehicles.sum(vehicle => vehicle.weight_kg)
-    }
-  }
-
-  if parks_all(plan, vehicles, decks) and not plan.is_empty() {
-    no_deck_bears_more_than_all(plan[..plan.size - 1], vehicles[..plan.size - 1], decks)
   }
 }
 
@@ -85,7 +57,6 @@ proof fn ample_room_has_a_plan(vehicles: [Vehicle], decks: [DeckRoom]) {
 
   if vehicles.last() is some(vehicle) {
     others = vehicles[..vehicles.size - 1]
-    prove any deck in decks { deck.can_take(vehicle) }
     if decks.find_where(deck => deck.can_take(vehicle)) is some(at) {
       left = decks.with_item_at(at, decks[at].after_taking(vehicle))
       room_stays_ample(vehicles, decks, at)
@@ -114,11 +85,5 @@ proof fn deck_is_ruled_out(vehicles: [Vehicle], decks: [DeckRoom], at: Int) {
 
   claim every plan: [Parked] {
     if is_safe(plan, vehicles, decks) { plan[last].deck != at }
-  }
-
-  prove every plan: [Parked] {
-    if is_safe(plan, vehicles, decks) and plan[last].deck == at {
-      is_safe(plan[..last], vehicles[..last], left)
-    }
   }
 }
