@@ -6,6 +6,7 @@
 - **May a small party go ahead of a larger one that doesn't fit?** Yes, whatever their priorities, so that one coach can't hold up everyone behind it.
 - **What should happen if nobody can tell whether a party fits?** Parking is bin packing, so for a large party that would only just fit, the search may give up. If no other sailing takes that party, the sailing is held for it, and may leave with room unsold. If a later one does, the party goes there and nothing is held. That's the one way in which a party with a lower priority can leave sooner in room that the other could have used. Holding it anyway would strand people for nobody's good.
 - **May a sailing be canceled after its departure time?** Yes, since a delayed sailing often is. The service doesn't know which vessels have left, so it trusts the dispatcher.
+- **How much may an agent infer about other agencies?** Only totals. Anyone signed in sees a sailing's room and whether it's held, so an agent who keeps looking can work out a new party's size, though not whose it is. Gaps in the ids of bookings and vehicles count other agencies' too.
 - **Who adds vessels, agencies and accounts?** Dispatchers, as the spec names no other staff.
 
 ## Rules that must always hold
@@ -15,6 +16,7 @@
 4. After a cancellation, nobody with a lower priority gets a place that my party could have had, and nor does a new booking. (The open question about the search says what happens when a fit can't be settled.)
 5. We're only ever moved to a later sailing between the same ports.
 6. No other agency sees or changes our bookings, and only dispatchers set priorities, and schedule or cancel sailings.
+7. We're never left waiting while a sailing that we could take has room for us on sale.
 
 ## Other rules
 - Each vehicle takes 50 cm of lane space beyond its length. A deck's lanes count as one, so a vehicle isn't fitted to a particular lane.
