@@ -263,6 +263,29 @@ test "nobody with a lower priority, and no new booking, takes room that a party 
   })
 }
 
+test "no sailing is held for trucks that plainly overflow the high decks" {
+  with_server(() => {
+    (ann, bo) = (add_agent("ann"), add_agent("bo"))
+    lost = add_sailing(add_vessel("Freighter", 100, [TestDeck { lane_cm: 50_000 }]), 10)
+    ferry = add_vessel("Ferry", 100, [
+      TestDeck { name: "cars", max_height_cm: 200, lane_cm: 40_000 },
+      TestDeck { lane_cm: 15_000 },
+      TestDeck { name: "upper", lane_cm: 15_000 },
+    ])
+    later = [12, 14].map(hour => add_sailing(ferry, hour))
+
+    // The trucks need 460 lane meters, and the high decks have 300.
+    trucks = List.filled_by(30, i => TestVehicle { length_cm: 1200 + i * i, height_cm: 400 })
+    convoy = add_booking(ann, lost, trucks + [car])
+    walker = add_booking(bo, lost, [], on_foot: 1)
+
+    _ = cancel(lost)
+    expect sailing_of(convoy) is none and sailing_of(walker) == some(later[0])
+    expect not later.any(sailing => is_held(sailing))
+    expect try_booking(ann, later[1], trucks + [car]).text_at("code") == "no_room"
+  })
+}
+
 type Release = withdrawn | rebooked | demoted | outranked
 
 test "a held sailing goes to the next in line once its party leaves or is outranked" {
