@@ -103,10 +103,20 @@ spec fn has_ample_room(vehicles: [Vehicle], decks: [DeckRoom]) -> Bool {
   any limit: Vehicle { is_ample(vehicles, decks, limit) }
 }
 
+// The vehicles of this height or more need more lane space or weight than the decks that are high
+// enough have left between them.
+spec fn overflows_at(height_cm: Int, vehicles: [Vehicle], decks: [DeckRoom]) -> Bool {
+  vehicles.sum(vehicle => if vehicle.height_cm >= height_cm { vehicle.lane_cm } else { 0 })
+      > decks.sum(deck => if deck.height_cm >= height_cm { deck.lane_cm } else { 0 })
+    or vehicles.sum(vehicle => if vehicle.height_cm >= height_cm { vehicle.weight_kg } else { 0 })
+      > decks.sum(deck => if deck.height_cm >= height_cm { deck.weight_kg } else { 0 })
+}
+
 // The search can only give up on these.
 pub spec fn is_hard(vehicles: [Vehicle], decks: [DeckRoom]) -> Bool {
   not is_small(vehicles.size, decks.size)
     and not (vehicles.size <= 50 and has_ample_room(vehicles, decks))
+    and every vehicle in vehicles { not overflows_at(vehicle.height_cm, vehicles, decks) }
 }
 
 // There's no way to park this many of a party's first vehicles on these decks.
