@@ -224,6 +224,8 @@ fn extremes(vehicles: [Vehicle]) -> (Vehicle, Vehicle) {
     is_within(result.0, vehicle) and is_within(vehicle, result.1)
   }
 
+  claim any vehicle in vehicles { vehicle.height_cm == result.0.height_cm }
+
   var smallest = vehicles[0], largest = vehicles[0]
   for vehicle in vehicles {
     smallest.lane_cm = min(smallest.lane_cm, vehicle.lane_cm)
@@ -240,6 +242,12 @@ fn extremes(vehicles: [Vehicle]) -> (Vehicle, Vehicle) {
 // Counts places, lane space and weight, which saves trying every way to park too many vehicles.
 fn is_plainly_too_much(vehicles: [Vehicle], decks: [DeckRoom]) -> Bool {
   claim if result { cannot_park(vehicles, decks) }
+  claim every height_cm: Int {
+    if (every vehicle in vehicles { vehicle.height_cm >= height_cm })
+        and overflows_at(height_cm, vehicles, decks) {
+      result
+    }
+  }
 
   if vehicles.is_empty() { return false }
   (smallest, largest) = extremes(vehicles)
@@ -254,6 +262,22 @@ fn is_plainly_too_much(vehicles: [Vehicle], decks: [DeckRoom]) -> Bool {
       > decks.sum(deck => deck.usable_lane(smallest, largest))
     or vehicles.sum(vehicle => vehicle.weight_kg)
       > decks.sum(deck => deck.usable_weight(smallest, largest))
+}
+
+// Counts just the vehicles that are at least this tall, so that lower decks don't pass for room.
+fn is_too_much_at(height_cm: Int, vehicles: [Vehicle], decks: [DeckRoom]) -> Bool {
+  claim if result { cannot_park(vehicles, decks) }
+  claim if overflows_at(height_cm, vehicles, decks) { result }
+
+  prove every plan: [Parked] {
+    if is_safe(plan, vehicles, decks) {
+      not cannot_park(vehicles.filter(vehicle => vehicle.height_cm >= height_cm), decks)
+    }
+  } by {
+    tall_part_is_safe(plan, vehicles, decks, height_cm)
+  }
+
+  is_plainly_too_much(vehicles.filter(vehicle => vehicle.height_cm >= height_cm), decks)
 }
 
 // The search starts from the end, and finds a way soonest if the most awkward vehicles are there.
@@ -294,6 +318,10 @@ pub fn Room.offer_on_budget(
 
   // The search would only find a vehicle that fits nowhere after parking those before it.
   if vehicles.any(vehicle => not @decks.any(deck => deck.can_take(vehicle))) { return :no_room }
+  if vehicles.any(vehicle => is_too_much_at(vehicle.height_cm, vehicles, @decks)) {
+    return :no_room
+  }
+
   proof if is_small(vehicles.size, @decks.size) {
     small_parties_have_enough_tries(vehicles.size, @decks.size)
   }

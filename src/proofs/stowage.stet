@@ -87,3 +87,13 @@ proof fn deck_is_ruled_out(vehicles: [Vehicle], decks: [DeckRoom], at: Int) {
     if is_safe(plan, vehicles, decks) { plan[last].deck != at }
   }
 }
+
+// Leaving the lower vehicles out of a safe plan keeps it safe.
+proof fn tall_part_is_safe(plan: [Parked], vehicles: [Vehicle], decks: [DeckRoom], height_cm: Int) {
+  require is_safe(plan, vehicles, decks)
+  claim is_safe(
+    plan.filter(parked => parked.vehicle.height_cm >= height_cm),
+    vehicles.filter(vehicle => vehicle.height_cm >= height_cm),
+    decks,
+  )
+}
