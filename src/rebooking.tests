@@ -286,6 +286,32 @@ test "no sailing is held for trucks that plainly overflow the high decks" {
   })
 }
 
+test "a convoy is rebooked if it fits with a quarter of each deck to spare" {
+  with_server(() => {
+    freight_deck = TestDeck { lane_cm: 50_000, max_weight_kg: 900_000 }
+    (ann, lost) = (add_agent("ann"), add_sailing(add_vessel("Freighter", 100, [freight_deck]), 10))
+
+    // The short, heavy trucks suit the main deck, and the long, light ones the upper.
+    ferry = add_vessel("Ferry", 100, [
+      TestDeck { lane_cm: 21_100, max_weight_kg: 620_000 },
+      TestDeck { name: "upper", max_height_cm: 480, lane_cm: 33_000, max_weight_kg: 197_000 },
+    ])
+    next = add_sailing(ferry, 12)
+    heavy = List.filled_by(15, i => {
+      TestVehicle { length_cm: 900 + i * i, height_cm: 350, weight_kg: 30_000 + 100 * i }
+    })
+
+    light = List.filled_by(15, i => {
+      TestVehicle { length_cm: 1500 + i * i, height_cm: 400, weight_kg: 9000 + 100 * i }
+    })
+
+    convoy = add_booking(ann, lost, heavy + light + [car])
+
+    _ = cancel(lost)
+    expect sailing_of(convoy) == some(next) and not is_held(next)
+  })
+}
+
 type Release = withdrawn | rebooked | demoted | outranked
 
 test "a held sailing goes to the next in line once its party leaves or is outranked" {
