@@ -74,6 +74,40 @@ test "up to 50 cars and vans are parked on two or three decks, however tight the
   expect is_parked_in_own_room(edit rng, each(0, 300))
 }
 
+// A car, a van or a truck.
+fn draw_vehicle(edit rng: random.Rng) -> Vehicle {
+  (lane_cm, height_cm, weight_kg) = match rng.below(3) {
+    0 => (400 + rng.below(150), 140 + rng.below(40), 1000 + rng.below(1200))
+    1 => (550 + rng.below(250), 210 + rng.below(80), 2200 + rng.below(2000))
+    else => (1000 + rng.below(900), 340 + rng.below(60), 8000 + rng.below(32_000))
+  }
+
+  Vehicle { id: 0, lane_cm, height_cm, weight_kg }
+}
+
+// Shares a party out at random, and builds each deck for its share and a tenth more.
+fn is_parked_with_a_tenth_spare(edit rng: random.Rng) -> Bool {
+  var decks =
+    [450, 200, 480, 300, 450, 200][..2 + rng.below(5)].map(height => deck_with(height, 0, 0))
+  vehicles = List.filled_by(7 + rng.below(44), _ => draw_vehicle(edit rng))
+  for vehicle in vehicles {
+    var at = rng.below(decks.size)
+    while decks[at].height_cm < vehicle.height_cm { at = rng.below(decks.size) }
+    decks[at].lane_cm += vehicle.lane_cm * 11 / 10
+    decks[at].weight_kg += vehicle.weight_kg * 11 / 10
+  }
+
+  decks_given(decks.sorted_by(deck => deck.height_cm), in_parking_order(vehicles)) is not none
+}
+
+test "a mixed party is parked if every deck has a tenth of its lane space and weight to spare" {
+  set_time_limit(120s)
+  var rng = random.new(1)
+  missed =
+    List.filled_by(500, _ => is_parked_with_a_tenth_spare(edit rng)).count(is_in => not is_in)
+  expect missed == 0
+}
+
 test "the search gives up on a large party that just misses for no plain reason" {
   // The lengths are even and the lanes odd, so each deck wastes a centimeter that can't be spared.
   vehicles = List.filled_by(30, i => Vehicle { ..car, lane_cm: 400 + 6 * i })
