@@ -20,8 +20,8 @@
 
 ## Other rules
 - Each vehicle takes 50 cm of lane space beyond its length. A deck's lanes count as one, so a vehicle isn't fitted to a particular lane.
-- A party's tallest vehicle is parked first, and each gets the lowest deck that leaves room for the rest. It keeps that deck, even if moving it would make room for another party.
-- The search for a way to park a party gives up after 20,000 tries, or after as few as 200 if a rebooking has already spent 2 million. A new booking then gets `no_plan_found`.
+- A party's tallest vehicle is parked first, and each gets the lowest deck that leaves room for the rest, unless the search gives up on finding that. It keeps that deck, even if moving it would make room for another party.
+- The search for a way to park a party gives up after 20,000 tries and then 20 guesses, which may use any decks. A new booking then gets `no_plan_found`. Once a rebooking has spent 2 million tries, a party of over 6 vehicles gets just 200, and no guesses.
 - A held sailing takes no new booking, even on foot, and no waiting party that ranks below the one that holds it. The hold ends when that party is rebooked or withdrawn, or when a change to the room settles whether it fits.
 - Drivers count as passengers. A vehicle may travel with nobody, but a party can't be empty.
 - Of parties with the same priority, the one that booked first goes first.

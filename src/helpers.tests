@@ -136,18 +136,21 @@ pub fn sailing_of(booking_id: Int) -> Int? {
   booking.int_at("sailing_id")
 }
 
-// This party fits on `tight_decks` to the centimeter, but the search gives up on it. Its tallest
-// car has the only odd length, and so has to be on the second deck, while the search tries the
-// first.
-pub fn hard_convoy() -> List<TestVehicle> {
-  [TestVehicle { length_cm: 351, height_cm: 151 }]
-    + List.filled_by(29, i => TestVehicle { length_cm: 356 + 6 * i })
+// This party fits on `tight_decks` to the centimeter and the kilogram, with every third car on the
+// same deck, but the search gives up on it.
+pub fn hard_convoy() -> List<TestVehicle> { List.filled_by(30, at => convoy_car(at)) }
+
+fn convoy_car(at: Int) -> TestVehicle {
+  TestVehicle { length_cm: 350 + 7 * at.pow(2) % 199, weight_kg: 1000 + 13 * at.pow(3) % 997 }
 }
 
-pub const tight_decks: List<TestDeck> = [
-  TestDeck { name: "first", lane_cm: 4870 },
-  TestDeck { name: "second", lane_cm: 4871 },
-  TestDeck { name: "third", lane_cm: 4870 },
-]
+pub const tight_decks: List<TestDeck> = List.filled_by(3, deck => {
+  share = List.filled_by(10, at => convoy_car(3 * at + deck))
+  TestDeck {
+    name: "Deck {deck}",
+    lane_cm: share.sum(vehicle => vehicle.length_cm + 50),
+    max_weight_kg: share.sum(vehicle => vehicle.weight_kg),
+  }
+})
 
 pub const roomy_decks: List<TestDeck> = [TestDeck { lane_cm: 20_000 }]

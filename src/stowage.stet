@@ -4,6 +4,7 @@ part proofs/stowage
 
 import json { Json }
 import sql { Row }
+import ./balancing
 
 // No request can give a larger measure, and two of these can be multiplied without overflow.
 pub type Needed = Int where 1 <= it <= 1_000_000_000
@@ -30,6 +31,7 @@ pub type Answer = fits(List<Parked>) | no_room | undecided
 // Sharing vehicles out among decks is bin packing, which can take exponential time.
 const max_tries = 20_000
 const min_tries = 200
+const max_guesses = 20
 
 pub spec fn lane_used(plan: [Parked], deck: Int) -> Int {
   plan.sum(parked => if parked.deck == deck { parked.vehicle.lane_cm } else { 0 })
@@ -330,7 +332,38 @@ pub fn Room.offer_on_budget(
   var tries_left = tries, dead_ends = Set<DeadEnd>()
   answer = search(vehicles, vehicles.size, @decks, edit dead_ends, edit tries_left)
   budget -= min(tries - tries_left, budget)
+
+  // A poor choice for the first few vehicles can use up every try, even with room to spare.
+  if answer is :undecided and tries == max_tries {
+    for seed in 0..max_guesses {
+      guess = balancing.guess_decks(vehicles, @decks, seed)
+      if check_guess(vehicles, @decks, guess) is some(plan) { return :fits(plan) }
+    }
+  }
+
   answer
+}
+
+// Returns the plan that gives each vehicle its `chosen` deck, if they all fit that way.
+fn check_guess(vehicles: [Vehicle], decks: [DeckRoom], chosen: [Size]) -> List<Parked>? {
+  claim if result is some(plan) { is_safe(plan, vehicles, decks) }
+
+  var plan = List<Parked>(), left = copy decks
+  for at, vehicle in vehicles {
+    invariant parks_all(plan, vehicles[..at], decks) and left.size == decks.size
+    invariant every d in 0..decks.size {
+      left[d].height_cm == decks[d].height_cm
+        and left[d].lane_cm == decks[d].lane_cm - lane_used(plan, d)
+        and left[d].weight_kg == decks[d].weight_kg - weight_used(plan, d)
+    }
+
+    deck = chosen[at]
+    if not left[deck].can_take(vehicle) { return none }
+    left[deck] = left[deck].after_taking(vehicle)
+    plan.push(Parked { vehicle, deck })
+  }
+
+  plan
 }
 
 // Takes the room for a party that fits. `plan` is from `offer`.
