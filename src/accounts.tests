@@ -39,6 +39,13 @@ test "a token stops working once it's replaced or revoked" {
   })
 }
 
+test "revoking the admin's token is refused, since it would go on working" {
+  with_server(() => {
+    expect dispatcher().delete("/accounts/1/token").status() == 409
+    expect dispatcher().get("/me").status() == 200
+  })
+}
+
 test "an agent has an agency that exists, and a dispatcher has none" {
   with_server(() => {
     expect add_agency("Blue") == 1
