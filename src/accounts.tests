@@ -46,6 +46,22 @@ test "revoking the admin's token is refused, since it would go on working" {
   })
 }
 
+test "any account's old token stops working exactly when a dispatcher is told that it has" {
+  (id, is_replaced) = (each(1..=3), each(true, false))
+  with_server(() => {
+    ann = add_agent("ann")
+    _ = dispatcher().post("/accounts", `{"name":"dee","role":"dispatcher"}`)
+    dee = with_token("dee", dispatcher().post("/accounts/3/token", "").text_at("token"))
+
+    path = "/accounts/{id}/token"
+    reply = if is_replaced { dee.post(path, "") } else { dee.delete(path) }
+    for at, client in [dispatcher(), ann, dee] {
+      has_ended = at + 1 == id and reply.status() < 300
+      expect client.get("/me").status() == if has_ended { 401 } else { 200 }
+    }
+  })
+}
+
 test "an agent has an agency that exists, and a dispatcher has none" {
   with_server(() => {
     expect add_agency("Blue") == 1
