@@ -73,7 +73,7 @@ fn standing_of(edit tx: Tx, caller: SignedIn<Text>) -> Standing {
 }
 
 // The first migration adds this account, which is a dispatcher's.
-const admin_id: Str = "1"
+pub const admin_id = 1
 
 data TokenOwner is Row { id: Int, role: Role }
 
@@ -84,7 +84,7 @@ pub fn sign_in(request: http.SignInRequest, admin_token: keys.Key) -> auth.SignI
   }
 
   if proof is not none {
-    return auth.by_proof_lookup(proof, _ => :found(copy admin_id, Int(Role.dispatcher)))
+    return auth.by_proof_lookup(proof, _ => :found("{admin_id}", Int(Role.dispatcher)))
   }
 
   auth.by_hash(request.bearer(), hash => {

@@ -65,14 +65,20 @@ fn create_account(dispatcher: Dispatcher, edit tx: Tx, new: NewAccount) -> Creat
 }
 
 // The account's last token stops working. `must_change` fails with 404 if no row matches.
+fn set_token(dispatcher: Dispatcher, edit tx: Tx, id: Int, hash: [u8]?) {
+  if id == access.admin_id {
+    fail error.conflict("That token is the ADMIN_TOKEN setting, so change it there.", code: "admin")
+  }
+
+  tx.must_change("update {access.accounts(dispatcher)} set token_hash = {hash} where id = {id}")
+}
+
 fn replace_token(dispatcher: Dispatcher, edit tx: Tx, id: Int) -> http.Response {
   token = auth.new_token()
-  tx.must_change(
-    "update {access.accounts(dispatcher)} set token_hash = {token.hash} where id = {id}"
-  )
+  set_token(dispatcher, edit tx, id, token.hash)
   http.json_with_token(201, "token", token)
 }
 
 fn revoke_token(dispatcher: Dispatcher, edit tx: Tx, id: Int) {
-  tx.must_change("update {access.accounts(dispatcher)} set token_hash = null where id = {id}")
+  set_token(dispatcher, edit tx, id, none)
 }

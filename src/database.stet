@@ -184,5 +184,15 @@ pub Migrations is db.Schema {
       "booking",
       "not exists (select 1 from hold where hold.sailing_id = new.sailing_id)",
     ),
+
+    // The admin signs in by a setting alone, so changing that ends all of their access.
+    db.step(
+      "admin_has_no_stored_token",
+      """
+        update account set token_hash = null where id = 1;
+        alter table account
+          add constraint admin_has_no_stored_token check (id <> 1 or token_hash is null)
+        """,
+    ),
   ]
 }

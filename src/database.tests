@@ -94,3 +94,9 @@ test "the database refuses to sell held room, or to hold it for a party that isn
     ])
   })
 }
+
+test "the database refuses to store a token for the admin" {
+  with_server(() => {
+    expect is_refused_by("admin_has_no_stored_token", ["update account set token_hash = 'hash'"])
+  })
+}
