@@ -1,5 +1,5 @@
 import tasks
-import server/scenarios { TestClient, move_clock }
+import server/scenarios { TestClient, move_clock, set_peer }
 import ./helpers {
   TestDeck, TestVehicle, add_agent, add_booking, add_sailing, add_vessel, cancel, car, dispatcher,
   hard_convoy, listed_ids, prioritize, roomy_decks, sailing_of, tight_decks, try_booking,
@@ -204,6 +204,30 @@ test "two cancellations at once don't give away the same room, or lose anyone" {
 
     places = ids.map(id => sailing_of(id))
     expect places.has(some(sailings[2])) and places.has(none)
+  })
+}
+
+test "a slow cancellation gets through, and so do the bookings that keep arriving meanwhile" {
+  set_time_limit(2m)
+  with_server(() => {
+    (ann, bo, ferry) = (add_agent("ann"), add_agent("bo"), add_vessel_for(200))
+    tall = add_vessel("Tall", 100, [TestDeck { max_height_cm: 500 }])
+    (first, second, busy) = (add_sailing(tall, 10), add_sailing(tall, 11), add_sailing(ferry, 14))
+    for hour in 15..24 { _ = add_sailing(ferry, hour) }
+
+    // This truck fits on none of the later sailings, so a cancellation reads them all.
+    _ = add_booking(ann, first, [TestVehicle { height_cm: 500 }])
+    _ = cancel(first)
+    _ = add_booking(ann, second, [car])
+
+    set_peer("sql", :slow(200ms))
+    (changed, booked) = tasks.all(
+      () => cancel(second),
+      () => List.filled_by(60, _ => try_booking(bo, busy, [car]).status()),
+    )
+
+    expect changed.status() == 200
+    expect booked.all(status => status == 201)
   })
 }
 
