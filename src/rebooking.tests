@@ -2,8 +2,8 @@ import tasks
 import server/scenarios { TestClient, move_clock, set_peer }
 import ./helpers {
   TestDeck, TestVehicle, add_agent, add_booking, add_sailing, add_vessel, cancel, car, dispatcher,
-  hard_convoy, listed_ids, prioritize, roomy_decks, sailing_of, tight_decks, try_booking,
-  with_server,
+  hard_convoy, listed_ids, prioritize, roomy_decks, sailing_json, sailing_of, tight_decks,
+  try_booking, with_server,
 }
 
 with scenarios
@@ -207,8 +207,11 @@ test "two cancellations at once don't give away the same room, or lose anyone" {
   })
 }
 
-test "a slow cancellation gets through, and so do the bookings that keep arriving meanwhile" {
+type Change = cancellation | relief | withdrawal | new_priority
+
+test "a slow rebooking gets through, and so do the bookings that keep arriving meanwhile" {
   set_time_limit(2m)
+  change = each(Change.all)
   with_server(() => {
     (ann, bo, ferry) = (add_agent("ann"), add_agent("bo"), add_vessel_for(200))
     tall = add_vessel("Tall", 100, [TestDeck { max_height_cm: 500 }])
@@ -219,14 +222,20 @@ test "a slow cancellation gets through, and so do the bookings that keep arrivin
     _ = add_booking(ann, first, [TestVehicle { height_cm: 500 }])
     _ = cancel(first)
     _ = add_booking(ann, second, [car])
+    aboard = add_booking(ann, busy, [car])
 
     set_peer("sql", :slow(200ms))
     (changed, booked) = tasks.all(
-      () => cancel(second),
+      () => match change {
+        :cancellation => cancel(second)
+        :relief => dispatcher().post("/sailings", sailing_json(ferry, 12))
+        :withdrawal => ann.post("/bookings/{aboard}/withdraw", "")
+        :new_priority => dispatcher().put("/bookings/{aboard}/priority", `{"priority":1}`)
+      },
       () => List.filled_by(60, _ => try_booking(bo, busy, [car]).status()),
     )
 
-    expect changed.status() == 200
+    expect changed.status() == if change == :relief { 201 } else { 200 }
     expect booked.all(status => status == 201)
   })
 }
