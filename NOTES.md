@@ -27,6 +27,7 @@
 - Of parties with the same priority, the one that booked first goes first.
 - A party gets the earliest sailing with room that leaves after the one it last lost, and hasn't left yet. If it loses that one too, it's reported as stranded from that one.
 - A waiting party waits until it fits or is withdrawn. It's booked without being asked, and isn't moved again if an earlier sailing gains room.
+- Changes between the same two ports take turns, so a booking waits while a cancellation there is rebooked.
 - Booking closes at the departure time. A booking can be withdrawn at any time, and is kept as a record.
 - A vessel can't have two sailings that leave at the same moment. Nothing else about its timetable is checked.
 - Vessels and sailings can't be edited, and a cancellation can't be undone. To change a sailing, schedule the new one and then cancel the old. Its parties only follow if the new one is later.

@@ -169,7 +169,33 @@ pub Sailings is row_ids.Table {
 }
 
 pub fn sailings() -> sql.Rows<Sailings> { Sailings.rows().read_only() }
-pub fn sailings_to_change(_: Dispatcher) -> sql.Writable<Sailings, sql.Everyone> { Sailings.rows() }
+
+pub fn sailings_to_change(_: Dispatcher, _: PortsLock) -> sql.Writable<Sailings, sql.Everyone> {
+  Sailings.rows()
+}
+
+// ## Taking turns
+// A party never leaves its two ports, so changes between other ports can't affect it.
+
+// Until this transaction ends, no other changes the sailings between these ports, or their
+// bookings. Anything that was read before the lock was taken may be out of date.
+pub check PortsLock { pub origin: Text, pub destination: Text }
+
+pub fn lock_ports(edit tx: Tx, origin: Str, destination: Str) -> PortsLock {
+  name = "{origin} to {destination}"
+  _ = tx.execute_one<Int>(
+    "select 1 from pg_advisory_xact_lock(hashtextextended(current_schema() || ' ' || {name}, 0))"
+  )
+  PortsLock { origin, destination }
+}
+
+data Ports is Row { origin: Text, destination: Text }
+
+pub fn lock_ports_of(edit tx: Tx, sailing_id: Int) -> PortsLock {
+  ports = tx.one<Ports>("select * from {sailings()} where id = {sailing_id}")
+    else fail error.not_found("There's no such sailing.")
+  lock_ports(edit tx, ports.origin, ports.destination)
+}
 
 // ## Bookings
 // An agent reaches their agency's, and a dispatcher everyone's.
@@ -246,9 +272,9 @@ pub fn View.vehicles(self) -> sql.Rows<Vehicles> { vehicles_in(@rows()).read_onl
 pub fn View.holds(self) -> sql.Rows<Holds> { holds_of(@rows()).read_only() }
 
 // Routes change a booking through `rebooking.change_booking`, which alone may call this.
-pub fn View.bookings_to_change(self) -> BookingRows { @rows() }
+pub fn View.bookings_to_change(self, _: PortsLock) -> BookingRows { @rows() }
 
-pub fn Agent.bookings_to_add(self) -> BookingRows { @view().rows() }
+pub fn Agent.bookings_to_add(self, _: PortsLock) -> BookingRows { @view().rows() }
 
 // With no caller, for work that crosses agencies. package.stet says which modules may call this.
 pub fn every_booking() -> BookingRows { Bookings.rows() }

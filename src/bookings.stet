@@ -133,8 +133,10 @@ fn choose_decks(room: stowage.Room, new: NewBooking) -> List<Int> {
   }
 }
 
-// Transactions are serializable, so if another takes the room first, this runs again and sees that.
 fn book(agent: Agent, edit tx: Tx, new: NewBooking) -> Created<Booking> {
+  // Nobody else can take the room between this reading it and booking it.
+  claim before capacity.room_on(_, asked, _) { access.lock_ports_of(sailing_id: asked) returned _ }
+
   if new.vehicles.is_empty() and new.foot_passengers.is_empty() {
     fail error.bad_request("A party needs a vehicle or a passenger.")
   }
@@ -143,8 +145,8 @@ fn book(agent: Agent, edit tx: Tx, new: NewBooking) -> Created<Booking> {
     fail error.bad_request("A party can have up to 1000 passengers.")
   }
 
-  sailing = tx.find<Sailing>(access.sailings(), new.sailing_id)
-    else fail error.not_found("There's no such sailing.")
+  lock = access.lock_ports_of(edit tx, new.sailing_id)
+  sailing = row.required(tx.find<Sailing>(access.sailings(), new.sailing_id))
   if sailing.is_canceled {
     fail error.conflict("That sailing is canceled.", code: "canceled")
   }
@@ -159,7 +161,7 @@ fn book(agent: Agent, edit tx: Tx, new: NewBooking) -> Created<Booking> {
 
   deck_ids = choose_decks(capacity.room_on(edit tx, new.sailing_id, sailing.vessel_id), new)
   id = row.required(tx.execute_one<Int>("""
-    insert into {agent.bookings_to_add()}
+    insert into {agent.bookings_to_add(lock)}
       (agency_id, first_sailing_id, sailing_id, foot_passengers, passenger_count)
     values ({agent.agency_id}, {sailing.id}, {sailing.id}, {new.foot_passengers}::text[],
       {new.passenger_count()})
@@ -168,7 +170,7 @@ fn book(agent: Agent, edit tx: Tx, new: NewBooking) -> Created<Booking> {
 
   for at, vehicle in new.vehicles {
     tx.execute("""
-      insert into {access.vehicles_in(agent.bookings_to_add()).under_parent(id)}
+      insert into {access.vehicles_in(agent.bookings_to_add(lock)).under_parent(id)}
         (length_cm, height_cm, weight_kg, lane_cm, passengers, deck_id)
       values ({vehicle.length_cm}, {vehicle.height_cm}, {vehicle.weight_kg},
         {vehicle.length_cm + gap_cm}, {vehicle.passengers}::text[], {deck_ids[at]})

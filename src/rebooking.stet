@@ -7,7 +7,7 @@ import sql { Row }
 import server/db { Tx }
 import server/http
 import server/row
-import ./access { BookingRows, Dispatcher, Sailings, View }
+import ./access { BookingRows, Dispatcher, PortsLock, Sailings, View }
 import ./capacity
 import ./common { Priority }
 import ./queue { Party, Turn }
@@ -18,13 +18,7 @@ import ./stowage { Vehicle }
 // work between two statements, and is as long as the database lets a transaction sit idle.
 pub const route_limits = http.Options { cpu: 3s, time_limit: 2m }
 
-data Crossing is Row {
-  id: Int,
-  vessel_id: Int,
-  origin: Text,
-  destination: Text,
-  departs_at: Moment,
-}
+data Crossing is Row { id: Int, vessel_id: Int, departs_at: Moment }
 
 // How many of a canceled sailing's parties went each way.
 pub data Outcome { rebooked: Int, waiting: Int }
@@ -45,12 +39,14 @@ pub fn schedule_sailing(
 ) -> Int? {
   claim if succeeds and result is some(id) { offer_room(sailing_id: id) returned _ }
 
+  lock = access.lock_ports(edit tx, origin, destination)
   id = try tx.execute_one<Int>("""
-    insert into {access.sailings_to_change(dispatcher)} (vessel_id, origin, destination, departs_at)
+    insert into {access.sailings_to_change(dispatcher, lock)}
+      (vessel_id, origin, destination, departs_at)
     values ({vessel_id}, {origin}, {destination}, {departs_at})
     on conflict do nothing returning id
     """)
-  offer_room(edit tx, id)
+  offer_room(edit tx, lock, id)
   id
 }
 
@@ -58,26 +54,33 @@ pub fn schedule_sailing(
 pub fn change_booking(edit tx: Tx, view: View, id: Int, change: fn(edit Tx, BookingRows)) {
   claim if succeeds { offer_room returned _ }
 
-  sailing_id = error.found(tx.one<Int>("select sailing_id from {view.bookings()} where id = {id}"))
-  change(edit tx, view.bookings_to_change().where("id = {id}"))
-  offer_room(edit tx, sailing_id)
+  booking = view.bookings().where("id = {id}")
+  first_sailing_id = error.found(tx.one<Int>("select first_sailing_id from {booking}"))
+  lock = access.lock_ports_of(edit tx, first_sailing_id)
+
+  // The party may have been moved while this waited for the lock.
+  sailing_id = row.required(tx.one<Int>("select sailing_id from {booking}"))
+  change(edit tx, view.bookings_to_change(lock).where("id = {id}"))
+  offer_room(edit tx, lock, sailing_id)
 }
 
-// Cancels a sailing that's running, and rebooks its parties.
+// Cancels a sailing and rebooks its parties. This fails with 404 or 409 if it isn't running.
 pub fn cancel_sailing(edit tx: Tx, dispatcher: Dispatcher, sailing_id: Int) -> Outcome {
   claim if succeeds { rebook returned _ }
 
-  tx.must_change(
-    "update {access.sailings_to_change(dispatcher)} set is_canceled = true where id = {sailing_id}"
-  )
+  lock = access.lock_ports_of(edit tx, sailing_id)
+  canceled = tx.execute_one<Crossing>("""
+    update {access.sailings_to_change(dispatcher, lock)} set is_canceled = true
+    where id = {sailing_id} and not is_canceled returning *
+    """)
+    else fail error.conflict("That sailing is canceled.", code: "canceled")
 
   on_sailing = access.every_booking().where("sailing_id = {sailing_id}")
   stranded =
     tx.execute_and_count("update {on_sailing} set status = 'waiting' where status = 'booked'")
   tx.execute("update {access.vehicles_in(on_sailing)} set deck_id = null where deck_id is not null")
 
-  canceled = row.required(tx.find<Crossing>(access.sailings(), sailing_id))
-  rebook(edit tx, canceled, "departs_at > {canceled.departs_at}")
+  rebook(edit tx, lock, "departs_at > {canceled.departs_at}")
 
   waiting = row.required(tx.one<Int>("select count(*) from {on_sailing} where status = 'waiting'"))
   Outcome { rebooked: stranded - waiting, waiting }
@@ -85,18 +88,16 @@ pub fn cancel_sailing(edit tx: Tx, dispatcher: Dispatcher, sailing_id: Int) -> O
 
 // ## Offering room
 
-fn offer_room(edit tx: Tx, sailing_id: Int) {
+fn offer_room(edit tx: Tx, lock: PortsLock, sailing_id: Int) {
   claim if succeeds { rebook returned _ }
 
-  changed = row.required(tx.find<Crossing>(access.sailings(), sailing_id))
-  rebook(edit tx, changed, "id = {sailing_id}")
+  rebook(edit tx, lock, "id = {sailing_id}")
 }
 
-// Offers the waiting list some of the sailings between the same ports as `changed`. Those that are
-// held are always offered again, since the party that holds one may have gone or been outranked.
-fn rebook(edit tx: Tx, changed: Crossing, is_offered: sql.Fragment<Sailings>) {
-  route =
-    access.sailings().where("origin = {changed.origin} and destination = {changed.destination}")
+// Offers the waiting list some of the sailings between the locked ports. Those that are held
+// are always offered again, since the party that holds one may have gone or been outranked.
+fn rebook(edit tx: Tx, lock: PortsLock, is_offered: sql.Fragment<Sailings>) {
+  route = access.sailings().where("origin = {lock.origin} and destination = {lock.destination}")
   released = tx.execute_all<Int>("""
     delete from {access.holds_of(access.every_booking())}
     where sailing_id in (select sailing.id from {route}) returning sailing_id

@@ -207,6 +207,42 @@ test "two cancellations at once don't give away the same room, or lose anyone" {
   })
 }
 
+test "of two cancellations of one sailing at once, one is refused" {
+  with_server(() => {
+    (ann, vessel) = (add_agent("ann"), add_vessel("Puffin"))
+    (lost, next) = (add_sailing(vessel, 10), add_sailing(vessel, 12))
+    id = add_booking(ann, lost, [car])
+    statuses = simulate(only: [], () => tasks.map_index(2, _ => cancel(lost).status()))
+    expect statuses.sorted() == [200, 409] and sailing_of(id) == some(next)
+  })
+}
+
+test "a party that's withdrawn as it's being rebooked leaves its place to the next in line" {
+  with_server(() => {
+    (ann, lost) = (add_agent("ann"), add_sailing(add_vessel_for(2), 10))
+    next = add_sailing(add_vessel_for(1), 12)
+    (leaving, behind) = (add_booking(ann, lost, [car]), add_booking(ann, lost, [car]))
+    (canceled, withdrawn) = simulate(
+      only: [],
+      () => tasks.all(() => cancel(lost), () => ann.post("/bookings/{leaving}/withdraw", "")),
+    )
+
+    expect canceled.status() == 200 and withdrawn.text_at("status") == "withdrawn"
+    expect sailing_of(behind) == some(next)
+  })
+}
+
+test "a sailing that's scheduled during a cancellation gets its parties" {
+  with_server(() => {
+    (ann, vessel) = (add_agent("ann"), add_vessel("Puffin"))
+    lost = add_sailing(vessel, 10)
+    id = add_booking(ann, lost, [car])
+    (_, relief) =
+      simulate(only: [], () => tasks.all(() => cancel(lost), () => add_sailing(vessel, 12)))
+    expect sailing_of(id) == some(relief)
+  })
+}
+
 type Change = cancellation | relief | withdrawal | new_priority
 
 test "a slow rebooking gets through, and so do the bookings that keep arriving meanwhile" {

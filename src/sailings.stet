@@ -106,10 +106,5 @@ fn schedule_sailing(dispatcher: Dispatcher, edit tx: Tx, new: NewSailing) -> Cre
 
 // The sailing is canceled and its parties are rebooked together, or not at all.
 fn cancel_sailing(dispatcher: Dispatcher, edit tx: Tx, id: Int) -> rebooking.Outcome {
-  sailing = error.found(tx.find<Sailing>(access.sailings(), id))
-  if sailing.is_canceled {
-    fail error.conflict("That sailing is canceled.", code: "canceled")
-  }
-
   rebooking.cancel_sailing(edit tx, dispatcher, id)
 }
