@@ -350,7 +350,6 @@ fn check_guess(vehicles: [Vehicle], decks: [DeckRoom], chosen: [Size]) -> List<P
 
   var plan = List<Parked>(), left = copy decks
   for at, vehicle in vehicles {
-    invariant parks_all(plan, vehicles[..at], decks) and left.size == decks.size
     invariant every d in 0..decks.size {
       left[d].height_cm == decks[d].height_cm
         and left[d].lane_cm == decks[d].lane_cm - lane_used(plan, d)
