@@ -154,3 +154,11 @@ pub const tight_decks: List<TestDeck> = List.filled_by(3, deck => {
 })
 
 pub const roomy_decks: List<TestDeck> = [TestDeck { lane_cm: 20_000 }]
+
+// This party misses `odd_decks` by the centimeter that each wastes, since its lengths are all even.
+// The search gives up before it finds that out, unless the decks already have a vehicle.
+pub const even_convoy: List<TestVehicle> =
+  List.filled_by(30, at => TestVehicle { length_cm: if at == 0 { 352 } else { 350 + 6 * at } })
+
+pub const odd_decks: List<TestDeck> =
+  List.filled_by(3, deck => TestDeck { name: "Deck {deck}", lane_cm: 4871 })

@@ -1,0 +1,59 @@
+// Which sailing is held for a party whose fit can't be settled, and what the hold keeps.
+import server/scenarios { TestClient }
+import ./helpers {
+  add_agent, add_booking, add_sailing, add_vessel, cancel, car, dispatcher, even_convoy, listed_ids,
+  odd_decks, sailing_of, try_booking, with_server, TestDeck,
+}
+
+with scenarios
+
+data Day {
+  agent: TestClient,
+  large: Int,
+  small: Int,
+  ten: Int,
+  noon: Int,
+  two: Int,
+  four: Int,
+  convoys: List<Int>,
+  single: Int,
+  walker: Int,
+}
+
+// The large vessel sails at 10:00, and the small one at 12:00, 14:00 and 16:00. The convoys, a
+// single car and a walker have booked the 10:00, in that order.
+fn with_day(convoy_count: Size = 1, seats: Int = 40, scene: fn(Day)) {
+  with_server(() => {
+    agent = add_agent("ann")
+    large = add_vessel("Large", 200, [TestDeck { lane_cm: 50_000, max_weight_kg: 500_000 }])
+    small = add_vessel("Small", seats, odd_decks)
+    ten = add_sailing(large, 10)
+    (noon, two, four) = (add_sailing(small, 12), add_sailing(small, 14), add_sailing(small, 16))
+    convoys = List.filled_by(convoy_count, _ => add_booking(agent, ten, even_convoy))
+    (single, walker) = (add_booking(agent, ten, [car]), add_booking(agent, ten, [], on_foot: 1))
+    scene(Day { agent, large, small, ten, noon, two, four, convoys, single, walker })
+  })
+}
+
+// Each sailing that's held, in order of departure, with the booking that holds it.
+fn holds() -> List<(Int, Int)> {
+  var found = List<(Int, Int)>()
+  timetable = dispatcher().get("/sailings?from=2027-03-01T00:00:00Z")
+  for line, id in listed_ids(timetable) {
+    holders = listed_ids(dispatcher().get("/bookings?holding={id}"))
+    expect timetable.json_at("items.{line}.is_held") == "{not holders.is_empty()}"
+    for holder in holders { found.push((id, holder)) }
+  }
+
+  found
+}
+
+test "a convoy holds only the earliest sailing that's in doubt, and the others stay open" {
+  with_day(day => {
+    _ = cancel(day.ten)
+    expect holds() == [(day.noon, day.convoys[0])]
+    expect sailing_of(day.single) == some(day.two)
+    expect try_booking(day.agent, day.noon, [car]).text_at("code") == "held"
+    expect try_booking(day.agent, day.four, [car]).status() == 201
+  })
+}
