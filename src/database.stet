@@ -194,5 +194,13 @@ pub Migrations is db.Schema {
           add constraint admin_has_no_stored_token check (id <> 1 or token_hash is null)
         """,
     ),
+
+    // This isn't a unique index, since a party may still have several holds from an earlier build.
+    // Deleting those here would put their room on sale before the waiting list was offered it.
+    db_rules.on_insert(
+      "party_holds_one_sailing",
+      "hold",
+      "(select count(*) from hold where hold.booking_id = new.booking_id) <= 1",
+    ),
   ]
 }

@@ -95,6 +95,14 @@ test "the database refuses to sell held room, or to hold it for a party that isn
   })
 }
 
+test "the database refuses to hold two sailings for one party" {
+  with_full_sailing(() => {
+    for hour in [10, 11] { _ = add_sailing(2, hour) }
+    _ = helpers.cancel(1)
+    expect is_refused_by("party_holds_one_sailing", ["insert into hold values (2, 1), (3, 1)"])
+  })
+}
+
 test "the database refuses to store a token for the admin" {
   with_server(() => {
     expect is_refused_by("admin_has_no_stored_token", ["update account set token_hash = 'hash'"])
