@@ -23,12 +23,13 @@ with running() as server:
     status, refusal = server.call("POST", "/bookings", {**party, "sailing_id": later[0]}, agent)
     assert (status, refusal["code"]) == (409, "no_plan_found")
     walker = server.ok("POST", "/bookings", {"sailing_id": later[0], "foot_passengers": ["A"]}, agent)
-    timed("800 bookings", lambda: [server.ok("POST", "/bookings", party, agent) for _ in range(800)])
+    parties = timed("800 bookings", lambda: [server.ok("POST", "/bookings", party, agent)["id"] for _ in range(800)])
 
     outcome = timed("the cancellation", lambda: server.ok("POST", f"/sailings/{lost}/cancel"))
     assert outcome == {"rebooked": 0, "waiting": 800}
 
-    assert all(sailing["is_held"] for sailing in server.every_item("/sailings")[1:])
+    holders = [server.every_item(f"/bookings?holding={sailing}") for sailing in later]
+    assert [[booking["id"] for booking in held] for held in holders] == [[first] for first in parties[:60]]
     timed("a withdrawal", lambda: server.ok("POST", f"/bookings/{walker['id']}/withdraw"))
     timed("a sailing that takes none of them", lambda: server.add_sailing(small, 1))
     relief = timed("a sailing that takes them all", lambda: server.add_sailing(large, 1))

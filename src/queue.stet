@@ -17,8 +17,8 @@ pub data Party {
 pub data Sailing { id: Int, departs_at: Moment, room: Room }
 
 // Here and in the claims, a sailing is known by its position in the timetable. A party that waits
-// holds each sailing that the search gave up on. It may fit there, so nobody behind it may board.
-pub type Outcome = boards(sailing: Size, plan: List<Parked>) | waits(holds: List<Size>)
+// holds the first that the search gave up on. It may fit there, so nobody behind it may board.
+pub type Outcome = boards(sailing: Size, plan: List<Parked>) | waits(hold: Size?)
 pub data Turn { party: Party, outcome: Outcome }
 
 // A try takes up to a microsecond. Without this, hundreds of hard parties could use up the time
@@ -89,7 +89,7 @@ spec fn is_in_doubt(party: Party, turns: [Turn], sailing: Sailing, at: Int) -> B
 }
 
 spec fn is_held(turns: [Turn], at: Int) -> Bool {
-  any turn in turns { turn.outcome is :waits(holds) and holds.has(at) }
+  any turn in turns { turn.outcome is :waits(some(held)) and held == at }
 }
 
 // It's held for someone ahead, or there's no arrangement in which the party would fit.
@@ -98,7 +98,7 @@ spec fn is_closed_to(party: Party, ahead: [Turn], sailing: Sailing, at: Int) -> 
 }
 
 // A party boards whole, on the earliest sailing that has room after those `ahead` of it. It only
-// passes over one that's in doubt, and then holds that one if no other takes it.
+// passes over those that are in doubt, and holds the first of them if no other takes it.
 spec fn is_fair(turn: Turn, ahead: [Turn], timetable: [Sailing]) -> Bool {
   match turn.outcome {
     :boards(sailing, plan) => sailing < timetable.size
@@ -108,15 +108,20 @@ spec fn is_fair(turn: Turn, ahead: [Turn], timetable: [Sailing]) -> Bool {
         is_closed_to(turn.party, ahead, timetable[at], at)
           or is_in_doubt(turn.party, ahead, timetable[at], at)
       }
-    :waits(holds) => (every at in holds { at < timetable.size })
+    :waits(hold) => (if hold is some(held) {
+      held < timetable.size
+        and not is_held(ahead, held)
+        and is_in_doubt(turn.party, ahead, timetable[held], held)
+    })
       and every at, sailing in timetable {
-        if holds.has(at) {
-          not is_held(ahead, at) and is_in_doubt(turn.party, ahead, sailing, at)
-        } else {
-          is_closed_to(turn.party, ahead, sailing, at)
-        }
+        is_closed_to(turn.party, ahead, sailing, at) or is_passed_over(turn, ahead, sailing, at)
       }
   }
+}
+
+// The party may fit on this sailing, but already holds one that's no later.
+spec fn is_passed_over(turn: Turn, ahead: [Turn], sailing: Sailing, at: Int) -> Bool {
+  turn.outcome is :waits(some(held)) and held <= at and is_in_doubt(turn.party, ahead, sailing, at)
 }
 
 // What's left on each sailing, which is none if it's held.
@@ -159,23 +164,29 @@ pub fn take_turns<E>(
     }
   }
 
-  // If my party is left waiting, nobody after it got on a sailing that it could have had.
+  // If my party is left waiting, nobody after it got on a sailing that it could have had, except
+  // one that's in doubt and comes after the one that it holds.
   claim if succeeds {
     every mine in 0..result.size {
       every other in mine..result.size {
         if result[mine].outcome is :waits(_) and result[other].outcome is :boards(at, _) {
           at < timetable.size
-            and cannot_board(result[mine].party, result[..mine], timetable[at], at)
+            and result[mine].outcome != :waits(at)
+            and (cannot_board(result[mine].party, result[..mine], timetable[at], at)
+              or is_passed_over(result[mine], result[..mine], timetable[at], at))
         }
       }
     }
   }
 
-  // Nor would it fit in any room that's left on sale.
+  // With that same exception, it wouldn't fit in any room that's left on sale.
   claim if succeeds {
-    every turn in result {
+    every i, turn in result {
       every at, sailing in timetable {
-        if turn.outcome is :waits(_) { is_closed_to(turn.party, result, sailing, at) }
+        if turn.outcome is :waits(_) {
+          is_closed_to(turn.party, result, sailing, at)
+            or is_passed_over(turn, result[..i], sailing, at)
+        }
       }
     }
   }
@@ -191,7 +202,7 @@ pub fn take_turns<E>(
     outcome = choose_sailing(party, timetable, left, turns, edit budget, before_search)
     match outcome {
       :boards(at, plan) => if edit left[at] is some(room) { room.board(party.passengers, plan) }
-      :waits(holds) => close(edit left, holds)
+      :waits(hold) => if hold is some(at) { left[at] = none }
     }
 
     proof holds_add_up(turns, Turn { party, outcome })
@@ -200,14 +211,6 @@ pub fn take_turns<E>(
 
   proof fair_turns_leave_nobody_behind(turns, timetable)
   turns
-}
-
-fn close(edit left: [Room?], holds: [Size]) {
-  claim every at in 0..left.size {
-    left[at] == if holds.has(at) { none } else { (old left)[at] }
-  }
-
-  for at in holds { left[at] = none }
 }
 
 fn choose_sailing<E>(
@@ -221,19 +224,19 @@ fn choose_sailing<E>(
   proved require are_left(left, ahead, timetable)
   claim if succeeds { is_fair(Turn { party, outcome: result }, ahead, timetable) }
 
-  var in_doubt = List<Size>()
+  var hold: Size? = none
   for at, sailing in timetable {
-    invariant is_fair(Turn { party, outcome: :waits(in_doubt) }, ahead, timetable[..at])
+    invariant is_fair(Turn { party, outcome: :waits(hold) }, ahead, timetable[..at])
 
     if sailing.departs_at <= party.lost_at { continue }
     room = left[at] else continue
     before_search()
     match room.offer_on_budget(party.passengers, party.vehicles, edit budget) {
       :fits(plan) => return :boards(at, plan)
-      :undecided => in_doubt.push(at)
+      :undecided => if hold is none { hold = at }
       :no_room => {}
     }
   }
 
-  :waits(in_doubt)
+  :waits(hold)
 }

@@ -22,8 +22,8 @@ fn who_boards(parties: [Party]) -> List<Int> {
 fn outcomes(parties: [Party], timetable: [Sailing]) -> List<Text> {
   take_turns(parties, timetable, () => {}).map(turn => match turn.outcome {
     :boards(at, _) => "{turn.party.id} leaves at {timetable[at].id}"
-    :waits([]) => "{turn.party.id} waits"
-    :waits(holds) => "{turn.party.id} holds {holds.map(at => timetable[at].id)}"
+    :waits(none) => "{turn.party.id} waits"
+    :waits(some(at)) => "{turn.party.id} holds {timetable[at].id}"
   })
 }
 
@@ -67,11 +67,19 @@ fn with_lanes(hour: Int, lanes: [Int]) -> Sailing {
 test "a party that may fit holds the sailing against those behind it, unless another takes it" {
   parties: List<Party> = [party_of(1, 9, 0), hard_party(2, 5), hard_party(3, 5), party_of(4, 0, 1)]
   tight = with_lanes(12, [4871, 4871, 4869])
-  expect outcomes(parties, [tight]) == ["1 leaves at 12", "2 holds [12]", "3 waits", "4 waits"]
+  expect outcomes(parties, [tight]) == ["1 leaves at 12", "2 holds 12", "3 waits", "4 waits"]
   expect outcomes(parties, [tight, sailing_at(14)])
-    == ["1 leaves at 12", "2 holds [12]", "3 waits", "4 leaves at 14"]
+    == ["1 leaves at 12", "2 holds 12", "3 waits", "4 leaves at 14"]
   expect outcomes(parties, [tight, with_lanes(14, [15_000])])
-    == ["1 leaves at 12", "2 leaves at 14", "3 holds [12]", "4 waits"]
+    == ["1 leaves at 12", "2 leaves at 14", "3 holds 12", "4 waits"]
   expect outcomes(parties, [tight, with_lanes(14, [30_000])])
     == ["1 leaves at 12", "2 leaves at 14", "3 leaves at 14", "4 leaves at 12"]
+}
+
+test "each party that may fit holds the earliest sailing that isn't held, and passes over the rest" {
+  parties: List<Party> = [hard_party(1, 0), hard_party(2, 0), party_of(3, 0, 1)]
+  timetable = [10, 12, 12, 14].map(hour => with_lanes(hour, [4871, 4871, 4869]))
+  expect take_turns(parties[..2], timetable, () => {}).map(turn => turn.outcome)
+    == [Outcome.waits(1), Outcome.waits(2)]
+  expect outcomes(parties, timetable) == ["1 holds 12", "2 holds 12", "3 leaves at 14"]
 }

@@ -188,7 +188,7 @@ fn save(edit tx: Tx, timetable: [queue.Sailing], turns: [Turn]) {
           vehicles_by_deck.get_or_insert(deck.id, []).push(parked.vehicle.id)
         }
       }
-      :waits(holds) => for at in holds {
+      :waits(hold) => if hold is some(at) {
         tx.execute("""
           insert into {access.holds_of(bookings).under_parent(turn.party.id)} (sailing_id)
           values ({timetable[at].id})

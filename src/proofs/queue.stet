@@ -4,7 +4,7 @@ part of queue
 proof fn holds_add_up(turns: [Turn], next: Turn) {
   claim every at: Size {
     is_held(turns + [next], at)
-      == (is_held(turns, at) or (next.outcome is :waits(holds) and holds.has(at)))
+      == (is_held(turns, at) or (next.outcome is :waits(some(held)) and held == at))
   }
 }
 
@@ -20,15 +20,21 @@ proof fn room_only_shrinks(party: Party, turns: [Turn], done: Int, sailing: Sail
 
 proof fn fair_turns_leave_nobody_behind(turns: [Turn], timetable: [Sailing]) {
   require every i in 0..turns.size { is_fair(turns[i], turns[..i], timetable) }
-  claim every turn in turns {
+  claim every i, turn in turns {
     every at, sailing in timetable {
-      if turn.outcome is :waits(_) { is_closed_to(turn.party, turns, sailing, at) }
+      if turn.outcome is :waits(_) {
+        is_closed_to(turn.party, turns, sailing, at)
+          or is_passed_over(turn, turns[..i], sailing, at)
+      }
     }
   }
 
   prove every i in 0..turns.size {
     every at in 0..timetable.size {
-      if turns[i].outcome is :waits(_) { is_closed_to(turns[i].party, turns, timetable[at], at) }
+      if turns[i].outcome is :waits(_) {
+        is_closed_to(turns[i].party, turns, timetable[at], at)
+          or is_passed_over(turns[i], turns[..i], timetable[at], at)
+      }
     }
   } by {
     room_only_shrinks(turns[i].party, turns, i, timetable[at], at)
