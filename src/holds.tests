@@ -2,7 +2,7 @@
 import server/scenarios { TestClient }
 import ./helpers {
   add_agent, add_booking, add_sailing, add_vessel, cancel, car, dispatcher, even_convoy, listed_ids,
-  odd_decks, sailing_of, try_booking, with_server, TestDeck,
+  odd_decks, prioritize, sailing_of, try_booking, with_server, TestDeck,
 }
 
 with scenarios
@@ -55,5 +55,63 @@ test "a convoy holds only the earliest sailing that's in doubt, and the others s
     expect sailing_of(day.single) == some(day.two)
     expect try_booking(day.agent, day.noon, [car]).text_at("code") == "held"
     expect try_booking(day.agent, day.four, [car]).status() == 201
+  })
+}
+
+test "a second convoy holds the next sailing" {
+  with_day(convoy_count: 2, day => {
+    _ = cancel(day.ten)
+    expect holds() == [(day.noon, day.convoys[0]), (day.two, day.convoys[1])]
+    expect sailing_of(day.single) == some(day.four)
+  })
+}
+
+test "a hold moves to an earlier sailing that's added, and ends if one takes the party" {
+  with_day(day => {
+    _ = cancel(day.ten)
+    eleven = add_sailing(day.small, 11)
+    expect holds() == [(eleven, day.convoys[0])]
+    expect try_booking(day.agent, day.noon, [car]).status() == 201
+
+    six = add_sailing(day.large, 18)
+    expect sailing_of(day.convoys[0]) == some(six) and holds().is_empty()
+  })
+}
+
+test "if a held sailing is canceled, the next one may leave at the same time" {
+  with_day(day => {
+    twin = add_sailing(add_vessel("Twin", 40, odd_decks), 12)
+    _ = day.agent.post("/bookings/{day.single}/withdraw", "")
+    for later in [day.two, day.four] { _ = add_booking(day.agent, later, [car]) }
+    _ = cancel(day.ten)
+    _ = cancel(day.noon)
+    expect holds() == [(twin, day.convoys[0])]
+  })
+}
+
+test "a party whose hold goes to one that outranks it holds a sailing that it had passed over" {
+  with_day(day => {
+    // Only the 12:00 has enough seats for this party.
+    crowded = add_booking(day.agent, day.ten, even_convoy, on_foot: 5)
+    for later in [day.two, day.four] { _ = add_booking(day.agent, later, [], on_foot: 6) }
+    _ = cancel(day.ten)
+    expect holds() == [(day.noon, day.convoys[0])]
+
+    prioritize(crowded, 1)
+    expect holds() == [(day.noon, crowded), (day.four, day.convoys[0])]
+  })
+}
+
+test "a hold ends if its party can't fit, and the next that it gets is the earliest in doubt" {
+  with_day(day => {
+    // Only the 12:00 has enough seats for this party.
+    coach = add_booking(day.agent, day.ten, [car], on_foot: 34)
+    for later in [day.two, day.four] { _ = add_booking(day.agent, later, [], on_foot: 6) }
+    _ = cancel(day.ten)
+    prioritize(coach, 1)
+    expect sailing_of(coach) == some(day.noon) and holds().is_empty()
+
+    _ = add_sailing(day.small, 18)
+    expect holds() == [(day.four, day.convoys[0])]
   })
 }

@@ -80,7 +80,8 @@ pub fn cancel_sailing(edit tx: Tx, dispatcher: Dispatcher, sailing_id: Int) -> O
     tx.execute_and_count("update {on_sailing} set status = 'waiting' where status = 'booked'")
   tx.execute("update {access.vehicles_in(on_sailing)} set deck_id = null where deck_id is not null")
 
-  rebook(edit tx, lock, "departs_at > {canceled.departs_at}")
+  // A party that held this sailing may be able to take another that leaves at the same time.
+  rebook(edit tx, lock, "departs_at >= {canceled.departs_at}")
 
   waiting = row.required(tx.one<Int>("select count(*) from {on_sailing} where status = 'waiting'"))
   Outcome { rebooked: stranded - waiting, waiting }
@@ -94,26 +95,59 @@ fn offer_room(edit tx: Tx, lock: PortsLock, sailing_id: Int) {
   rebook(edit tx, lock, "id = {sailing_id}")
 }
 
+data Hold is Row { sailing_id: Int, booking_id: Int }
+
+// Who would get the room on some sailings.
+data Allocation { timetable: List<queue.Sailing> = [], turns: List<Turn> = [] }
+
 // Offers the waiting list some of the sailings between the locked ports. Those that are held
 // are always offered again, since the party that holds one may have gone or been outranked.
 fn rebook(edit tx: Tx, lock: PortsLock, is_offered: sql.Fragment<Sailings>) {
   route = access.sailings().where("origin = {lock.origin} and destination = {lock.destination}")
-  released = tx.execute_all<Int>("""
+  released = tx.execute_all<Hold>("""
     delete from {access.holds_of(access.every_booking())}
-    where sailing_id in (select sailing.id from {route}) returning sailing_id
+    where sailing_id in (select sailing.id from {route}) returning sailing_id, booking_id
     """)
-  crossings = tx.all<Crossing>("""
-    select * from {route}
-    where not is_canceled and departs_at > {Clock.now()} and (({is_offered}) or id = any({released}))
-    order by departs_at, id
-    """)
-  last = crossings.last() else return
+  were_held = released.map(hold => hold.sailing_id)
+  to_come = route.where("not is_canceled and departs_at > {Clock.now()}")
+  offered = to_come.where("(({is_offered}) or id = any({were_held}))")
+  var allocation = allocate(edit tx, route, offered)
+
+  // A new hold has to be on the earliest sailing in doubt, and a party that it displaces gets the
+  // next. Either may be one that was passed over before, and so wasn't offered.
+  has_new_hold = allocation.holds().any(hold => not released.has(hold))
+  if has_new_hold and allocation.leaves_out_any(edit tx, to_come) {
+    allocation = allocate(edit tx, route, to_come)
+  }
+
+  save(edit tx, allocation.timetable, allocation.turns)
+}
+
+fn allocate(edit tx: Tx, route: sql.Rows<Sailings>, offered: sql.Rows<Sailings>) -> Allocation {
+  crossings = tx.all<Crossing>("select * from {offered} order by departs_at, id")
+  last = crossings.last() else return Allocation {}
 
   waiting = parties_waiting_on(edit tx, route.where("departs_at < {last.departs_at}"))
-  if waiting.is_empty() { return }
+  if waiting.is_empty() { return Allocation {} }
 
   (timetable, turns) = take_turns(edit tx, waiting, crossings)
-  save(edit tx, timetable, turns)
+  Allocation { timetable, turns }
+}
+
+fn Allocation.holds(self) -> List<Hold> {
+  @turns.filter_map(turn => {
+    :waits(some(at)) = turn.outcome else return none
+    Hold { sailing_id: @timetable[at].id, booking_id: turn.party.id }
+  })
+}
+
+// Whether one of these sailings is late enough for one of its parties, and isn't in its timetable.
+fn Allocation.leaves_out_any(self, edit tx: Tx, sailings: sql.Rows<Sailings>) -> Bool {
+  first_lost_at = @turns.map(turn => turn.party.lost_at).min() else return false
+  ids = @timetable.map(sailing => sailing.id)
+  tx.one<Int>(
+    "select id from {sailings} where departs_at > {first_lost_at} and id <> all({ids}) limit 1"
+  ) is not none
 }
 
 data PartyRow is Row { id: Int, priority: Priority, lost_at: Moment, passenger_count: Size }
