@@ -1,4 +1,5 @@
 // Which sailing is held for a party whose fit can't be settled, and what the hold keeps.
+import tasks
 import server/scenarios { TestClient }
 import ./helpers {
   add_agent, add_booking, add_sailing, add_vessel, cancel, car, dispatcher, even_convoy, listed_ids,
@@ -62,7 +63,7 @@ test "a second convoy holds the next sailing" {
   with_day(convoy_count: 2, day => {
     _ = cancel(day.ten)
     expect holds() == [(day.noon, day.convoys[0]), (day.two, day.convoys[1])]
-    expect sailing_of(day.single) == some(day.four)
+    expect sailing_of(day.single) == some(day.four) and sailing_of(day.walker) == some(day.noon)
   })
 }
 
@@ -113,5 +114,65 @@ test "a hold ends if its party can't fit, and the next that it gets is the earli
 
     _ = add_sailing(day.small, 18)
     expect holds() == [(day.four, day.convoys[0])]
+  })
+}
+
+// ## People on foot
+
+fn seats_on(sailing_id: Int) -> Int {
+  dispatcher().get("/sailings/{sailing_id}").int_at("room.passengers")
+}
+
+test "people on foot may have the seats that the holder doesn't need, and no more" {
+  with_day(day => {
+    decks = day.agent.get("/sailings/{day.noon}").json_at("room.decks")
+    expect cancel(day.ten).body == `{"rebooked":2,"waiting":1}`
+    expect sailing_of(day.convoys[0]) is none and holds() == [(day.noon, day.convoys[0])]
+    expect sailing_of(day.single) == some(day.two) and sailing_of(day.walker) == some(day.noon)
+    expect seats_on(day.noon) == 9
+    expect day.agent.get("/sailings/{day.noon}").json_at("room.decks") == decks
+
+    expect try_booking(day.agent, day.noon, [car]).text_at("code") == "held"
+    expect try_booking(day.agent, day.noon, [], on_foot: 10).text_at("code") == "no_room"
+    expect try_booking(day.agent, day.noon, [], on_foot: 9).status() == 201
+    expect try_booking(day.agent, day.four, [car]).status() == 201
+    expect holds() == [(day.noon, day.convoys[0])] and seats_on(day.noon) == 0
+  })
+}
+
+test "a holder's seats go back on sale when it's withdrawn" {
+  with_day(day => {
+    _ = cancel(day.ten)
+    expect day.agent.post("/bookings/{day.convoys[0]}/withdraw", "").status() == 200
+    expect holds().is_empty() and seats_on(day.noon) == 39
+    expect sailing_of(day.single) == some(day.two)
+  })
+}
+
+test "if a held sailing is canceled, its walkers move and its holder holds the next in doubt" {
+  with_day(day => {
+    _ = cancel(day.ten)
+    expect cancel(day.noon).body == `{"rebooked":1,"waiting":0}`
+    expect sailing_of(day.walker) == some(day.two) and holds() == [(day.four, day.convoys[0])]
+  })
+}
+
+test "a walker passes a held sailing whose holder needs every seat" {
+  with_day(seats: 30, day => {
+    _ = cancel(day.ten)
+    expect holds() == [(day.noon, day.convoys[0])] and seats_on(day.noon) == 0
+    expect sailing_of(day.single) == some(day.two) and sailing_of(day.walker) == some(day.two)
+  })
+}
+
+test "two agents can't both take the last seats beside a holder" {
+  with_day(day => {
+    _ = cancel(day.ten)
+    statuses = simulate(
+      only: [],
+      () => tasks.map_index(2, _ => try_booking(day.agent, day.noon, [], on_foot: 5).status()),
+    )
+
+    expect statuses.sorted() == [201, 409] and seats_on(day.noon) == 4
   })
 }
