@@ -37,6 +37,14 @@ spec fn passengers_taken(turns: [Turn], at: Int) -> Int {
   })
 }
 
+spec fn seats_held(turns: [Turn], at: Int) -> Int {
+  turns.sum(turn => if turn.outcome is :waits(some(held)) and held == at {
+    turn.party.passengers
+  } else {
+    0
+  })
+}
+
 spec fn lane_taken(turns: [Turn], at: Int, deck: Int) -> Int {
   turns.sum(turn => if turn.outcome is :boards(sailing, plan) and sailing == at {
     lane_used(plan, deck)
@@ -187,6 +195,38 @@ pub fn take_turns<E>(
           is_closed_to(turn.party, result, sailing, at)
             or is_passed_over(turn, result[..i], sailing, at)
         }
+      }
+    }
+  }
+
+  // A party on foot holds nothing. It's only left waiting if each later sailing has too few seats,
+  // beside those that are taken and those that a holder needs.
+  claim if succeeds {
+    every turn in result {
+      if turn.party.vehicles.is_empty() and turn.outcome is :waits(hold) {
+        hold is none and every at, sailing in timetable {
+          sailing.departs_at <= turn.party.lost_at
+            or passengers_taken(result, at) + seats_held(result, at) + turn.party.passengers
+              > sailing.room.passengers
+        }
+      }
+    }
+  }
+
+  // If my party holds a sailing, its seats are still free at the end, and nobody after it holds
+  // that sailing too, or brings a vehicle aboard.
+  claim if succeeds {
+    every mine in 0..result.size {
+      if result[mine].outcome is :waits(some(at)) {
+        at < timetable.size
+          and passengers_taken(result, at) + result[mine].party.passengers
+            <= timetable[at].room.passengers
+          and every other in mine + 1..result.size {
+            match result[other].outcome {
+              :boards(sailing, _) => sailing != at or result[other].party.vehicles.is_empty()
+              :waits(hold) => hold != some(at)
+            }
+          }
       }
     }
   }
