@@ -155,11 +155,12 @@ fn book(agent: Agent, edit tx: Tx, new: NewBooking) -> Created<Booking> {
     fail error.conflict("That sailing has left.", code: "departed")
   }
 
-  if capacity.is_held(edit tx, new.sailing_id) {
+  on_sale = capacity.on_sale(edit tx, new.sailing_id, sailing.vessel_id)
+  if on_sale.is_held and not new.vehicles.is_empty() {
     fail error.conflict("That sailing is held for the waiting list.", code: "held")
   }
 
-  deck_ids = choose_decks(capacity.room_on(edit tx, new.sailing_id, sailing.vessel_id), new)
+  deck_ids = choose_decks(on_sale.room, new)
   id = row.required(tx.execute_one<Int>("""
     insert into {agent.bookings_to_add(lock)}
       (agency_id, first_sailing_id, sailing_id, foot_passengers, passenger_count)

@@ -202,5 +202,28 @@ pub Migrations is db.Schema {
       "hold",
       "(select count(*) from hold where hold.booking_id = new.booking_id) <= 1",
     ),
+
+    // A hold keeps the decks and its party's seats. People on foot may have the other seats.
+    db_rules.drop("held_room_is_not_sold"),
+    db_rules.on_insert(
+      "held_decks_are_not_sold",
+      "vehicle",
+      """
+        not exists (
+          select 1 from booking join hold on hold.sailing_id = booking.sailing_id
+          where booking.id = new.booking_id)
+        """,
+    ),
+    db_rules.always(
+      "held_seats_are_not_sold",
+      "hold",
+      """
+        (select coalesce(sum(passenger_count), 0) from booking
+          where booking.sailing_id = hold.sailing_id and booking.status = 'booked')
+        + (select passenger_count from booking where booking.id = hold.booking_id)
+        <= (select vessel.max_passengers from sailing join vessel on vessel.id = sailing.vessel_id
+          where sailing.id = hold.sailing_id)
+        """,
+    ),
   ]
 }

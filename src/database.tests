@@ -85,11 +85,24 @@ test "the database refuses to sell held room, or to hold it for a party that isn
       hold,
       "update booking set status = 'withdrawn'",
     ])
-    expect is_refused_by("held_room_is_not_sold", [
+
+    // The sailing has 100 seats, and the holder needs one.
+    expect is_refused_by("held_seats_are_not_sold", [
       hold,
       """
         insert into booking (agency_id, first_sailing_id, sailing_id, foot_passengers, passenger_count)
-        values (1, 2, 2, array['Cy'], 1)
+        values (1, 2, 2, array_fill('Cy'::text, array[100]), 100)
+        """,
+    ])
+    expect is_refused_by("held_decks_are_not_sold", [
+      hold,
+      """
+        insert into booking (id, agency_id, first_sailing_id, sailing_id, foot_passengers, passenger_count)
+        values (9, 1, 2, 2, array['Cy'], 1)
+        """,
+      """
+        insert into vehicle (booking_id, length_cm, height_cm, weight_kg, lane_cm, passengers, deck_id)
+        values (9, 450, 150, 1500, 500, array[]::text[], 2)
         """,
     ])
   })

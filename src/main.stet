@@ -19,10 +19,10 @@ import ./stranded
 import ./vessels
 
 // A statement reaches bookings through its caller's view, except in these functions. They
-// return only a sailing's room and whether it's held, nothing at all, or counts for a dispatcher.
+// return only a sailing's room and what's held of it, nothing at all, or counts for a dispatcher.
 claim never uses access.every_booking except [
   capacity.room_on,
-  capacity.is_held,
+  capacity.held_seats,
   rebooking.rebook,
   rebooking.cancel_sailing,
 ]

@@ -17,7 +17,8 @@ pub data Party {
 pub data Sailing { id: Int, departs_at: Moment, room: Room }
 
 // Here and in the claims, a sailing is known by its position in the timetable. A party that waits
-// holds the first that the search gave up on. It may fit there, so nobody behind it may board.
+// holds the first that the search gave up on. It may fit there, so it keeps the decks and its
+// seats.
 pub type Outcome = boards(sailing: Size, plan: List<Parked>) | waits(hold: Size?)
 pub data Turn { party: Party, outcome: Outcome }
 
@@ -61,11 +62,14 @@ spec fn weight_taken(turns: [Turn], at: Int, deck: Int) -> Int {
   })
 }
 
-// With this plan, the whole party fits on a later sailing, beside those who boarded it in `turns`.
+// With this plan, the whole party fits on a later sailing, beside those who boarded it in `turns`
+// and whoever holds it.
 spec fn fits(party: Party, plan: [Parked], turns: [Turn], sailing: Sailing, at: Int) -> Bool {
   sailing.departs_at > party.lost_at
     and parks_all(plan, party.vehicles, sailing.room.decks)
-    and passengers_taken(turns, at) + party.passengers <= sailing.room.passengers
+    and (party.vehicles.is_empty() or not is_held(turns, at))
+    and passengers_taken(turns, at) + seats_held(turns, at) + party.passengers
+      <= sailing.room.passengers
     and every d in 0..sailing.room.decks.size {
       lane_taken(turns, at, d) + lane_used(plan, d) <= sailing.room.decks[d].lane_cm
         and weight_taken(turns, at, d) + weight_used(plan, d) <= sailing.room.decks[d].weight_kg
@@ -76,9 +80,16 @@ spec fn cannot_board(party: Party, turns: [Turn], sailing: Sailing, at: Int) -> 
   every plan: [Parked] { not fits(party, plan, turns, sailing, at) }
 }
 
+// The sailing is too early, or has too few seats beside those taken and those that a holder needs.
+spec fn lacks_seats(party: Party, turns: [Turn], sailing: Sailing, at: Int) -> Bool {
+  sailing.departs_at <= party.lost_at
+    or passengers_taken(turns, at) + seats_held(turns, at) + party.passengers
+      > sailing.room.passengers
+}
+
 // `left` is the room that remains on the sailing after these turns.
 spec fn is_left(left: Room, turns: [Turn], sailing: Sailing, at: Int) -> Bool {
-  left.passengers == sailing.room.passengers - passengers_taken(turns, at)
+  left.passengers == sailing.room.passengers - passengers_taken(turns, at) - seats_held(turns, at)
     and left.decks.size == sailing.room.decks.size
     and every d in 0..left.decks.size {
       left.decks[d].height_cm == sailing.room.decks[d].height_cm
@@ -89,7 +100,7 @@ spec fn is_left(left: Room, turns: [Turn], sailing: Sailing, at: Int) -> Bool {
 
 // Only parking is in doubt, and the search is allowed to give up on it.
 spec fn is_in_doubt(party: Party, turns: [Turn], sailing: Sailing, at: Int) -> Bool {
-  sailing.departs_at > party.lost_at and any left: Room {
+  sailing.departs_at > party.lost_at and not is_held(turns, at) and any left: Room {
     is_left(left, turns, sailing, at)
       and party.passengers <= left.passengers
       and stowage.is_hard(party.vehicles, left.decks)
@@ -100,29 +111,21 @@ spec fn is_held(turns: [Turn], at: Int) -> Bool {
   any turn in turns { turn.outcome is :waits(some(held)) and held == at }
 }
 
-// It's held for someone ahead, or there's no arrangement in which the party would fit.
-spec fn is_closed_to(party: Party, ahead: [Turn], sailing: Sailing, at: Int) -> Bool {
-  is_held(ahead, at) or cannot_board(party, ahead, sailing, at)
-}
-
 // A party boards whole, on the earliest sailing that has room after those `ahead` of it. It only
 // passes over those that are in doubt, and holds the first of them if no other takes it.
 spec fn is_fair(turn: Turn, ahead: [Turn], timetable: [Sailing]) -> Bool {
   match turn.outcome {
     :boards(sailing, plan) => sailing < timetable.size
-      and not is_held(ahead, sailing)
       and fits(turn.party, plan, ahead, timetable[sailing], sailing)
       and every at in 0..sailing {
-        is_closed_to(turn.party, ahead, timetable[at], at)
+        cannot_board(turn.party, ahead, timetable[at], at)
           or is_in_doubt(turn.party, ahead, timetable[at], at)
       }
     :waits(hold) => (if hold is some(held) {
-      held < timetable.size
-        and not is_held(ahead, held)
-        and is_in_doubt(turn.party, ahead, timetable[held], held)
+      held < timetable.size and is_in_doubt(turn.party, ahead, timetable[held], held)
     })
       and every at, sailing in timetable {
-        is_closed_to(turn.party, ahead, sailing, at) or is_passed_over(turn, ahead, sailing, at)
+        cannot_board(turn.party, ahead, sailing, at) or is_passed_over(turn, ahead, sailing, at)
       }
   }
 }
@@ -132,11 +135,12 @@ spec fn is_passed_over(turn: Turn, ahead: [Turn], sailing: Sailing, at: Int) -> 
   turn.outcome is :waits(some(held)) and held <= at and is_in_doubt(turn.party, ahead, sailing, at)
 }
 
-// What's left on each sailing, which is none if it's held.
-spec fn are_left(left: [Room?], turns: [Turn], timetable: [Sailing]) -> Bool {
+// A held sailing's `room` leaves out the holder's seats, and its decks aren't to be had.
+data Left { room: Room, is_held: Bool = false }
+
+spec fn are_left(left: [Left], turns: [Turn], timetable: [Sailing]) -> Bool {
   left.size == timetable.size and every at in 0..left.size {
-    (left[at] is none) == is_held(turns, at)
-      and if left[at] is some(room) { is_left(room, turns, timetable[at], at) }
+    left[at].is_held == is_held(turns, at) and is_left(left[at].room, turns, timetable[at], at)
   }
 }
 
@@ -173,13 +177,13 @@ pub fn take_turns<E>(
   }
 
   // If my party is left waiting, nobody after it got on a sailing that it could have had, except
-  // one that's in doubt and comes after the one that it holds.
+  // one that's in doubt and comes after the one that it holds, or on foot, that one itself.
   claim if succeeds {
     every mine in 0..result.size {
       every other in mine..result.size {
         if result[mine].outcome is :waits(_) and result[other].outcome is :boards(at, _) {
           at < timetable.size
-            and result[mine].outcome != :waits(at)
+            and (result[mine].outcome != :waits(at) or result[other].party.vehicles.is_empty())
             and (cannot_board(result[mine].party, result[..mine], timetable[at], at)
               or is_passed_over(result[mine], result[..mine], timetable[at], at))
         }
@@ -192,23 +196,19 @@ pub fn take_turns<E>(
     every i, turn in result {
       every at, sailing in timetable {
         if turn.outcome is :waits(_) {
-          is_closed_to(turn.party, result, sailing, at)
+          cannot_board(turn.party, result, sailing, at)
             or is_passed_over(turn, result[..i], sailing, at)
         }
       }
     }
   }
 
-  // A party on foot holds nothing. It's only left waiting if each later sailing has too few seats,
-  // beside those that are taken and those that a holder needs.
+  // A party on foot holds nothing, and is only left waiting for want of seats.
   claim if succeeds {
     every turn in result {
       if turn.party.vehicles.is_empty() and turn.outcome is :waits(hold) {
-        hold is none and every at, sailing in timetable {
-          sailing.departs_at <= turn.party.lost_at
-            or passengers_taken(result, at) + seats_held(result, at) + turn.party.passengers
-              > sailing.room.passengers
-        }
+        hold is none
+          and every at, sailing in timetable { lacks_seats(turn.party, result, sailing, at) }
       }
     }
   }
@@ -232,7 +232,7 @@ pub fn take_turns<E>(
   }
 
   in_order = parties.sorted_by(party => (-party.priority, party.id))
-  var left = timetable.map(sailing => some(sailing.room)), turns = List<Turn>()
+  var left = timetable.map(sailing => Left { room: sailing.room }), turns = List<Turn>()
   var budget: Size = shared_tries
   for done, party in in_order {
     invariant turns.map(turn => turn.party) == in_order[..done]
@@ -241,8 +241,11 @@ pub fn take_turns<E>(
 
     outcome = choose_sailing(party, timetable, left, turns, edit budget, before_search)
     match outcome {
-      :boards(at, plan) => if edit left[at] is some(room) { room.board(party.passengers, plan) }
-      :waits(hold) => if hold is some(at) { left[at] = none }
+      :boards(at, plan) => left[at].room.board(party.passengers, plan)
+      :waits(hold) => if hold is some(at) {
+        left[at].room.passengers -= party.passengers
+        left[at].is_held = true
+      }
     }
 
     proof holds_add_up(turns, Turn { party, outcome })
@@ -250,13 +253,14 @@ pub fn take_turns<E>(
   }
 
   proof fair_turns_leave_nobody_behind(turns, timetable)
+  proof fair_turns_seat_walkers(turns, timetable)
   turns
 }
 
 fn choose_sailing<E>(
   party: Party,
   timetable: [Sailing],
-  left: [Room?],
+  left: [Left],
   ahead: [Turn],
   edit budget: Size,
   before_search: fn() fails E,
@@ -269,9 +273,9 @@ fn choose_sailing<E>(
     invariant is_fair(Turn { party, outcome: :waits(hold) }, ahead, timetable[..at])
 
     if sailing.departs_at <= party.lost_at { continue }
-    room = left[at] else continue
+    if left[at].is_held and not party.vehicles.is_empty() { continue }
     before_search()
-    match room.offer_on_budget(party.passengers, party.vehicles, edit budget) {
+    match left[at].room.offer_on_budget(party.passengers, party.vehicles, edit budget) {
       :fits(plan) => return :boards(at, plan)
       :undecided => if hold is none { hold = at }
       :no_room => {}

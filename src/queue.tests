@@ -83,3 +83,19 @@ test "each party that may fit holds the earliest sailing that isn't held, and pa
     == [Outcome.waits(1), Outcome.waits(2)]
   expect outcomes(parties, timetable) == ["1 holds 12", "2 holds 12", "3 leaves at 14"]
 }
+
+test "a party on foot may have the seats that a holder doesn't need, and one ahead of it any" {
+  holder = Party { ..hard_party(1, 5), passengers: 6 }
+  tight = with_lanes(12, [4871, 4871, 4869])
+  behind: List<Party> = [party_of(2, 0, 0, passengers: 5), party_of(3, 0, 0, passengers: 4)]
+  expect outcomes([holder] + behind + [party_of(4, 0, 0)], [tight])
+    == ["1 holds 12", "2 waits", "3 leaves at 12", "4 waits"]
+  expect outcomes([holder, party_of(2, 9, 0, passengers: 5)], [tight])
+    == ["2 leaves at 12", "1 waits"]
+
+  // A holder with no passengers still keeps the decks.
+  expect outcomes(
+    [Party { ..holder, passengers: 0 }, party_of(2, 0, 1), party_of(3, 0, 0, passengers: 10)],
+    [tight],
+  ) == ["1 holds 12", "2 waits", "3 leaves at 12"]
+}

@@ -317,7 +317,8 @@ test "nobody with a lower priority, and no new booking, takes room that a party 
   with_hard_party((ann, bo) => {
     expect try_booking(ann, 2, hard_convoy()).text_at("code") == "no_plan_found" and not is_held(2)
     expect cancel(1).body == `{"rebooked":0,"waiting":2}`
-    expect is_held(2) and try_booking(bo, 2, [], on_foot: 1).text_at("code") == "held"
+    expect is_held(2) and try_booking(bo, 2, [car]).text_at("code") == "held"
+    expect try_booking(bo, 2, [], on_foot: 71).text_at("code") == "no_room"
     expect [dispatcher(), ann, bo].map(client => listed_ids(client.get("/bookings?holding=2")))
       == [[1], [1], []]
 

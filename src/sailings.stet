@@ -49,9 +49,8 @@ pub Sailing is row_ids.Searchable
 
 fn with_room(edit tx: Tx, take sailing: Sailing) -> Sailing {
   if sailing.is_canceled { return sailing }
-  room = capacity.room_on(edit tx, sailing.id.value, sailing.vessel_id)
-  is_held = capacity.is_held(edit tx, sailing.id.value)
-  Sailing { ..sailing, room, is_held }
+  on_sale = capacity.on_sale(edit tx, sailing.id.value, sailing.vessel_id)
+  Sailing { ..sailing, room: on_sale.room, is_held: on_sale.is_held }
 }
 
 data Search is http.Query {

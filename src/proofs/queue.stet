@@ -23,7 +23,7 @@ proof fn fair_turns_leave_nobody_behind(turns: [Turn], timetable: [Sailing]) {
   claim every i, turn in turns {
     every at, sailing in timetable {
       if turn.outcome is :waits(_) {
-        is_closed_to(turn.party, turns, sailing, at)
+        cannot_board(turn.party, turns, sailing, at)
           or is_passed_over(turn, turns[..i], sailing, at)
       }
     }
@@ -32,11 +32,56 @@ proof fn fair_turns_leave_nobody_behind(turns: [Turn], timetable: [Sailing]) {
   prove every i in 0..turns.size {
     every at in 0..timetable.size {
       if turns[i].outcome is :waits(_) {
-        is_closed_to(turns[i].party, turns, timetable[at], at)
+        cannot_board(turns[i].party, turns, timetable[at], at)
           or is_passed_over(turns[i], turns[..i], timetable[at], at)
       }
     }
   } by {
     room_only_shrinks(turns[i].party, turns, i, timetable[at], at)
+  }
+}
+
+// A party on foot has nothing to park, so its fit is never in doubt, and only seats can stop it.
+proof fn walkers_only_need_seats(party: Party, turns: [Turn], sailing: Sailing, at: Int) {
+  require party.vehicles.is_empty()
+  claim not is_in_doubt(party, turns, sailing, at)
+  claim if cannot_board(party, turns, sailing, at) and every d, deck in sailing.room.decks {
+    lane_taken(turns, at, d) <= deck.lane_cm and weight_taken(turns, at, d) <= deck.weight_kg
+  } {
+    lacks_seats(party, turns, sailing, at)
+  }
+
+  prove every left: Room { not stowage.is_hard(party.vehicles, left.decks) } by {
+    stowage.nothing_is_easy_to_park(party.vehicles, left.decks)
+  }
+
+  prove if cannot_board(party, turns, sailing, at) { not fits(party, [], turns, sailing, at) }
+}
+
+proof fn fair_turns_seat_walkers(turns: [Turn], timetable: [Sailing]) {
+  require every i in 0..turns.size { is_fair(turns[i], turns[..i], timetable) }
+  require every at, sailing in timetable {
+    every d, deck in sailing.room.decks {
+      lane_taken(turns, at, d) <= deck.lane_cm and weight_taken(turns, at, d) <= deck.weight_kg
+    }
+  }
+
+  claim every turn in turns {
+    if turn.party.vehicles.is_empty() and turn.outcome is :waits(hold) {
+      hold is none
+        and every at, sailing in timetable { lacks_seats(turn.party, turns, sailing, at) }
+    }
+  }
+
+  fair_turns_leave_nobody_behind(turns, timetable)
+  prove every i in 0..turns.size {
+    every at in 0..timetable.size {
+      if turns[i].party.vehicles.is_empty() and turns[i].outcome is :waits(hold) {
+        hold != some(at) and lacks_seats(turns[i].party, turns, timetable[at], at)
+      }
+    }
+  } by {
+    walkers_only_need_seats(turns[i].party, turns[..i], timetable[at], at)
+    walkers_only_need_seats(turns[i].party, turns, timetable[at], at)
   }
 }

@@ -97,3 +97,10 @@ proof fn tall_part_is_safe(plan: [Parked], vehicles: [Vehicle], decks: [DeckRoom
     decks,
   )
 }
+
+pub proof fn nothing_is_easy_to_park(vehicles: [Vehicle], decks: [DeckRoom]) {
+  require vehicles.is_empty()
+  claim not is_hard(vehicles, decks)
+
+  prove is_ample(vehicles, decks, Vehicle { id: 0, lane_cm: 1, height_cm: 1, weight_kg: 1 })
+}
