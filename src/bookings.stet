@@ -80,8 +80,11 @@ fn list_bookings(user: User, edit tx: Tx, filter: Filter, paging: Paging) -> Pag
   if filter.sailing_id is some(id) { rows = rows.where("sailing_id = {id}") }
   if filter.status is some(status) { rows = rows.where("status = {status}") }
   if filter.holding is some(id) {
-    rows =
-      rows.where("id in (select hold.booking_id from {view.holds()} where hold.sailing_id = {id})")
+    rows = rows.where("""
+      id in (select hold.booking_id
+        from {view.holds()} join {access.sailings()} on sailing.id = hold.sailing_id
+        where sailing.id = {id} and sailing.departs_at > {Clock.now()})
+      """)
   }
 
   page = tx.page<Booking>(rows, "id", paging.page())

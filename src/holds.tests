@@ -1,6 +1,6 @@
 // Which sailing is held for a party whose fit can't be settled, and what the hold keeps.
 import tasks
-import server/scenarios { TestClient }
+import server/scenarios { TestClient, move_clock }
 import ./helpers {
   add_agent, add_booking, add_sailing, add_vessel, cancel, car, dispatcher, even_convoy, listed_ids,
   odd_decks, prioritize, sailing_of, try_booking, with_server, TestDeck,
@@ -47,6 +47,10 @@ fn holds() -> List<(Int, Int)> {
   }
 
   found
+}
+
+fn seats_on(sailing_id: Int) -> Int {
+  dispatcher().get("/sailings/{sailing_id}").int_at("room.passengers")
 }
 
 test "a convoy holds only the earliest sailing that's in doubt, and the others stay open" {
@@ -117,11 +121,18 @@ test "a hold ends if its party can't fit, and the next that it gets is the earli
   })
 }
 
-// ## People on foot
+test "a hold ends when its sailing leaves, and the party gets another when it's next offered room" {
+  with_day(day => {
+    _ = cancel(day.ten)
+    move_clock(3h)
+    expect holds().is_empty() and seats_on(day.noon) == 39
 
-fn seats_on(sailing_id: Int) -> Int {
-  dispatcher().get("/sailings/{sailing_id}").int_at("room.passengers")
+    _ = day.agent.post("/bookings/{day.single}/withdraw", "")
+    expect holds() == [(day.two, day.convoys[0])]
+  })
 }
+
+// ## People on foot
 
 test "people on foot may have the seats that the holder doesn't need, and no more" {
   with_day(day => {

@@ -49,6 +49,13 @@ pub Sailing is row_ids.Searchable
 
 fn with_room(edit tx: Tx, take sailing: Sailing) -> Sailing {
   if sailing.is_canceled { return sailing }
+
+  // A hold ends when its sailing leaves, though it's stored until the route's next rebooking.
+  if sailing.departs_at <= Clock.now() {
+    room = capacity.room_on(edit tx, sailing.id.value, sailing.vessel_id)
+    return Sailing { ..sailing, room }
+  }
+
   on_sale = capacity.on_sale(edit tx, sailing.id.value, sailing.vessel_id)
   Sailing { ..sailing, room: on_sale.room, is_held: on_sale.is_held }
 }
