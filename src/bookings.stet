@@ -158,9 +158,14 @@ fn book(agent: Agent, edit tx: Tx, new: NewBooking) -> Created<Booking> {
     fail error.conflict("That sailing has left.", code: "departed")
   }
 
-  on_sale = capacity.on_sale(edit tx, new.sailing_id, sailing.vessel_id)
-  if on_sale.is_held and not new.vehicles.is_empty() {
-    fail error.conflict("That sailing is held for the waiting list.", code: "held")
+  var on_sale = capacity.on_sale(edit tx, new.sailing_id, sailing.vessel_id)
+  if on_sale.is_held {
+    if not new.vehicles.is_empty() {
+      fail error.conflict("That sailing is held for the waiting list.", code: "held")
+    }
+
+    rebooking.seat_waiting_walkers(edit tx, lock, new.sailing_id, on_sale.room.passengers)
+    on_sale = capacity.on_sale(edit tx, new.sailing_id, sailing.vessel_id)
   }
 
   deck_ids = choose_decks(on_sale.room, new)

@@ -1,6 +1,7 @@
 // What the scenes share. A scene runs the real server beside an empty database, on a simulated
 // network and clock.
 import json { Json }
+import sql
 import server/db { Schema }
 import server/scenarios { Reply, TestClient, as_user }
 import server/test_db
@@ -11,6 +12,12 @@ const admin_token: Str = "the admin's token for tests"
 
 pub fn with_server(scene: fn()) {
   test_db.run(main.main, database.Migrations.steps, settings: ["ADMIN_TOKEN={admin_token}"], scene)
+}
+
+// The database has had only its first `migrations` when `rows` are added. The server runs the rest.
+pub fn with_old_rows(migrations: Size, rows: Sql, scene: fn()) {
+  steps = database.Migrations.steps[..migrations]
+  test_db.run(main.main, steps, settings: ["ADMIN_TOKEN={admin_token}"], inserts: [rows], scene)
 }
 
 pub fn with_token(name: Str, token: Str) -> TestClient {

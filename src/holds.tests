@@ -1,9 +1,10 @@
 // Which sailing is held for a party whose fit can't be settled, and what the hold keeps.
+import sql
 import tasks
 import server/scenarios { TestClient, move_clock }
 import ./helpers {
   add_agent, add_booking, add_sailing, add_vessel, cancel, car, dispatcher, even_convoy, listed_ids,
-  odd_decks, prioritize, sailing_of, try_booking, with_server, TestDeck,
+  odd_decks, prioritize, sailing_of, try_booking, with_old_rows, with_server, TestDeck,
 }
 
 with scenarios
@@ -185,5 +186,49 @@ test "two agents can't both take the last seats beside a holder" {
     )
 
     expect statuses.sorted() == [201, 409] and seats_on(day.noon) == 4
+  })
+}
+
+// ## Holds from an earlier build
+
+// It's the same day, after a build with 18 migrations canceled the 10:00. The convoy holds all
+// three sailings, and the car and the walker are waiting.
+fn with_closed_route(scene: fn(TestClient)) {
+  rows: Sql = """
+    insert into agency (name) values ('Blue');
+    insert into vessel (name, max_passengers) values ('Large', 200), ('Small', 40);
+    insert into deck (vessel_id, name, max_height_cm, max_weight_kg, lane_cm)
+      select 2, 'Deck ' || n, 450, 100000, 4871 from generate_series(1, 3) n;
+    insert into sailing (vessel_id, origin, destination, departs_at, is_canceled)
+      select least(n + 1, 2), 'OBAN', 'MULL', timestamptz '2027-03-01 10:00Z' + n * interval '2h', n = 0
+      from generate_series(0, 3) n;
+    with parties as (
+      insert into booking (agency_id, first_sailing_id, sailing_id, status, foot_passengers, passenger_count)
+      values (1, 1, 1, 'waiting', array[]::text[], 30), (1, 1, 1, 'waiting', array[]::text[], 1),
+        (1, 1, 1, 'waiting', array['Cy'], 1))
+    insert into vehicle (booking_id, length_cm, height_cm, weight_kg, lane_cm, passengers)
+      select 1, greatest(350 + 6 * n, 352), 150, 1500, greatest(400 + 6 * n, 402), array['Driver']
+      from generate_series(0, 29) n
+      union all select 2, 450, 150, 1500, 500, array['Driver'];
+    insert into hold values (2, 1), (3, 1), (4, 1)
+    """
+  with_old_rows(18, rows, () => scene(add_agent("ann")))
+}
+
+test "an earlier build's holds stay until the next rebooking" {
+  with_closed_route(ann => {
+    expect holds() == [(2, 1), (3, 1), (4, 1)]
+    expect try_booking(ann, 4, [car]).text_at("code") == "held"
+
+    prioritize(1, 0)
+    expect holds() == [(2, 1)] and sailing_of(2) == some(3) and sailing_of(3) == some(2)
+  })
+}
+
+test "no new booking takes the seat of a walker whom an earlier build's hold left waiting" {
+  with_closed_route(ann => {
+    expect try_booking(ann, 2, [], on_foot: 10).text_at("code") == "no_room"
+    expect try_booking(ann, 2, [], on_foot: 9).status() == 201
+    expect holds() == [(2, 1)] and sailing_of(3) == some(2) and seats_on(2) == 0
   })
 }

@@ -24,6 +24,7 @@ claim never uses access.every_booking except [
   capacity.room_on,
   capacity.held_seats,
   rebooking.rebook,
+  rebooking.seat_waiting_walkers,
   rebooking.cancel_sailing,
 ]
 

@@ -89,6 +89,20 @@ pub fn cancel_sailing(edit tx: Tx, dispatcher: Dispatcher, sailing_id: Int) -> O
 
 // ## Offering room
 
+// An earlier build's holds kept every seat, so a party on foot may still be waiting for the `seats`
+// that a held sailing now has on sale. If so, this rebooks it before a new booking can take them.
+pub fn seat_waiting_walkers(edit tx: Tx, lock: PortsLock, sailing_id: Int, seats: Size) {
+  waiting = access.every_booking().where("status = 'waiting' and passenger_count <= {seats}")
+  walker = tx.one<Int>("""
+    select booking.id from {waiting} join {access.sailings()} on sailing.id = booking.sailing_id
+    where origin = {lock.origin} and destination = {lock.destination}
+      and departs_at < (select departs_at from {access.sailings()} where id = {sailing_id})
+      and not exists (select 1 from {access.vehicles_in(waiting)} where booking_id = booking.id)
+    limit 1
+    """)
+  if walker is not none { offer_room(edit tx, lock, sailing_id) }
+}
+
 fn offer_room(edit tx: Tx, lock: PortsLock, sailing_id: Int) {
   claim if succeeds { rebook returned _ }
 
