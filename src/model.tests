@@ -5,8 +5,8 @@ import random
 import server/scenarios { TestClient, move_clock }
 import server/test_db
 import ./helpers {
-  TestDeck, TestVehicle, add_agent, add_sailing, add_vessel, cancel, car, dispatcher, listed_ids,
-  prioritize, try_booking, with_server,
+  TestDeck, TestVehicle, add_agent, add_sailing, add_vessel, cancel, car, dispatcher, even_convoy,
+  listed_ids, odd_decks, prioritize, try_booking, with_server,
 }
 
 with scenarios
@@ -48,7 +48,17 @@ const fleet: List<ModelVessel> = [
   },
   ModelVessel { max_passengers: 30, decks: [TestDeck { lane_cm: 4000 }] },
   ModelVessel { max_passengers: 4, decks: [] },
+
+  // Only the last of these can take `even_convoy`, and the search can't tell that the others can't.
+  ModelVessel { max_passengers: 40, decks: odd_decks },
+  ModelVessel { max_passengers: 32, decks: odd_decks },
+  ModelVessel {
+    max_passengers: 150,
+    decks: [TestDeck { lane_cm: 50_000, max_weight_kg: 500_000 }],
+  },
 ]
+
+const convoy_vessel = 7
 
 const agents: List<Text> = ["ann", "bo", "cy"]
 
@@ -70,14 +80,18 @@ data ModelParty {
   sailing: Int,
   place: Place = :waiting,
   priority: Int = 0,
+  hold: Int? = none,
+  has_lapsed: Bool = false,  // Its hold just ended, so it needn't have another yet.
 }
 
 // Each thing's id on the server is one more than its position here. It's just after `hour`.
 data Model {
+  vessels: List<Int>,  // New sailings are drawn from these.
   hour: Int = 9,
   sailings: List<ModelSailing> = [],
   parties: List<ModelParty> = [],
   moves: Int = 0,
+  new_holds: Int = 0,
 }
 
 fn positions(count: Int) -> List<Int> { List.filled_by(count, at => at) }
@@ -116,6 +130,7 @@ fn Model.room_on(self, sailing: Int) -> ModelRoom {
   }
 
   for party in @parties {
+    if party.hold == some(sailing) { room.passengers -= party.people() }
     if party.sailing == sailing and party.place is :aboard(decks) {
       room.passengers -= party.people()
       for at, vehicle in party.vehicles { room.decks[decks[at]].load(vehicle) }
@@ -125,6 +140,16 @@ fn Model.room_on(self, sailing: Int) -> ModelRoom {
   room
 }
 
+fn Model.is_held(self, sailing: Int) -> Bool { @parties.any(party => party.hold == some(sailing)) }
+
+// The convoy has the seats that it needs, and the decks that the search gives up on to itself.
+fn Model.is_in_doubt(self, party: Int, sailing: Int) -> Bool {
+  room = @room_on(sailing)
+  @parties[party].vehicles == even_convoy
+    and @parties[party].people() <= room.passengers
+    and room.decks.map(deck => deck.lane_cm) == odd_decks.map(deck => deck.lane_cm)
+}
+
 // Tries every arrangement, by counting with a digit for each vehicle. The tallest has the first
 // digit, so it's the last to leave the lowest deck.
 fn Model.try_boarding(edit self, party: Int, sailing: Int) -> Bool {
@@ -132,6 +157,9 @@ fn Model.try_boarding(edit self, party: Int, sailing: Int) -> Bool {
   if @parties[party].people() > room.passengers { return false }
 
   vehicles = copy @parties[party].vehicles
+  if @is_held(sailing) and not vehicles.is_empty() { return false }
+  if vehicles == even_convoy and @sailings[sailing].vessel != convoy_vessel { return false }
+
   tallest_first = positions(vehicles.size).sorted_by(at => -vehicles[at].height_cm)
   choices = fleet[@sailings[sailing].vessel].lowest_first()
   for arrangement in 0..choices.size.pow(vehicles.size) {
@@ -158,9 +186,13 @@ fn Model.by_time(self) -> List<Int> {
 }
 
 fn Model.rebook(edit self) {
+  earlier_holds = @parties.map(party => party.hold)
+  for edit party in @parties { party.hold = none }
+
   for party in positions(@parties.size).sorted_by(at => -@parties[at].priority) {
     if @parties[party].place != :waiting { continue }
     lost = copy @sailings[@parties[party].sailing]
+    var in_doubt = List<Int>()
     for at in @by_time() {
       other = copy @sailings[at]
       is_of_use = not other.is_canceled
@@ -170,15 +202,39 @@ fn Model.rebook(edit self) {
         @moves += 1
         break
       }
+
+      if is_of_use and not @is_held(at) and @is_in_doubt(party, at) { in_doubt.push(at) }
     }
+
+    if @parties[party].place == :waiting { @give_hold(party, earlier_holds[party], in_doubt) }
   }
+}
+
+// If a held sailing leaves, or its party turns out not to fit, the party may or may not get another
+// hold straight away. That much is taken from the server, but not which sailing it is.
+fn Model.give_hold(edit self, party: Int, earlier: Int?, in_doubt: [Int]) {
+  if earlier is some(at)
+      and not in_doubt.has(at)
+      and not @sailings[at].is_canceled
+      and not @is_held(at) {
+    @parties[party].has_lapsed = true
+  }
+
+  first = in_doubt.first() else return
+  if @parties[party].has_lapsed and not @stored_holds().any(((holder, _)) => holder == party) {
+    return
+  }
+
+  @parties[party].hold = first
+  @parties[party].has_lapsed = false
+  if earlier != some(first) { @new_holds += 1 }
 }
 
 // ## Requests
 
 fn Model.schedule(edit self, edit rng: random.Rng) {
   new = ModelSailing {
-    vessel: rng.below(fleet.size),
+    vessel: @vessels[rng.below(@vessels.size)],
     hour: @hour + 1 + rng.below(23 - @hour),
     origin: if rng.below(8) == 0 { "IONA" } else { "OBAN" },
     destination: if rng.below(8) == 0 { "COLL" } else { "MULL" },
@@ -195,11 +251,31 @@ fn Model.schedule(edit self, edit rng: random.Rng) {
   @sailings.push(new)
 }
 
-fn Model.book(edit self, edit rng: random.Rng, clients: [TestClient]) {
-  (agency, sailing) = (rng.below(clients.size), rng.below(@sailings.size))
+// Returns its vehicles, and how many are on foot.
+fn draw_party(edit rng: random.Rng) -> (List<TestVehicle>, Size) {
   vehicles =
     List.filled_by([0, 1, 1, 1, 2, 2, 3, 4, 5][rng.below(9)], _ => kinds[rng.below(kinds.size)])
   on_foot: Size = rng.below(2) + if vehicles.is_empty() { 1 } else { 0 }
+  (vehicles, on_foot)
+}
+
+// One car settles that a convoy doesn't fit beside it, so there are few of those.
+fn draw_among_convoys(edit rng: random.Rng) -> (List<TestVehicle>, Size) {
+  match rng.below(10) {
+    0..=4 => (even_convoy, rng.below(5))
+    5..=8 => ([], 1 + rng.below(8))
+    else => ([car], rng.below(2))
+  }
+}
+
+fn Model.book(edit self, edit rng: random.Rng, clients: [TestClient], on: Int? = none) {
+  (agency, sailing) = (rng.below(clients.size), on else rng.below(@sailings.size))
+  (vehicles, on_foot) = if @vessels.has(convoy_vessel) {
+    draw_among_convoys(edit rng)
+  } else {
+    draw_party(edit rng)
+  }
+
   @parties.push(ModelParty { agency, vehicles, on_foot, sailing })
 
   reply = try_booking(clients[agency], sailing + 1, vehicles, on_foot)
@@ -207,6 +283,10 @@ fn Model.book(edit self, edit rng: random.Rng, clients: [TestClient]) {
     "canceled"
   } else if @sailings[sailing].hour <= @hour {
     "departed"
+  } else if @is_held(sailing) and not vehicles.is_empty() {
+    "held"
+  } else if @is_in_doubt(@parties.size - 1, sailing) {
+    "no_plan_found"
   } else if not @try_boarding(@parties.size - 1, sailing) {
     "no_room"
   } else {
@@ -241,6 +321,17 @@ fn Model.withdraw(edit self, edit rng: random.Rng, clients: [TestClient]) {
   reply = clients[agency].post("/bookings/{party + 1}/withdraw", "")
   expect reply.status() == if is_own { 200 } else { 404 }
   if is_own { @parties[party].place = :withdrawn }
+}
+
+// Convoys would seldom be stranded by chance, so their days start with this.
+fn Model.strand_convoys(edit self, edit rng: random.Rng, clients: [TestClient]) {
+  for (vessel, hour) in [(convoy_vessel, 10), (5, 13), (6, 16), (5, 19), (5, 22)] {
+    _ = add_sailing(vessel + 1, hour)
+    @sailings.push(ModelSailing { vessel, hour, origin: "OBAN", destination: "MULL" })
+  }
+
+  for _ in 0..10 { @book(edit rng, clients, on: 0) }
+  @cancel_sailing(0)
 }
 
 fn Model.take_step(edit self, edit rng: random.Rng, clients: [TestClient]) {
@@ -286,6 +377,18 @@ fn stored_lines() -> List<Text> {
     .map(cells => cells.map(cell => cell else "").join(" "))
 }
 
+// Each is a party and a sailing. A hold on one that has left no longer counts.
+fn Model.stored_holds(self) -> List<(Int, Int)> {
+  test_db.rows("select booking_id - 1, sailing_id - 1 from hold order by booking_id")
+    .map(cells => cells.map(cell => cell?.to_int() else panic("a hold has two ids")))
+    .map(ids => (ids[0], ids[1]))
+    .filter(((_, sailing)) => @sailings[sailing].hour > @hour)
+}
+
+fn Model.holds(self) -> List<(Int, Int)> {
+  positions(@parties.size).filter_map(party => (party, try @parties[party].hold))
+}
+
 fn Model.compare_timetable(self) {
   shown = dispatcher().get("/sailings")
   to_come = @by_time().filter(at => @sailings[at].hour > @hour)
@@ -295,7 +398,7 @@ fn Model.compare_timetable(self) {
     room = @room_on(at)
     decks = fleet[@sailings[at].vessel].lowest_first().map(deck => room.decks[deck])
     expect shown.json_at("items.{line}.room") == json.encode(ModelRoom { ..room, decks })
-    expect shown.json_at("items.{line}.is_held") == "false"
+    expect shown.json_at("items.{line}.is_held") == "{@is_held(at)}"
   }
 }
 
@@ -325,25 +428,44 @@ fn Model.compare_bookings(self, clients: [TestClient]) {
   }
 }
 
-test "the server agrees with a plain model" {
-  set_time_limit(10m)
-  var rng = random.new(each(0..12))
+fn play_day(seed: Int, vessels: List<Int>, check_end: fn(Model)) {
+  var rng = random.new(seed)
   with_server(() => {
     clients = agents.map(name => add_agent(name))
     for at, vessel in fleet {
       _ = add_vessel("Vessel {at}", vessel.max_passengers, vessel.decks)
     }
 
-    var model = Model {}
-    for _ in 0..4 { model.schedule(edit rng) }
+    var model = Model { vessels }
+    if vessels.has(convoy_vessel) { model.strand_convoys(edit rng, clients) }
+    for _ in 0..4 {
+      model.schedule(edit rng)
+      model.rebook()
+    }
+
     for step in 1..=150 {
       model.take_step(edit rng, clients)
       expect stored_lines() == model.lines()
+      expect model.stored_holds() == model.holds()
       model.compare_stranded()
       if step % 5 == 0 { model.compare_timetable() }
     }
 
     model.compare_bookings(clients)
+    check_end(model)
+  })
+}
+
+test "the server agrees with a plain model" {
+  set_time_limit(10m)
+  play_day(each(0..12), [0, 1, 2, 3, 4], model => {
     expect model.moves > 0 and model.hour > 9  // A day with no rebooking would show little.
+  })
+}
+
+test "the server agrees with a plain model about holds" {
+  set_time_limit(10m)
+  play_day(each(0..12), List.filled(12, 5) + List.filled(7, 6) + [convoy_vessel], model => {
+    expect model.new_holds > 0
   })
 }
