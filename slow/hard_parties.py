@@ -16,7 +16,10 @@ with running() as server:
     large = server.add_vessel("Large", 100_000, decks=2, lane_cm=10_000_000)
     small = server.add_vessel("Small", 100, decks=3, lane_cm=4871)
     lost = server.add_sailing(large, 0)
-    later = [server.add_sailing(small, 2 + hour) for hour in range(60)]
+
+    # A party skips sailings with the same decks as the first that's in doubt, so the rest differ.
+    twin = server.add_vessel("Twin", 100, decks=3, lane_cm=4871)
+    later = [server.add_sailing(twin if hour else small, 2 + hour) for hour in range(60)]
 
     lengths = [352] + [350 + 6 * number for number in range(1, 30)]
     party = {"sailing_id": lost, "vehicles": [{**car(), "length_cm": length} for length in lengths]}
@@ -30,6 +33,8 @@ with running() as server:
 
     holders = [server.every_item(f"/bookings?holding={sailing}") for sailing in later]
     assert [[booking["id"] for booking in held] for held in holders] == [[first] for first in parties[:60]]
+    on_foot = {"sailing_id": later[0], "foot_passengers": ["B"] * 69}
+    timed("a booking beside a holder", lambda: server.ok("POST", "/bookings", on_foot, agent))
     timed("a withdrawal", lambda: server.ok("POST", f"/bookings/{walker['id']}/withdraw"))
     timed("a sailing that takes none of them", lambda: server.add_sailing(small, 1))
     relief = timed("a sailing that takes them all", lambda: server.add_sailing(large, 1))

@@ -138,7 +138,10 @@ fn choose_decks(room: stowage.Room, new: NewBooking) -> List<Int> {
 
 fn book(agent: Agent, edit tx: Tx, new: NewBooking) -> Created<Booking> {
   // Nobody else can take the room between this reading it and booking it.
-  claim before capacity.room_on(_, asked, _) { access.lock_ports_of(sailing_id: asked) returned _ }
+  claim before capacity.on_sale(_, asked, _) { access.lock_ports_of(sailing_id: asked) returned _ }
+  claim before capacity.room_on(_, _, _) {
+    access.lock_ports_of(sailing_id: new.sailing_id) returned _
+  }
 
   if new.vehicles.is_empty() and new.foot_passengers.is_empty() {
     fail error.bad_request("A party needs a vehicle or a passenger.")

@@ -271,9 +271,17 @@ fn choose_sailing<E>(
   var hold: Size? = none
   for at, sailing in timetable {
     invariant is_fair(Turn { party, outcome: :waits(hold) }, ahead, timetable[..at])
+    invariant if hold is some(held) { stowage.is_hard(party.vehicles, left[held].room.decks) }
 
     if sailing.departs_at <= party.lost_at { continue }
     if left[at].is_held and not party.vehicles.is_empty() { continue }
+
+    // The search would only give up on the same decks again, and a timetable may have thousands.
+    if hold is some(held) and left[at].room.decks == left[held].room.decks {
+      proof hard_decks_are_in_doubt(party, left[at].room, ahead, sailing, at)
+      continue
+    }
+
     before_search()
     match left[at].room.offer_on_budget(party.passengers, party.vehicles, edit budget) {
       :fits(plan) => return :boards(at, plan)

@@ -84,6 +84,13 @@ test "each party that may fit holds the earliest sailing that isn't held, and pa
   expect outcomes(parties, timetable) == ["1 holds 12", "2 holds 12", "3 leaves at 14"]
 }
 
+test "a party isn't searched for again on the decks that it's about to hold" {
+  tight = List.filled(50, with_lanes(12, [4871, 4871, 4869]))
+  var searches = 0
+  turns = take_turns([hard_party(1, 0)], tight + [with_lanes(14, [15_000])], () => searches += 1)
+  expect turns[0].outcome is :boards(50, _) and searches == 2
+}
+
 test "a party on foot may have the seats that a holder doesn't need, and one ahead of it any" {
   holder = Party { ..hard_party(1, 5), passengers: 6 }
   tight = with_lanes(12, [4871, 4871, 4869])

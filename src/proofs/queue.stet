@@ -85,3 +85,17 @@ proof fn fair_turns_seat_walkers(turns: [Turn], timetable: [Sailing]) {
     walkers_only_need_seats(turns[i].party, turns, timetable[at], at)
   }
 }
+
+// If the search may give up on the decks that are left, only the seats or a hold can settle it.
+proof fn hard_decks_are_in_doubt(
+  party: Party,
+  left: Room,
+  turns: [Turn],
+  sailing: Sailing,
+  at: Int,
+) {
+  require is_left(left, turns, sailing, at), stowage.is_hard(party.vehicles, left.decks)
+  claim cannot_board(party, turns, sailing, at) or is_in_doubt(party, turns, sailing, at)
+
+  if party.vehicles.is_empty() { stowage.nothing_is_easy_to_park(party.vehicles, left.decks) }
+}
