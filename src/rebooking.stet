@@ -25,8 +25,8 @@ pub data Outcome { rebooked: Int, waiting: Int }
 pub Outcome is Json
 
 // ## Changes that the waiting list has to hear of
-// Each ends by offering it the room, in the same transaction. So no waiting party ever fits in room
-// that's on sale, and a new booking can't get ahead of one.
+// Each ends by offering it the room, in the same transaction. So no waiting party is known to fit
+// in room that's on sale, and a new booking can't get ahead of one.
 
 // Returns the new sailing's id, or none if the vessel already sails at that time.
 pub fn schedule_sailing(
