@@ -9,13 +9,16 @@ None.
 3. My party is never split or lost. All of us and our vehicles are on one sailing that's running, or all of us are on the waiting list.
 4. After a cancellation, nobody with a lower priority gets a place that my party could have had, and nor does a new booking.
 5. We're only ever moved to a later sailing between the same ports.
-6. No other agency sees or changes our bookings, and only dispatchers set priorities, and schedule or cancel sailings.
+6. No other agency sees or changes our bookings, and only dispatchers set priorities, schedule or cancel sailings, and declare or preview disruptions.
 7. We're never left waiting while a sailing that we could take has room for us on sale.
 8. No party ever keeps more than one sailing from other people.
 9. While a sailing is held for my party, nobody behind us and no new booking takes its deck space or the seats that we need.
 10. Nobody on foot is refused or left waiting for the sake of seats that the holder doesn't need.
+11. Whichever of a disruption's sailings my party was on, nobody with a lower priority, and no new booking, gets a place that we could have had.
+12. A disruption happens whole or not at all. Nobody sees half of one, or books into the middle of one.
+13. A preview changes nothing, and if nothing else changes, declaring the disruption gives just the counts that the preview did.
 
-Rules 4 and 7 have one exception, for a party whose fit can't be settled, which README.md gives under Holds.
+Rules 4, 7 and 11 have one exception, for a party whose fit can't be settled, which README.md gives under Holds.
 
 ## Other rules
 - A deck's weight limit is for all of its vehicles together.
@@ -25,16 +28,21 @@ Rules 4 and 7 have one exception, for a party whose fit can't be settled, which 
 - The search for a way to park a party gives up after 20,000 tries and then 20 guesses, which may use any decks. A new booking then gets `no_plan_found`. Once a rebooking has spent 2 million tries, a party of over 6 vehicles gets just 200, and no guesses.
 - Holds that an earlier build stored, even several for one party, stay until their route's next rebooking. Their spare seats are on sale meanwhile, but if a waiting party on foot could have some, a new booking for them has the route rebooked first.
 - Drivers count as passengers. A vehicle may travel with nobody, but a party can't be empty.
-- Priority only orders the parties that are waiting, and never displaces one that's booked. So when sailings are canceled one after another, priority 0 from the first can take the last place ahead of priority 1000 from the second.
+- Priority only orders the parties that are waiting, and never displaces one that's booked. So when sailings are canceled one after another, and not in one disruption, priority 0 from the first can take the last place ahead of priority 1000 from the second.
 - A small party may go ahead of a larger one that doesn't fit, whatever their priorities.
 - Of parties with the same priority, the one that booked first goes first.
 - A party gets the earliest sailing with room that leaves strictly after the one it last lost, since that's the time that its people were given, and hasn't left yet. If it loses that one too, it's reported as stranded from that one.
 - A waiting party waits until it fits or is withdrawn. It's booked without being asked, and isn't moved again if an earlier sailing gains room.
 - Changes between the same two ports take turns, so a booking waits while a cancellation there is rebooked. Saving a very large one also delays vehicle bookings between other ports, by under a second for 500 cars and several seconds for 1,500.
+- Disruptions and previews take turns with each other, whatever their ports, and with other changes between any ports that they name. So a booking there waits for a preview too.
+- A preview, like a refused request, may leave a gap in the ids of sailings and disruptions.
+- A preview ignores an `idempotency-key`, so it's always worked out afresh, and the declaration may use the same key.
+- In a disruption, each pair of ports has a rebooking of its own, with its own 2 million tries.
+- Every agent can read a disruption's reason.
 - Booking closes at the departure time. A booking can be withdrawn at any time, and is kept as a record.
 - A sailing may be canceled after its departure time, and everyone who was booked on it is then rebooked.
 - A vessel can't have two sailings that leave at the same moment. Nothing else about its timetable is checked.
-- Vessels and sailings can't be edited, and a cancellation can't be undone. To change a sailing, schedule the new one and then cancel the old. Its parties only follow if the new one is later.
+- Vessels and sailings can't be edited, and a cancellation can't be undone. To change a sailing, declare a disruption that cancels it and has the new one as relief. Its parties only follow if the new one is later.
 - Agents may infer totals about other agencies, from a sailing's room, whether it's held, and gaps in the ids. That includes the size of a party, though not whose it is.
 - Dispatchers add vessels, agencies and accounts.
 - Agencies and vessels have unique names, as do one vessel's decks.
