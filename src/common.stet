@@ -1,4 +1,5 @@
 // What the requests of several routes have in common.
+import json { Json }
 import server/owned
 
 pub type Name = Text
@@ -14,3 +15,12 @@ pub type Kilograms = Int where 1 <= it <= 1_000_000_000
 
 // A higher priority is rebooked sooner.
 pub type Priority = Int where 0 <= it <= 1000
+
+// A port has one spelling, or rebooking would take "Oban" and "OBAN " for different places.
+pub type PortCode = Text
+  where 1 <= it.size <= 20 and it.bytes.all(b => b is 'A'..='Z' | '0'..='9'),
+    "must be 1 to 20 capital letters or digits"
+
+pub data NewSailing { vessel_id: Int, origin: PortCode, destination: PortCode, departs_at: Moment }
+
+pub NewSailing is Json

@@ -19,13 +19,12 @@ import ./stranded
 import ./vessels
 
 // A statement reaches bookings through its caller's view, except in these functions. They
-// return only a sailing's room and what's held of it, nothing at all, or counts for a dispatcher.
+// return only a sailing's room and what's held of it, or nothing at all.
 claim never uses access.every_booking except [
   capacity.room_on,
   capacity.held_seats,
   rebooking.rebook,
   rebooking.seat_waiting_walkers,
-  rebooking.cancel_sailing,
 ]
 
 // A new booking is the one change that isn't followed by rebooking, since it frees no room.

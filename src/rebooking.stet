@@ -9,7 +9,7 @@ import server/http
 import server/row
 import ./access { BookingRows, Dispatcher, PortsLock, Sailings, View }
 import ./capacity
-import ./common { Priority }
+import ./common { NewSailing, Priority }
 import ./queue { Party, Turn }
 import ./stowage { Vehicle }
 
@@ -28,24 +28,12 @@ pub Outcome is Json
 // Each ends by offering it the room, in the same transaction. So no waiting party is known to fit
 // in room that's on sale, and a new booking can't get ahead of one.
 
-// Returns the new sailing's id, or none if the vessel already sails at that time.
-pub fn schedule_sailing(
-  edit tx: Tx,
-  dispatcher: Dispatcher,
-  vessel_id: Int,
-  origin: Str,
-  destination: Str,
-  departs_at: Moment,
-) -> Int? {
-  claim if succeeds and result is some(id) { offer_room(sailing_id: id) returned _ }
+// Returns the new sailing's id. This fails with 409 if the vessel already sails at that time.
+pub fn schedule_sailing(edit tx: Tx, dispatcher: Dispatcher, new: NewSailing) -> Int {
+  claim if succeeds { offer_room(sailing_id: result) returned _ }
 
-  lock = access.lock_ports(edit tx, origin, destination)
-  id = try tx.execute_one<Int>("""
-    insert into {access.sailings_to_change(dispatcher, lock)}
-      (vessel_id, origin, destination, departs_at)
-    values ({vessel_id}, {origin}, {destination}, {departs_at})
-    on conflict do nothing returning id
-    """)
+  lock = access.lock_ports(edit tx, new.origin, new.destination)
+  id = lay_on(edit tx, dispatcher, lock, new)
   offer_room(edit tx, lock, id)
   id
 }
@@ -69,22 +57,47 @@ pub fn cancel_sailing(edit tx: Tx, dispatcher: Dispatcher, sailing_id: Int) -> O
   claim if succeeds { rebook returned _ }
 
   lock = access.lock_ports_of(edit tx, sailing_id)
-  canceled = tx.execute_one<Crossing>("""
+  lost = call_off(edit tx, dispatcher, lock, sailing_id)
+
+  // A party that held this sailing may be able to take another that leaves at the same time.
+  rebook(edit tx, lock, "departs_at >= {lost.departs_at}")
+
+  on_sailing = access.full_view(dispatcher).bookings().where("sailing_id = {sailing_id}")
+  waiting = row.required(tx.one<Int>("select count(*) from {on_sailing} where status = 'waiting'"))
+  Outcome { rebooked: lost.booking_ids.size - waiting, waiting }
+}
+
+// ## Changing the timetable
+// These offer nobody any room, so their callers have to.
+
+// Returns the new sailing's id. This fails with 409 if the vessel already sails at that time.
+fn lay_on(edit tx: Tx, dispatcher: Dispatcher, lock: PortsLock, new: NewSailing) -> Int {
+  tx.execute_one<Int>("""
+    insert into {access.sailings_to_change(dispatcher, lock)}
+      (vessel_id, origin, destination, departs_at)
+    values ({new.vessel_id}, {new.origin}, {new.destination}, {new.departs_at})
+    on conflict do nothing returning id
+    """)
+    else fail error.conflict("That vessel already sails at that time.", code: "vessel_busy")
+}
+
+// A canceled sailing, and the parties that were booked on it.
+data Lost { departs_at: Moment, booking_ids: List<Int> }
+
+// Puts the sailing's parties on the waiting list. This fails with 409 if it's already canceled.
+fn call_off(edit tx: Tx, dispatcher: Dispatcher, lock: PortsLock, sailing_id: Int) -> Lost {
+  departs_at = tx.execute_one<Moment>("""
     update {access.sailings_to_change(dispatcher, lock)} set is_canceled = true
-    where id = {sailing_id} and not is_canceled returning *
+    where id = {sailing_id} and not is_canceled returning departs_at
     """)
     else fail error.conflict("That sailing is canceled.", code: "canceled")
 
-  on_sailing = access.every_booking().where("sailing_id = {sailing_id}")
-  stranded =
-    tx.execute_and_count("update {on_sailing} set status = 'waiting' where status = 'booked'")
-  tx.execute("update {access.vehicles_in(on_sailing)} set deck_id = null where deck_id is not null")
-
-  // A party that held this sailing may be able to take another that leaves at the same time.
-  rebook(edit tx, lock, "departs_at >= {canceled.departs_at}")
-
-  waiting = row.required(tx.one<Int>("select count(*) from {on_sailing} where status = 'waiting'"))
-  Outcome { rebooked: stranded - waiting, waiting }
+  aboard = access.full_view(dispatcher).bookings_to_change(lock).where("sailing_id = {sailing_id}")
+  booking_ids = tx.execute_all<Int>(
+    "update {aboard} set status = 'waiting' where status = 'booked' returning id"
+  )
+  tx.execute("update {access.vehicles_in(aboard)} set deck_id = null where deck_id is not null")
+  Lost { departs_at, booking_ids }
 }
 
 // ## Offering room

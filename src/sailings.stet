@@ -9,7 +9,7 @@ import server/row_ids { Id }
 import server/verbs { Verbs }
 import ./access { Dispatcher, Sailings }
 import ./capacity
-import ./common { Paging }
+import ./common { NewSailing, Paging, PortCode }
 import ./rebooking
 import ./stowage { Room }
 
@@ -21,11 +21,6 @@ pub fn add_routes(edit router: http.Router<Text>) {
     group.change("POST /sailings/:id/cancel", cancel_sailing)
   })
 }
-
-// A port has one spelling, or rebooking would take "Oban" and "OBAN " for different places.
-type PortCode = Text
-  where 1 <= it.size <= 20 and it.bytes.all(b => b is 'A'..='Z' | '0'..='9'),
-    "must be 1 to 20 capital letters or digits"
 
 pub data Sailing {
   id: Id<Sailings>,
@@ -81,14 +76,8 @@ fn show_sailing(_: SignedIn<Text>, edit tx: Tx, id: Int) -> Sailing {
 // RFC 3339 can't write a later time, and an offset from UTC could get one past its parser.
 const start_of_year_10000 = Moment.from_seconds(253_402_300_800)
 
-data NewSailing is Json {
-  vessel_id: Int,
-  origin: PortCode,
-  destination: PortCode,
-  departs_at: Moment,
-}
-
-fn schedule_sailing(dispatcher: Dispatcher, edit tx: Tx, new: NewSailing) -> Created<Sailing> {
+// Fails with 400 or 404 if it couldn't run, whatever else is on the timetable.
+pub fn check_new(edit tx: Tx, new: NewSailing) {
   if new.origin == new.destination {
     fail error.bad_request("A sailing needs two different ports.")
   }
@@ -98,15 +87,11 @@ fn schedule_sailing(dispatcher: Dispatcher, edit tx: Tx, new: NewSailing) -> Cre
   if tx.one<Int>("select id from {access.vessels()} where id = {new.vessel_id}") is none {
     fail error.not_found("There's no such vessel.")
   }
+}
 
-  id = rebooking.schedule_sailing(
-    edit tx,
-    dispatcher,
-    new.vessel_id,
-    new.origin,
-    new.destination,
-    new.departs_at,
-  ) else fail error.conflict("That vessel already sails at that time.", code: "vessel_busy")
+fn schedule_sailing(dispatcher: Dispatcher, edit tx: Tx, new: NewSailing) -> Created<Sailing> {
+  check_new(edit tx, new)
+  id = rebooking.schedule_sailing(edit tx, dispatcher, new)
   Created(with_room(edit tx, row.required(tx.find<Sailing>(access.sailings(), id))))
 }
 
