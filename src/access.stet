@@ -181,11 +181,12 @@ pub fn sailings_to_change(_: Dispatcher, _: PortsLock) -> sql.Writable<Sailings,
 // bookings. Anything that was read before the lock was taken may be out of date.
 pub check PortsLock { pub origin: Text, pub destination: Text }
 
+pub fn PortsLock.covers(self, origin: Str, destination: Str) -> Bool {
+  @origin == origin and @destination == destination
+}
+
 pub fn lock_ports(edit tx: Tx, origin: Str, destination: Str) -> PortsLock {
-  name = "{origin} to {destination}"
-  _ = tx.execute_one<Int>(
-    "select 1 from pg_advisory_xact_lock(hashtextextended(current_schema() || ' ' || {name}, 0))"
-  )
+  wait_for_turn(edit tx, "{origin} to {destination}")
   PortsLock { origin, destination }
 }
 
@@ -195,6 +196,16 @@ pub fn lock_ports_of(edit tx: Tx, sailing_id: Int) -> PortsLock {
   ports = tx.one<Ports>("select * from {sailings()} where id = {sailing_id}")
     else fail error.not_found("There's no such sailing.")
   lock_ports(edit tx, ports.origin, ports.destination)
+}
+
+// A change has to call this before it locks a second pair of ports, or two could wait for each
+// other. It also keeps disruptions that only share a vessel from overlapping.
+pub fn lock_disruptions(edit tx: Tx) { wait_for_turn(edit tx, "disruptions") }
+
+fn wait_for_turn(edit tx: Tx, name: Str) {
+  _ = tx.execute_one<Int>(
+    "select 1 from pg_advisory_xact_lock(hashtextextended(current_schema() || ' ' || {name}, 0))"
+  )
 }
 
 // ## Bookings
@@ -285,4 +296,33 @@ pub fn vehicles_in(bookings: BookingRows) -> sql.Writable<Vehicles, sql.Children
 
 pub fn holds_of(bookings: BookingRows) -> sql.Writable<Holds, sql.Children> {
   Holds.under(bookings.as_parents()).writable()
+}
+
+// ## Disruptions
+// Whoever is signed in may read these, and only dispatchers add them. What one did to a party is
+// seen with that party's booking.
+
+pub type Disruptions {}
+Disruptions is tables.Shared { name = "disruption" }
+
+pub Disruptions is row_ids.Table {
+  Key = Int
+  fn column() -> row_ids.Column { Disruptions.whole().ids_in("id") }
+}
+
+pub fn disruptions() -> sql.Rows<Disruptions> { Disruptions.rows().read_only() }
+
+pub fn disruptions_to_add(_: Dispatcher) -> sql.Writable<Disruptions, sql.Everyone> {
+  Disruptions.rows()
+}
+
+pub type DisruptedParties {}
+DisruptedParties is tables.Shared { name = "disrupted_party" }
+
+pub fn View.disrupted_parties(self) -> sql.Rows<DisruptedParties> {
+  DisruptedParties.rows().where("booking_id in (select booking.id from {@bookings()})").read_only()
+}
+
+pub fn disrupted_parties_to_add(_: Dispatcher) -> sql.Writable<DisruptedParties, sql.Everyone> {
+  DisruptedParties.rows()
 }

@@ -7,7 +7,7 @@ import server/test_db
 import server/two_worlds
 import ./helpers {
   TestDeck, TestVehicle, add_agency, add_agent_at, add_booking, add_sailing, add_vessel, cancel,
-  add_agent, car, dispatcher, try_booking, prioritize, with_server,
+  add_agent, car, created_id, dispatcher, disruption_json, try_booking, prioritize, with_server,
 }
 
 with scenarios
@@ -25,6 +25,11 @@ fn set_up_agency(name: Str) -> Customer {
   prioritize(ids[1], 1)
   _ = cancel(lost)
   _ = add_booking(agent, add_sailing(large, 14, "MULL", port), [vehicle])
+
+  // A disruption leaves one more waiting.
+  stormy = add_sailing(large, 16, port, "COLL")
+  _ = add_booking(agent, stormy, [vehicle])
+  _ = dispatcher().post("/disruptions", disruption_json([stormy]))
   _ = agent.get("/bookings?after={agent.get("/bookings?limit=1").text_at("next")}")
 
   Customer {
@@ -32,11 +37,14 @@ fn set_up_agency(name: Str) -> Customer {
     staff: [dispatcher()],
     staff_only: [
       "/agencies", "/accounts/*", "/stranded", "/bookings/:id/priority", "/sailings/:id/cancel",
+      "POST /disruptions",
     ],
     never_changes: [
       ([agent], "select * from vessel"),
       ([agent], "select * from deck"),
       ([agent], "select * from sailing"),
+      ([agent], "select * from disruption"),
+      ([agent], "select * from disrupted_party"),
       ([agent], "select id, priority from booking where priority <> 0"),
     ],
   }
@@ -47,7 +55,12 @@ test "each route keeps agencies apart" {
   access_test.run(
     with_server,
     set_up_agency,
-    [:shared("/vessels/*"), :shared("/sailings/*"), :shared_input("POST /bookings", "sailing_id")],
+    [
+      :shared("/vessels/*"),
+      :shared("/sailings/*"),
+      :shared_input("POST /bookings", "sailing_id"),
+      :shared_input("GET /disruptions/:id", "id"),
+    ],
     read_rows: test_db.rows,
   )
 }
@@ -122,6 +135,7 @@ test "an agent can't tell which agency has a booking, or holds a sailing" {
 
 test "an agent can't tell that another agency has a party waiting, except by a gap in the ids" {
   set_time_limit(5m)
+  is_disruption = each(false, true)
   two_worlds.run(
     with_server,
     worlds => {
@@ -135,7 +149,12 @@ test "an agent can't tell that another agency has a party waiting, except by a g
         () => with_priority(9, try_booking(ann, lost, [car, car])),
       )
 
-      _ = cancel(lost)
+      if is_disruption {
+        _ = created_id(dispatcher().post("/disruptions", disruption_json([lost])))
+      } else {
+        _ = cancel(lost)
+      }
+
       worlds.also_get(bos_searches)
     },
     except: ["POST /bookings"],

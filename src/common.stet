@@ -1,4 +1,5 @@
 // What the requests of several routes have in common.
+import error
 import json { Json }
 import server/owned
 
@@ -24,3 +25,8 @@ pub type PortCode = Text
 pub data NewSailing { vessel_id: Int, origin: PortCode, destination: PortCode, departs_at: Moment }
 
 pub NewSailing is Json
+
+// If `step` refuses the request, the refusal names this entry of one of its lists.
+pub fn in_entry<R>(list: Literal, at: Int, step: fn() -> R fails error.Error) -> R {
+  step() catch refusal { fail error.with_field(refusal, "{list}[{at}]") }
+}

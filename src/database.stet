@@ -225,5 +225,24 @@ pub Migrations is db.Schema {
           where sailing.id = hold.sailing_id)
         """,
     ),
+
+    // What a disruption did at the time. A party that it left waiting was given no sailing.
+    db.step(
+      "create_disruption",
+      """
+        create table disruption (
+          id bigserial primary key,
+          reason text not null,
+          canceled_ids bigint[] not null);
+        create table disrupted_party (
+          disruption_id bigint not null references disruption,
+          booking_id bigint not null references booking,
+          lost_sailing_id bigint not null references sailing,
+          given_sailing_id bigint references sailing,
+          passengers bigint not null,
+          vehicles bigint not null,
+          primary key (disruption_id, booking_id))
+        """,
+    ),
   ]
 }

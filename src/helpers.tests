@@ -135,6 +135,10 @@ pub fn prioritize(booking_id: Int, priority: Int) {
 
 pub fn cancel(sailing_id: Int) -> Reply { dispatcher().post("/sailings/{sailing_id}/cancel", "") }
 
+pub fn disruption_json(cancel: List<Int>) -> Text {
+  json.object().put("reason", "Gale").put("cancel", cancel).finish()
+}
+
 // The sailing that a party is booked on, or none if it's waiting.
 pub fn sailing_of(booking_id: Int) -> Int? {
   booking = dispatcher().get("/bookings/{booking_id}")

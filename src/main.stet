@@ -13,6 +13,7 @@ import ./accounts
 import ./bookings
 import ./capacity
 import ./database
+import ./disruptions
 import ./rebooking
 import ./sailings
 import ./stranded
@@ -35,6 +36,7 @@ fn add_routes(edit router: http.Router<Text>) {
   vessels.add_routes(edit router)
   sailings.add_routes(edit router)
   bookings.add_routes(edit router)
+  disruptions.add_routes(edit router)
   stranded.add_routes(edit router)
   router.health("/healthz", () => true)
 }

@@ -1,6 +1,6 @@
 // Makes each change that can free room or strand a party, and moves parties from the waiting list
 // onto sailings. It works across agencies, in the transaction of the request that calls it, and
-// returns nothing about their bookings but counts for a dispatcher.
+// returns nothing about their bookings except to a dispatcher.
 import error
 import json { Json }
 import sql { Row }
@@ -9,7 +9,7 @@ import server/http
 import server/row
 import ./access { BookingRows, Dispatcher, PortsLock, Sailings, View }
 import ./capacity
-import ./common { NewSailing, Priority }
+import ./common { NewSailing, Priority, in_entry }
 import ./queue { Party, Turn }
 import ./stowage { Vehicle }
 
@@ -67,6 +67,28 @@ pub fn cancel_sailing(edit tx: Tx, dispatcher: Dispatcher, sailing_id: Int) -> O
   Outcome { rebooked: lost.booking_ids.size - waiting, waiting }
 }
 
+// Cancels all of these sailings, and only then rebooks their parties. A refusal names its entry.
+pub fn disrupt(edit tx: Tx, dispatcher: Dispatcher, cancel: [Int]) -> List<Lost> {
+  access.lock_disruptions(edit tx)
+  var locks = List<PortsLock>()
+  for at, id in cancel {
+    locks.push(in_entry("cancel", at, () => access.lock_ports_of(edit tx, id)))
+  }
+
+  var lost = List<Lost>()
+  for at, id in cancel {
+    lost.push(in_entry("cancel", at, () => call_off(edit tx, dispatcher, locks[at], id)))
+  }
+
+  for at, lock in locks {
+    if locks[..at].any(earlier => earlier.covers(lock.origin, lock.destination)) { continue }
+    on_route = lost.filter(sailing => lock.covers(sailing.origin, sailing.destination))
+    rebook(edit tx, lock, "departs_at >= {on_route.map(sailing => sailing.departs_at).min()}")
+  }
+
+  lost
+}
+
 // ## Changing the timetable
 // These offer nobody any room, so their callers have to.
 
@@ -82,7 +104,13 @@ fn lay_on(edit tx: Tx, dispatcher: Dispatcher, lock: PortsLock, new: NewSailing)
 }
 
 // A canceled sailing, and the parties that were booked on it.
-data Lost { departs_at: Moment, booking_ids: List<Int> }
+pub data Lost {
+  id: Int,
+  origin: Text,
+  destination: Text,
+  departs_at: Moment,
+  booking_ids: List<Int>,
+}
 
 // Puts the sailing's parties on the waiting list. This fails with 409 if it's already canceled.
 fn call_off(edit tx: Tx, dispatcher: Dispatcher, lock: PortsLock, sailing_id: Int) -> Lost {
@@ -97,7 +125,13 @@ fn call_off(edit tx: Tx, dispatcher: Dispatcher, lock: PortsLock, sailing_id: In
     "update {aboard} set status = 'waiting' where status = 'booked' returning id"
   )
   tx.execute("update {access.vehicles_in(aboard)} set deck_id = null where deck_id is not null")
-  Lost { departs_at, booking_ids }
+  Lost {
+    id: sailing_id,
+    origin: lock.origin,
+    destination: lock.destination,
+    departs_at,
+    booking_ids,
+  }
 }
 
 // ## Offering room

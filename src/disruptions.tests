@@ -1,0 +1,124 @@
+import tasks
+import server/scenarios { Reply, TestClient }
+import ./helpers {
+  TestDeck, add_agent, add_booking, add_sailing, add_vessel, car, created_id, dispatcher,
+  disruption_json, prioritize, sailing_of, try_booking, with_server,
+}
+
+with scenarios
+
+// This is the ticket's day, but four hours later, since a scene begins at 09:00. Each sailing takes
+// two cars.
+data Day {
+  blue: TestClient,
+  red: TestClient,
+  vessel: Int,
+  noon: Int,
+  two: Int,
+  four: Int,
+  p: Int,
+  q: Int,
+  r: Int,
+  s: Int,
+}
+
+fn with_day(scene: fn(Day)) {
+  with_server(() => {
+    (blue, red) = (add_agent("blue"), add_agent("red"))
+    vessel = add_vessel("Puffin", 10, [TestDeck { lane_cm: 1000 }])
+    (noon, two, four) = (add_sailing(vessel, 12), add_sailing(vessel, 14), add_sailing(vessel, 16))
+    (p, q) = (add_booking(blue, noon, [car]), add_booking(red, noon, [car]))
+    (r, s) = (add_booking(blue, two, [car]), add_booking(red, four, [car]))
+    prioritize(r, 900)
+    scene(Day { blue, red, vessel, noon, two, four, p, q, r, s })
+  })
+}
+
+fn Day.gale(self) -> Text { disruption_json([@noon, @two]) }
+
+// The sailings that P, Q, R and S are on.
+fn Day.places(self) -> List<Int?> { [@p, @q, @r, @s].map(id => sailing_of(id)) }
+
+fn send(body: Str) -> Reply { dispatcher().post("/disruptions", body) }
+
+// For each canceled sailing, its id and then its four counts.
+fn counts(reply: Reply) -> List<List<Int>> {
+  fields: List<Text> = [
+    "sailing_id", "rebooked", "waiting", "waiting_passengers", "waiting_vehicles",
+  ]
+  List.filled_by(reply.int_at("canceled.size"), at => {
+    fields.map(field => reply.int_at("canceled.{at}.{field}"))
+  })
+}
+
+// All that a dispatcher can see of the sailings, bookings and disruptions.
+fn everything() -> List<Text> {
+  paths: List<Text> = ["/sailings", "/bookings", "/disruptions/1"]
+  paths.map(path => dispatcher().get(path).body)
+}
+
+test "the parties of all of a disruption's sailings are rebooked in one priority order" {
+  is_reversed = each(false, true)
+  with_day(day => {
+    gale = send(if is_reversed { disruption_json([day.two, day.noon]) } else { day.gale() })
+    expect gale.status() == 201 and gale.text_at("reason") == "Gale"
+    expect counts(gale) == [[day.noon, 0, 2, 2, 2], [day.two, 1, 0, 0, 0]]
+    expect day.places() == [none, none, some(day.four), some(day.four)]
+
+    stranded = dispatcher().get("/stranded")
+    expect stranded.int_at("items.size") == 2
+    expect [0, 1].all(at => stranded.int_at("items.{at}.sailing_id") == day.noon)
+    expect dispatcher().get("/disruptions/{created_id(gale)}").body == gale.body
+  })
+}
+
+test "sailings between any ports are shown by departure and id, without withdrawn parties" {
+  with_day(day => {
+    tern = add_vessel("Tern")
+    (back, early) = (add_sailing(tern, 14, "MULL", "OBAN"), add_sailing(tern, 10, "MULL", "OBAN"))
+    spare = add_sailing(day.vessel, 13, "MULL", "OBAN")
+    walker = add_booking(day.blue, early, [], on_foot: 1)
+    _ = add_booking(day.blue, back, [car, car], on_foot: 3)
+    _ = add_booking(day.red, back, [], on_foot: 2)
+    _ = day.red.post("/bookings/{add_booking(day.red, back, [car])}/withdraw", "")
+
+    expect counts(send(disruption_json([back, day.two, early])))
+      == [[early, 1, 0, 0, 0], [day.two, 1, 0, 0, 0], [back, 0, 2, 7, 2]]
+    expect sailing_of(walker) == some(spare)
+  })
+}
+
+test "a refusal names the entry that's at fault, and changes nothing" {
+  with_day(day => {
+    before = everything()
+    for (body, status, field) in [
+      (disruption_json([day.noon, day.two, 99]), 404, "cancel[2]"),
+      (disruption_json([day.noon, day.two, day.noon]), 400, "cancel[2]"),
+      (disruption_json([]), 400, "cancel"),
+      (disruption_json(List.filled_by(201, at => at + 1)), 400, "cancel"),
+      (day.gale().replace("Gale", " "), 400, "reason"),
+      (day.gale().replace("Gale", "é".repeat(101)), 400, "reason"),
+    ] {
+      refusal = send(body)
+      expect refusal.status() == status and refusal.text_at("field") == field
+    }
+
+    expect day.blue.post("/disruptions", day.gale()).status() == 403
+    expect everything() == before
+
+    expect send(day.gale().replace("Gale", "é".repeat(100))).status() == 201
+    after = everything()
+    again = send(disruption_json([day.four, day.two]))
+    expect again.status() == 409 and again.text_at("code") == "canceled"
+    expect again.text_at("field") == "cancel[1]" and everything() == after
+  })
+}
+
+test "a retry gets the first reply" {
+  with_day(day => {
+    retrying = dispatcher().with_header("idempotency-key", "gale")
+    first = retrying.post("/disruptions", day.gale())
+    second = retrying.post("/disruptions", day.gale())
+    expect first.status() == 201 and second.status() == 201 and second.body == first.body
+  })
+}
