@@ -7,7 +7,8 @@ import server/test_db
 import server/two_worlds
 import ./helpers {
   TestDeck, TestVehicle, add_agency, add_agent_at, add_booking, add_sailing, add_vessel, cancel,
-  add_agent, car, created_id, dispatcher, disruption_json, try_booking, prioritize, with_server,
+  add_agent, car, created_id, dispatcher, disruption_json, sailing_json, try_booking, prioritize,
+  with_server,
 }
 
 with scenarios
@@ -26,10 +27,11 @@ fn set_up_agency(name: Str) -> Customer {
   _ = cancel(lost)
   _ = add_booking(agent, add_sailing(large, 14, "MULL", port), [vehicle])
 
-  // A disruption leaves one more waiting.
+  // A disruption moves one more to a relief sailing.
   stormy = add_sailing(large, 16, port, "COLL")
   _ = add_booking(agent, stormy, [vehicle])
-  _ = dispatcher().post("/disruptions", disruption_json([stormy]))
+  relief = sailing_json(large, 18, port, "COLL")
+  _ = dispatcher().post("/disruptions", disruption_json([stormy], [relief]))
   _ = agent.get("/bookings?after={agent.get("/bookings?limit=1").text_at("next")}")
 
   Customer {

@@ -244,5 +244,14 @@ pub Migrations is db.Schema {
           primary key (disruption_id, booking_id))
         """,
     ),
+
+    // A party that was already waiting, and that a relief sailing took, lost none of its sailings.
+    db.step(
+      "add_relief",
+      """
+        alter table disruption add relief_ids bigint[] not null default array[]::bigint[];
+        alter table disrupted_party alter lost_sailing_id drop not null
+        """,
+    ),
   ]
 }

@@ -7,9 +7,10 @@ import server/http { Created }
 import server/row
 import server/row_ids { Id }
 import server/verbs { Verbs }
-import ./access { Dispatcher, Disruptions, User, View }
-import ./common { Name }
-import ./rebooking
+import ./access { Bookings, Dispatcher, Disruptions, User, View }
+import ./common { Name, NewSailing, in_entry }
+import ./rebooking { Disrupted }
+import ./sailings
 
 pub fn add_routes(edit router: http.Router<Text>) {
   router.query("GET /disruptions/:id", show_disruption)
@@ -19,7 +20,12 @@ pub fn add_routes(edit router: http.Router<Text>) {
 // ## Reading
 
 // The sailings are in the order that they're shown.
-data Stored is Row { id: Id<Disruptions>, reason: Text, canceled_ids: List<Int> }
+data Stored is Row {
+  id: Id<Disruptions>,
+  reason: Text,
+  canceled_ids: List<Int>,
+  relief_ids: List<Int>,
+}
 
 // What became of the parties that were booked on a sailing.
 data Canceled {
@@ -30,12 +36,20 @@ data Canceled {
   waiting_vehicles: Int,
 }
 
-data Disruption is Json { id: Id<Disruptions>, reason: Text, canceled: List<Canceled> }
+data Relief { sailing_id: Int, parties: Int }
+
+data Disruption is Json {
+  id: Id<Disruptions>,
+  reason: Text,
+  canceled: List<Canceled>,
+  relief: List<Relief>,
+}
+
 Disruption is row_ids.Searchable
 
 // Some parties that lost the same sailing, and were given the same one or left waiting.
 data Group is Row {
-  lost_sailing_id: Int,
+  lost_sailing_id: Int?,  // It's none for those who were already waiting.
   given_sailing_id: Int?,
   parties: Int,
   passengers: Int,
@@ -43,7 +57,7 @@ data Group is Row {
 }
 
 fn count_canceled(groups: [Group], sailing_id: Int) -> Canceled {
-  booked = groups.filter(group => group.lost_sailing_id == sailing_id)
+  booked = groups.filter(group => group.lost_sailing_id == some(sailing_id))
   waiting = booked.filter(group => group.given_sailing_id is none)
   Canceled {
     sailing_id,
@@ -52,6 +66,11 @@ fn count_canceled(groups: [Group], sailing_id: Int) -> Canceled {
     waiting_passengers: waiting.sum(group => group.passengers),
     waiting_vehicles: waiting.sum(group => group.vehicles),
   }
+}
+
+fn count_relief(groups: [Group], sailing_id: Int) -> Relief {
+  taken = groups.filter(group => group.given_sailing_id == some(sailing_id))
+  Relief { sailing_id, parties: taken.sum(group => group.parties) }
 }
 
 // Only the parties in the view are counted.
@@ -68,6 +87,7 @@ fn with_counts(edit tx: Tx, view: View, stored: Stored) -> Disruption {
     id: stored.id,
     reason: stored.reason,
     canceled: stored.canceled_ids.map(id => count_canceled(groups, id)),
+    relief: stored.relief_ids.map(id => count_relief(groups, id)),
   }
 }
 
@@ -78,8 +98,9 @@ fn show_disruption(user: User, edit tx: Tx, id: Int) -> Disruption {
 // ## Declaring
 
 type SailingIds = List<Int> where 1 <= it.size <= 200
+type NewSailings = List<NewSailing> where it.size <= 20
 
-data NewDisruption is Json { reason: Name, cancel: SailingIds }
+data NewDisruption is Json { reason: Name, cancel: SailingIds, relief: NewSailings = [] }
 
 fn declare(dispatcher: Dispatcher, edit tx: Tx, new: NewDisruption) -> Created<Disruption> {
   for at, id in new.cancel {
@@ -88,30 +109,48 @@ fn declare(dispatcher: Dispatcher, edit tx: Tx, new: NewDisruption) -> Created<D
     }
   }
 
-  lost = rebooking.disrupt(edit tx, dispatcher, new.cancel)
-  stored = record(edit tx, dispatcher, new.reason, lost)
+  for at, sailing in new.relief {
+    in_entry("relief", at, () => sailings.check_new(edit tx, sailing))
+  }
+
+  done = rebooking.disrupt(edit tx, dispatcher, new.cancel, new.relief)
+  stored = record(edit tx, dispatcher, new.reason, done)
   Created(with_counts(edit tx, access.full_view(dispatcher), stored))
 }
 
 // Notes where each party is now, since it may be moved again or withdrawn.
-fn record(edit tx: Tx, dispatcher: Dispatcher, reason: Str, lost: [rebooking.Lost]) -> Stored {
+fn record(edit tx: Tx, dispatcher: Dispatcher, reason: Str, done: Disrupted) -> Stored {
   canceled_ids =
-    lost.sorted_by(sailing => (sailing.departs_at, sailing.id)).map(sailing => sailing.id)
+    done.lost.sorted_by(sailing => (sailing.departs_at, sailing.id)).map(sailing => sailing.id)
   stored = row.required(tx.execute_one<Stored>("""
-    insert into {access.disruptions_to_add(dispatcher)} (reason, canceled_ids)
-    values ({reason}, {canceled_ids}::bigint[]) returning *
+    insert into {access.disruptions_to_add(dispatcher)} (reason, canceled_ids, relief_ids)
+    values ({reason}, {canceled_ids}::bigint[], {done.relief_ids}::bigint[]) returning *
     """))
 
-  view = access.full_view(dispatcher)
-  for sailing in lost {
-    tx.execute("""
-      insert into {access.disrupted_parties_to_add(dispatcher)}
-        (disruption_id, booking_id, lost_sailing_id, given_sailing_id, passengers, vehicles)
-      select {stored.id}, id, {sailing.id}, case when status = 'booked' then sailing_id end,
-        passenger_count, (select count(*) from {view.vehicles()} where booking_id = booking.id)
-      from {view.bookings()} where id = any({sailing.booking_ids})
-      """)
+  for sailing in done.lost {
+    record_parties(edit tx, dispatcher, stored.id, sailing.id, "id = any({sailing.booking_ids})")
   }
 
+  // Anyone else who's on a relief sailing was already waiting.
+  record_parties(edit tx, dispatcher, stored.id, none, "sailing_id = any({done.relief_ids})")
   stored
+}
+
+// It leaves alone any that are recorded already.
+fn record_parties(
+  edit tx: Tx,
+  dispatcher: Dispatcher,
+  id: Id<Disruptions>,
+  lost_sailing_id: Int?,
+  which: sql.Fragment<Bookings>,
+) {
+  view = access.full_view(dispatcher)
+  tx.execute("""
+    insert into {access.disrupted_parties_to_add(dispatcher)}
+      (disruption_id, booking_id, lost_sailing_id, given_sailing_id, passengers, vehicles)
+    select {id}, id, {lost_sailing_id}, case when status = 'booked' then sailing_id end,
+      passenger_count, (select count(*) from {view.vehicles()} where booking_id = booking.id)
+    from {view.bookings()} where {which}
+    on conflict do nothing
+    """)
 }

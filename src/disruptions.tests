@@ -2,7 +2,8 @@ import tasks
 import server/scenarios { Reply, TestClient }
 import ./helpers {
   TestDeck, add_agent, add_booking, add_sailing, add_vessel, car, created_id, dispatcher,
-  disruption_json, prioritize, sailing_of, try_booking, with_server,
+  disruption_json, prioritize, sailing_json, sailing_of, cancel, even_convoy, listed_ids, odd_decks,
+  try_booking, with_server,
 }
 
 with scenarios
@@ -34,7 +35,10 @@ fn with_day(scene: fn(Day)) {
   })
 }
 
-fn Day.gale(self) -> Text { disruption_json([@noon, @two]) }
+// Its relief sailings are by the day's vessel, at these hours.
+fn Day.gale(self, relief: List<Int> = []) -> Text {
+  disruption_json([@noon, @two], relief.map(hour => sailing_json(@vessel, hour)))
+}
 
 // The sailings that P, Q, R and S are on.
 fn Day.places(self) -> List<Int?> { [@p, @q, @r, @s].map(id => sailing_of(id)) }
@@ -51,6 +55,13 @@ fn counts(reply: Reply) -> List<List<Int>> {
   })
 }
 
+// How many parties each relief sailing took.
+fn taken(reply: Reply) -> List<Int> {
+  List.filled_by(reply.int_at("relief.size"), at => reply.int_at("relief.{at}.parties"))
+}
+
+fn relief_id(reply: Reply, at: Int = 0) -> Int? { reply.int_at("relief.{at}.sailing_id") }
+
 // All that a dispatcher can see of the sailings, bookings and disruptions.
 fn everything() -> List<Text> {
   paths: List<Text> = ["/sailings", "/bookings", "/disruptions/1"]
@@ -63,6 +74,7 @@ test "the parties of all of a disruption's sailings are rebooked in one priority
     gale = send(if is_reversed { disruption_json([day.two, day.noon]) } else { day.gale() })
     expect gale.status() == 201 and gale.text_at("reason") == "Gale"
     expect counts(gale) == [[day.noon, 0, 2, 2, 2], [day.two, 1, 0, 0, 0]]
+    expect gale.json_at("relief") == "[]"
     expect day.places() == [none, none, some(day.four), some(day.four)]
 
     stranded = dispatcher().get("/stranded")
@@ -88,6 +100,58 @@ test "sailings between any ports are shown by departure and id, without withdraw
   })
 }
 
+test "a relief sailing goes to the highest priorities" {
+  with_day(day => {
+    gale = send(day.gale(relief: [15]))
+    expect counts(gale) == [[day.noon, 2, 0, 0, 0], [day.two, 1, 0, 0, 0]] and taken(gale) == [2]
+    expect day.places() == [relief_id(gale), some(day.four), relief_id(gale), some(day.four)]
+  })
+}
+
+test "a relief sailing may use a vessel and time that are freed, but isn't later for their party" {
+  with_day(day => {
+    gale = send(day.gale(relief: [14]))
+    expect day.places() == [relief_id(gale), relief_id(gale), some(day.four), some(day.four)]
+  })
+}
+
+test "of sailings that leave together, the existing ones fill first and then the relief in order" {
+  with_day(day => {
+    small = ["Tern", "Auk"].map(name => add_vessel(name, 10, [TestDeck { lane_cm: 500 }]))
+    relief = [small[1], small[0]].map(vessel => sailing_json(vessel, 16))
+    gale = send(disruption_json([day.noon, day.two], relief))
+    expect day.places() == [relief_id(gale, 0), relief_id(gale, 1), some(day.four), some(day.four)]
+    expect dispatcher().get("/sailings/{relief_id(gale) else 0}").int_at("vessel_id") == small[1]
+  })
+}
+
+test "a relief between other ports takes those who were waiting there" {
+  with_day(day => {
+    back = add_sailing(day.vessel, 10, "MULL", "OBAN")
+    patient = add_booking(day.red, back, [car])
+    _ = cancel(back)
+
+    gale = send(disruption_json([day.two], [sailing_json(day.vessel, 14, "MULL", "OBAN")]))
+    expect counts(gale) == [[day.two, 1, 0, 0, 0]] and taken(gale) == [1]
+    expect sailing_of(patient) == relief_id(gale)
+  })
+}
+
+test "a convoy holds one sailing that still runs, and a walker takes a seat beside it" {
+  with_server(() => {
+    (ann, small) = (add_agent("ann"), add_vessel("Small", 40, odd_decks))
+    ten = add_sailing(add_vessel("Large", 200, [TestDeck { lane_cm: 50_000 }]), 10)
+    (noon, two, four) = (add_sailing(small, 12), add_sailing(small, 14), add_sailing(small, 16))
+    (convoy, single) = (add_booking(ann, ten, even_convoy), add_booking(ann, ten, [car]))
+    walker = add_booking(ann, ten, [], on_foot: 1)
+
+    expect counts(send(disruption_json([ten, noon]))) == [[ten, 2, 1, 30, 30], [noon, 0, 0, 0, 0]]
+    expect [convoy, single, walker].map(id => sailing_of(id)) == [none, some(four), some(two)]
+    expect [noon, two, four].map(id => listed_ids(ann.get("/bookings?holding={id}")))
+      == [[], [convoy], []]
+  })
+}
+
 test "a refusal names the entry that's at fault, and changes nothing" {
   with_day(day => {
     before = everything()
@@ -98,9 +162,17 @@ test "a refusal names the entry that's at fault, and changes nothing" {
       (disruption_json(List.filled_by(201, at => at + 1)), 400, "cancel"),
       (day.gale().replace("Gale", " "), 400, "reason"),
       (day.gale().replace("Gale", "é".repeat(101)), 400, "reason"),
+      (day.gale(relief: [16]), 409, "relief[0]"),
+      (day.gale(relief: [15, 15]), 409, "relief[1]"),
+      (day.gale(relief: [15, 8]), 400, "relief[1]"),
+      (day.gale(relief: List.filled(21, 15)), 400, "relief"),
+      (day.gale(relief: [15]).replace("OBAN", "MULL"), 400, "relief[0]"),
+      (day.gale(relief: [15]).replace("OBAN", "Oban"), 400, "relief[0].origin"),
+      (disruption_json([day.noon], [sailing_json(99, 15)]), 404, "relief[0]"),
     ] {
       refusal = send(body)
       expect refusal.status() == status and refusal.text_at("field") == field
+      expect status != 409 or refusal.text_at("code") == "vessel_busy"
     }
 
     expect day.blue.post("/disruptions", day.gale()).status() == 403

@@ -135,8 +135,12 @@ pub fn prioritize(booking_id: Int, priority: Int) {
 
 pub fn cancel(sailing_id: Int) -> Reply { dispatcher().post("/sailings/{sailing_id}/cancel", "") }
 
-pub fn disruption_json(cancel: List<Int>) -> Text {
-  json.object().put("reason", "Gale").put("cancel", cancel).finish()
+// Each relief sailing comes from `sailing_json`.
+pub fn disruption_json(cancel: List<Int>, relief: List<Text> = []) -> Text {
+  body = json.object().put("reason", "Gale").put("cancel", cancel)
+  if relief.is_empty() { return body.finish() }
+  sailings = relief.map(text => json.try_decode<json.Tree>(text) else panic("it's JSON"))
+  body.put("relief", sailings).finish()
 }
 
 // The sailing that a party is booked on, or none if it's waiting.

@@ -67,26 +67,48 @@ pub fn cancel_sailing(edit tx: Tx, dispatcher: Dispatcher, sailing_id: Int) -> O
   Outcome { rebooked: lost.booking_ids.size - waiting, waiting }
 }
 
-// Cancels all of these sailings, and only then rebooks their parties. A refusal names its entry.
-pub fn disrupt(edit tx: Tx, dispatcher: Dispatcher, cancel: [Int]) -> List<Lost> {
+// Both lists are in the order of the request.
+pub data Disrupted { lost: List<Lost>, relief_ids: List<Int> }
+
+// Cancels all of these sailings and schedules the relief, and only then rebooks anyone. A refusal
+// names its entry.
+pub fn disrupt(
+  edit tx: Tx,
+  dispatcher: Dispatcher,
+  cancel: [Int],
+  relief: [NewSailing],
+) -> Disrupted {
+  // Every lock comes before any write, since a lock's holder may be waiting to use the same vessel.
   access.lock_disruptions(edit tx)
   var locks = List<PortsLock>()
   for at, id in cancel {
     locks.push(in_entry("cancel", at, () => access.lock_ports_of(edit tx, id)))
   }
 
-  var lost = List<Lost>()
+  for new in relief {
+    locks.push(access.lock_ports(edit tx, new.origin, new.destination))
+  }
+
+  var lost = List<Lost>(), relief_ids = List<Int>()
   for at, id in cancel {
     lost.push(in_entry("cancel", at, () => call_off(edit tx, dispatcher, locks[at], id)))
   }
 
-  for at, lock in locks {
-    if locks[..at].any(earlier => earlier.covers(lock.origin, lock.destination)) { continue }
-    on_route = lost.filter(sailing => lock.covers(sailing.origin, sailing.destination))
-    rebook(edit tx, lock, "departs_at >= {on_route.map(sailing => sailing.departs_at).min()}")
+  // Sailings that leave together fill in the order of their ids.
+  for at, new in relief {
+    lock = locks[cancel.size + at]
+    relief_ids.push(in_entry("relief", at, () => lay_on(edit tx, dispatcher, lock, new)))
   }
 
-  lost
+  for at, lock in locks {
+    if locks[..at].any(earlier => earlier.covers(lock.origin, lock.destination)) { continue }
+    lost_at = lost
+      .filter(sailing => lock.covers(sailing.origin, sailing.destination))
+      .map(sailing => sailing.departs_at)
+    rebook(edit tx, lock, "(departs_at >= any({lost_at}) or id = any({relief_ids}))")
+  }
+
+  Disrupted { lost, relief_ids }
 }
 
 // ## Changing the timetable
