@@ -31,15 +31,17 @@ fn set_up_agency(name: Str) -> Customer {
   stormy = add_sailing(large, 16, port, "COLL")
   _ = add_booking(agent, stormy, [vehicle])
   relief = sailing_json(large, 18, port, "COLL")
+  _ = dispatcher().post("/disruptions/preview", disruption_json([stormy], [relief]))
   _ = dispatcher().post("/disruptions", disruption_json([stormy], [relief]))
   _ = agent.get("/bookings?after={agent.get("/bookings?limit=1").text_at("next")}")
+  _ = agent.get("/sailings?after={agent.get("/sailings?limit=1").text_at("next")}")
 
   Customer {
     people: [agent],
     staff: [dispatcher()],
     staff_only: [
       "/agencies", "/accounts/*", "/stranded", "/bookings/:id/priority", "/sailings/:id/cancel",
-      "POST /disruptions",
+      "POST /disruptions", "/disruptions/preview",
     ],
     never_changes: [
       ([agent], "select * from vessel"),

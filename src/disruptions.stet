@@ -14,7 +14,10 @@ import ./sailings
 
 pub fn add_routes(edit router: http.Router<Text>) {
   router.query("GET /disruptions/:id", show_disruption)
-  router.with(rebooking.route_limits, group => group.change("POST /disruptions", declare))
+  router.with(rebooking.route_limits, group => {
+    group.change("POST /disruptions", declare)
+    group.change("POST /disruptions/preview", preview, key: :ignored)
+  })
 }
 
 // ## Reading
@@ -103,6 +106,10 @@ type NewSailings = List<NewSailing> where it.size <= 20
 data NewDisruption is Json { reason: Name, cancel: SailingIds, relief: NewSailings = [] }
 
 fn declare(dispatcher: Dispatcher, edit tx: Tx, new: NewDisruption) -> Created<Disruption> {
+  Created(carry_out(edit tx, dispatcher, new))
+}
+
+fn carry_out(edit tx: Tx, dispatcher: Dispatcher, new: NewDisruption) -> Disruption {
   for at, id in new.cancel {
     if new.cancel[..at].has(id) {
       fail error.with_field(error.bad_request("Sailing {id} is listed twice."), "cancel[{at}]")
@@ -115,7 +122,7 @@ fn declare(dispatcher: Dispatcher, edit tx: Tx, new: NewDisruption) -> Created<D
 
   done = rebooking.disrupt(edit tx, dispatcher, new.cancel, new.relief)
   stored = record(edit tx, dispatcher, new.reason, done)
-  Created(with_counts(edit tx, access.full_view(dispatcher), stored))
+  with_counts(edit tx, access.full_view(dispatcher), stored)
 }
 
 // Notes where each party is now, since it may be moved again or withdrawn.
@@ -153,4 +160,23 @@ fn record_parties(
     from {view.bookings()} where {which}
     on conflict do nothing
     """)
+}
+
+// ## Trying it first
+
+data ReliefPreview { parties: Int }
+data Preview is Json { reason: Text, canceled: List<Canceled>, relief: List<ReliefPreview> }
+Preview is row_ids.Searchable { skip reason }
+
+// This does all that declaring does, so the two can't disagree, and then it's all undone.
+fn preview(dispatcher: Dispatcher, edit tx: Tx, new: NewDisruption) -> Preview {
+  claim if succeeds { Tx.rollback called }
+
+  tried = carry_out(edit tx, dispatcher, new)
+  tx.rollback()
+  Preview {
+    reason: tried.reason,
+    canceled: tried.canceled,
+    relief: tried.relief.map(sailing => ReliefPreview { parties: sailing.parties }),
+  }
 }

@@ -1,5 +1,6 @@
 import tasks
 import server/scenarios { Reply, TestClient }
+import server/test_db
 import ./helpers {
   TestDeck, add_agent, add_booking, add_sailing, add_vessel, car, created_id, dispatcher,
   disruption_json, prioritize, sailing_json, sailing_of, cancel, even_convoy, listed_ids, odd_decks,
@@ -44,6 +45,7 @@ fn Day.gale(self, relief: List<Int> = []) -> Text {
 fn Day.places(self) -> List<Int?> { [@p, @q, @r, @s].map(id => sailing_of(id)) }
 
 fn send(body: Str) -> Reply { dispatcher().post("/disruptions", body) }
+fn try_out(body: Str) -> Reply { dispatcher().post("/disruptions/preview", body) }
 
 // For each canceled sailing, its id and then its four counts.
 fn counts(reply: Reply) -> List<List<Int>> {
@@ -100,9 +102,16 @@ test "sailings between any ports are shown by departure and id, without withdraw
   })
 }
 
-test "a relief sailing goes to the highest priorities" {
+test "a preview changes nothing, and declaring it then gives the same counts" {
   with_day(day => {
+    before = everything()
+    tried = try_out(day.gale(relief: [15]))
+    expect tried.status() == 200 and everything() == before
+    expect test_db.rows("select id from disruption").is_empty()
+
     gale = send(day.gale(relief: [15]))
+    expect tried.body
+      == `{"reason":"Gale","canceled":` + gale.json_at("canceled") + `,"relief":[{"parties":2}]}`
     expect counts(gale) == [[day.noon, 2, 0, 0, 0], [day.two, 1, 0, 0, 0]] and taken(gale) == [2]
     expect day.places() == [relief_id(gale), some(day.four), relief_id(gale), some(day.four)]
   })
@@ -171,17 +180,21 @@ test "a refusal names the entry that's at fault, and changes nothing" {
       (disruption_json([day.noon], [sailing_json(99, 15)]), 404, "relief[0]"),
     ] {
       refusal = send(body)
+      tried = try_out(body)
+      expect tried.status() == status and tried.body == refusal.body
       expect refusal.status() == status and refusal.text_at("field") == field
       expect status != 409 or refusal.text_at("code") == "vessel_busy"
     }
 
     expect day.blue.post("/disruptions", day.gale()).status() == 403
+    expect day.blue.post("/disruptions/preview", day.gale()).status() == 403
     expect everything() == before
 
     expect send(day.gale().replace("Gale", "é".repeat(100))).status() == 201
     after = everything()
     again = send(disruption_json([day.four, day.two]))
     expect again.status() == 409 and again.text_at("code") == "canceled"
+    expect try_out(disruption_json([day.four, day.two])).body == again.body
     expect again.text_at("field") == "cancel[1]" and everything() == after
   })
 }
@@ -192,5 +205,15 @@ test "a retry gets the first reply" {
     first = retrying.post("/disruptions", day.gale())
     second = retrying.post("/disruptions", day.gale())
     expect first.status() == 201 and second.status() == 201 and second.body == first.body
+  })
+}
+
+test "a preview is worked out afresh under the same key, and doesn't use that key up" {
+  with_day(day => {
+    retrying = dispatcher().with_header("idempotency-key", "gale")
+    expect counts(retrying.post("/disruptions/preview", day.gale()))[0] == [day.noon, 0, 2, 2, 2]
+    _ = day.red.post("/bookings/{day.s}/withdraw", "")
+    expect counts(retrying.post("/disruptions/preview", day.gale()))[0] == [day.noon, 1, 1, 1, 1]
+    expect retrying.post("/disruptions", day.gale()).status() == 201
   })
 }
