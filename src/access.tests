@@ -30,9 +30,13 @@ fn set_up_agency(name: Str) -> Customer {
   // A disruption moves one more to a relief sailing.
   stormy = add_sailing(large, 16, port, "COLL")
   _ = add_booking(agent, stormy, [vehicle])
-  relief = sailing_json(large, 18, port, "COLL")
-  _ = dispatcher().post("/disruptions/preview", disruption_json([stormy], [relief]))
-  _ = dispatcher().post("/disruptions", disruption_json([stormy], [relief]))
+  gale = disruption_json(
+    [stormy, add_sailing(large, 17, port, "COLL")],
+    [sailing_json(large, 18, port, "COLL")],
+  )
+  _ = dispatcher().post("/disruptions/preview", gale)
+  _ = dispatcher().post("/disruptions", gale)
+
   _ = agent.get("/bookings?after={agent.get("/bookings?limit=1").text_at("next")}")
   _ = agent.get("/sailings?after={agent.get("/sailings?limit=1").text_at("next")}")
 
@@ -64,6 +68,7 @@ test "each route keeps agencies apart" {
       :shared("/sailings/*"),
       :shared_input("POST /bookings", "sailing_id"),
       :shared_input("GET /disruptions/:id", "id"),
+      :shared_reply("GET /disruptions"),
     ],
     read_rows: test_db.rows,
   )
@@ -79,6 +84,7 @@ test "no request breaks a rule of the database, or gets a 500" (seed: request_se
 
 const bos_searches: List<Text> = [
   "/bookings?limit=1", "/bookings?status=waiting", "/bookings?sailing_id=1", "/bookings?holding=2",
+  "/bookings?disruption_id=1",
 ]
 
 fn with_priority(priority: Int, take booking: Reply) -> Reply {

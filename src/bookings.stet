@@ -72,7 +72,12 @@ fn show_booking(user: User, edit tx: Tx, id: Int) -> Booking {
   find_booking(edit tx, user.view(), id)
 }
 
-data Filter is http.Query { sailing_id: Int? = none, status: Status? = none, holding: Int? = none }
+data Filter is http.Query {
+  sailing_id: Int? = none,
+  status: Status? = none,
+  holding: Int? = none,
+  disruption_id: Int? = none,
+}
 
 fn list_bookings(user: User, edit tx: Tx, filter: Filter, paging: Paging) -> Page<Booking> {
   view = user.view()
@@ -84,6 +89,13 @@ fn list_bookings(user: User, edit tx: Tx, filter: Filter, paging: Paging) -> Pag
       id in (select hold.booking_id
         from {view.holds()} join {access.sailings()} on sailing.id = hold.sailing_id
         where sailing.id = {id} and sailing.departs_at > {Clock.now()})
+      """)
+  }
+
+  if filter.disruption_id is some(id) {
+    rows = rows.where("""
+      id in (select disrupted_party.booking_id from {view.disrupted_parties()}
+        where disrupted_party.disruption_id = {id} and disrupted_party.lost_sailing_id is not null)
       """)
   }
 

@@ -2,17 +2,18 @@
 import error
 import json { Json }
 import sql { Row }
-import server/db { Tx }
+import server/db { Page, Tx }
 import server/http { Created }
 import server/row
 import server/row_ids { Id }
 import server/verbs { Verbs }
 import ./access { Bookings, Dispatcher, Disruptions, User, View }
-import ./common { Name, NewSailing, in_entry }
+import ./common { Name, NewSailing, Paging, in_entry }
 import ./rebooking { Disrupted }
 import ./sailings
 
 pub fn add_routes(edit router: http.Router<Text>) {
+  router.query("GET /disruptions", list_disruptions)
   router.query("GET /disruptions/:id", show_disruption)
   router.with(rebooking.route_limits, group => {
     group.change("POST /disruptions", declare)
@@ -92,6 +93,13 @@ fn with_counts(edit tx: Tx, view: View, stored: Stored) -> Disruption {
     canceled: stored.canceled_ids.map(id => count_canceled(groups, id)),
     relief: stored.relief_ids.map(id => count_relief(groups, id)),
   }
+}
+
+// Disruptions take turns, so their ids are in the order that they were saved.
+fn list_disruptions(user: User, edit tx: Tx, paging: Paging) -> Page<Disruption> {
+  view = user.view()
+  page = tx.page<Stored>(access.disruptions(), "id desc", paging.page())
+  Page { items: page.items.map(stored => with_counts(edit tx, view, stored)), next: page.next }
 }
 
 fn show_disruption(user: User, edit tx: Tx, id: Int) -> Disruption {

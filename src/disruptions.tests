@@ -1,6 +1,5 @@
 import tasks
 import server/scenarios { Reply, TestClient }
-import server/test_db
 import ./helpers {
   TestDeck, add_agent, add_booking, add_sailing, add_vessel, car, created_id, dispatcher,
   disruption_json, prioritize, sailing_json, sailing_of, cancel, even_convoy, listed_ids, odd_decks,
@@ -66,7 +65,7 @@ fn relief_id(reply: Reply, at: Int = 0) -> Int? { reply.int_at("relief.{at}.sail
 
 // All that a dispatcher can see of the sailings, bookings and disruptions.
 fn everything() -> List<Text> {
-  paths: List<Text> = ["/sailings", "/bookings", "/disruptions/1"]
+  paths: List<Text> = ["/sailings", "/bookings", "/disruptions"]
   paths.map(path => dispatcher().get(path).body)
 }
 
@@ -107,7 +106,7 @@ test "a preview changes nothing, and declaring it then gives the same counts" {
     before = everything()
     tried = try_out(day.gale(relief: [15]))
     expect tried.status() == 200 and everything() == before
-    expect test_db.rows("select id from disruption").is_empty()
+    expect listed_ids(dispatcher().get("/disruptions")).is_empty()
 
     gale = send(day.gale(relief: [15]))
     expect tried.body
@@ -215,5 +214,54 @@ test "a preview is worked out afresh under the same key, and doesn't use that ke
     _ = day.red.post("/bookings/{day.s}/withdraw", "")
     expect counts(retrying.post("/disruptions/preview", day.gale()))[0] == [day.noon, 1, 1, 1, 1]
     expect retrying.post("/disruptions", day.gale()).status() == 201
+  })
+}
+
+// ## Afterward
+
+test "a second disruption is listed first, and the first keeps its counts and its bookings" {
+  with_day(day => {
+    gale = send(day.gale())
+    prioritize(day.q, 500)
+    second = send(disruption_json([day.four], [sailing_json(day.vessel, 17)]))
+    expect day.places() == [none, relief_id(second), relief_id(second), none]
+    expect counts(second) == [[day.four, 1, 1, 1, 1]] and taken(second) == [2]
+
+    list = dispatcher().get("/disruptions")
+    expect list.int_at("items.size") == 2
+    expect list.json_at("items.0") == second.body and list.json_at("items.1") == gale.body
+    next = dispatcher().get("/disruptions?limit=1").text_at("next")
+    expect listed_ids(dispatcher().get("/disruptions?after={next}")) == [created_id(gale)]
+
+    of_gale = "/bookings?disruption_id={created_id(gale)}"
+    expect listed_ids(dispatcher().get(of_gale)) == [day.p, day.q, day.r]
+    expect listed_ids(dispatcher().get("{of_gale}&status=waiting")) == [day.p]
+    expect listed_ids(dispatcher().get("/bookings?disruption_id={created_id(second)}"))
+      == [day.r, day.s]
+    expect listed_ids(dispatcher().get("/bookings?disruption_id=99")).is_empty()
+    expect dispatcher().get("/disruptions/99").status() == 404
+  })
+}
+
+test "an agent sees every disruption, but only their own agency's counts and bookings" {
+  with_day(day => {
+    id = created_id(send(day.gale(relief: [15])))
+    _ = day.red.post("/bookings/{day.q}/withdraw", "")
+
+    (blue, red) = (day.blue.get("/disruptions/{id}"), day.red.get("/disruptions/{id}"))
+    expect counts(blue) == [[day.noon, 1, 0, 0, 0], [day.two, 1, 0, 0, 0]] and taken(blue) == [2]
+    expect counts(red) == [[day.noon, 1, 0, 0, 0], [day.two, 0, 0, 0, 0]] and taken(red) == [0]
+    expect day.red.get("/disruptions").json_at("items.0") == red.body
+
+    to_ring = day.red.get("/bookings?disruption_id={id}")
+    expect listed_ids(to_ring) == [day.q] and to_ring.text_at("items.0.status") == "withdrawn"
+  })
+}
+
+test "canceling or scheduling one sailing makes no disruption" {
+  with_day(day => {
+    expect cancel(day.noon).status() == 200
+    _ = add_sailing(day.vessel, 13)
+    expect listed_ids(dispatcher().get("/disruptions")).is_empty()
   })
 }
