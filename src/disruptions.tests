@@ -1,5 +1,5 @@
 import tasks
-import server/scenarios { Reply, TestClient }
+import server/scenarios { Reply, TestClient, set_peer }
 import ./helpers {
   TestDeck, add_agent, add_booking, add_sailing, add_vessel, car, created_id, dispatcher,
   disruption_json, prioritize, sailing_json, sailing_of, cancel, even_convoy, listed_ids, odd_decks,
@@ -263,5 +263,111 @@ test "canceling or scheduling one sailing makes no disruption" {
     expect cancel(day.noon).status() == 200
     _ = add_sailing(day.vessel, 13)
     expect listed_ids(dispatcher().get("/disruptions")).is_empty()
+  })
+}
+
+// ## Races and failures
+
+test "a disruption is never left half done, whatever fails" {
+  set_time_limit(5m)
+  with_day(day => {
+    before = everything()
+    reply = simulate(() => send(day.gale(relief: [15])))
+
+    if dispatcher().get("/disruptions").int_at("items.size") == 0 {
+      expect reply.end is not :status(201) and everything() == before
+    } else {
+      gale = dispatcher().get("/disruptions/1")
+      expect counts(gale) == [[day.noon, 2, 0, 0, 0], [day.two, 1, 0, 0, 0]]
+      expect day.places() == [relief_id(gale), some(day.four), relief_id(gale), some(day.four)]
+    }
+  })
+}
+
+test "a preview changes nothing, whatever fails" {
+  set_time_limit(5m)
+  with_day(day => {
+    before = everything()
+    _ = simulate(() => try_out(day.gale(relief: [15])))
+    expect everything() == before
+  })
+}
+
+test "nobody sees half of a disruption, or any of a preview" {
+  set_time_limit(2m)
+  is_preview = each(false, true)
+  with_day(day => {
+    (gale, before) = (day.gale(relief: [15]), everything())
+    set_peer("sql", :slow(20ms))
+    (_, seen) = tasks.all(
+      () => if is_preview { try_out(gale) } else { send(gale) },
+      () => List.filled_by(12, _ => everything()),
+    )
+
+    after = everything()
+    expect (after == before) == is_preview and seen.last() == some(after)
+    for look in seen {
+      for at, list in look { expect list == before[at] or list == after[at] }
+    }
+  })
+}
+
+test "a booking that races a disruption comes wholly before it or after it" {
+  with_day(day => {
+    (booked, gale) = simulate(
+      only: [],
+      () => tasks.all(() => try_booking(day.red, day.four, [car]), () => send(day.gale())),
+    )
+    if booked.status() == 201 {
+      expect counts(gale)[1] == [day.two, 0, 1, 1, 1] and sailing_of(day.r) is none
+    } else {
+      expect booked.text_at("code") == "no_room" and sailing_of(day.r) == some(day.four)
+    }
+  })
+}
+
+test "two disruptions of the same routes end as if one had followed the other" {
+  with_day(day => {
+    back = [11, 13].map(hour => add_sailing(day.vessel, hour, "MULL", "OBAN"))
+    bodies = [disruption_json([day.noon, back[0]]), disruption_json([back[1], day.two])]
+    replies = simulate(only: [], () => tasks.map_index(2, at => send(bodies[at])))
+
+    // If the 12:00 goes first, P takes the place beside R, and Q the one beside S.
+    expect day.places()
+      == if created_id(replies[0]) < created_id(replies[1]) {
+        [none, some(day.four), none, some(day.four)]
+      } else {
+        [none, none, some(day.four), some(day.four)]
+      }
+  })
+}
+
+test "of two disruptions that each need the vessel that the other frees, neither happens" {
+  with_day(day => {
+    tern = add_vessel("Tern")
+    back = add_sailing(tern, 12, "MULL", "OBAN")
+    before = everything()
+    bodies = [
+      disruption_json([day.noon], [sailing_json(tern, 12)]),
+      disruption_json([back], [sailing_json(day.vessel, 12, "MULL", "OBAN")]),
+    ]
+
+    codes = simulate(only: [], () => tasks.map_index(2, at => send(bodies[at]).text_at("code")))
+    expect codes == ["vessel_busy", "vessel_busy"] and everything() == before
+  })
+}
+
+test "a relief and a single sailing can't both have the vessel that a disruption frees" {
+  with_day(day => {
+    back = sailing_json(day.vessel, 12, "MULL", "OBAN")
+    (gale, single) = simulate(
+      only: [],
+      () => tasks.all(
+        () => send(disruption_json([day.noon], [back])),
+        () => dispatcher().post("/sailings", back),
+      ),
+    )
+
+    expect gale.status() == 201 and single.text_at("code") == "vessel_busy"
   })
 }
