@@ -2,11 +2,13 @@
 // change, the model takes each waiting party in turn, and tries it on the whole timetable.
 import json { Json }
 import random
-import server/scenarios { TestClient, move_clock }
+import server/db
+import server/scenarios { Reply, TestClient, move_clock }
 import server/test_db
 import ./helpers {
   TestDeck, TestVehicle, add_agent, add_sailing, add_vessel, cancel, car, dispatcher, even_convoy,
-  listed_ids, odd_decks, prioritize, try_booking, with_server,
+  created_id, disruption_json, sailing_json, listed_ids, odd_decks, prioritize, try_booking,
+  with_server,
 }
 
 with scenarios
@@ -59,6 +61,7 @@ const fleet: List<ModelVessel> = [
 ]
 
 const convoy_vessel = 7
+const convoy_fleet: List<Int> = List.filled(12, 5) + List.filled(7, 6) + [convoy_vessel]
 
 const agents: List<Text> = ["ann", "bo", "cy"]
 
@@ -84,12 +87,22 @@ data ModelParty {
   has_lapsed: Bool = false,  // Its hold just ended, so it needn't have another yet.
 }
 
+// `parties` is how they all stood just afterward, and `booked` has those on each canceled sailing.
+data ModelDisruption {
+  id: Int,
+  canceled: List<Int>,
+  booked: List<List<Int>>,
+  relief: List<Int>,
+  parties: List<ModelParty>,
+}
+
 // Each thing's id on the server is one more than its position here. It's just after `hour`.
 data Model {
   vessels: List<Int>,  // New sailings are drawn from these.
   hour: Int = 9,
   sailings: List<ModelSailing> = [],
   parties: List<ModelParty> = [],
+  disruptions: List<ModelDisruption> = [],
   moves: Int = 0,
   new_holds: Int = 0,
 }
@@ -232,7 +245,8 @@ fn Model.give_hold(edit self, party: Int, earlier: Int?, in_doubt: [Int]) {
 
 // ## Requests
 
-fn Model.schedule(edit self, edit rng: random.Rng) {
+// Returns none if the vessel that's drawn already sails at that hour.
+fn Model.draw_sailing(self, edit rng: random.Rng) -> ModelSailing? {
   new = ModelSailing {
     vessel: @vessels[rng.below(@vessels.size)],
     hour: @hour + 1 + rng.below(23 - @hour),
@@ -243,8 +257,14 @@ fn Model.schedule(edit self, edit rng: random.Rng) {
   if @sailings.any(
     other => not other.is_canceled and other.vessel == new.vessel and other.hour == new.hour
   ) {
-    return
+    return none
   }
+
+  new
+}
+
+fn Model.schedule(edit self, edit rng: random.Rng) {
+  new = @draw_sailing(edit rng) else return
 
   // A request that's refused may use up an id, so the test sends none for a sailing.
   expect add_sailing(new.vessel + 1, new.hour, new.origin, new.destination) == @sailings.size + 1
@@ -298,19 +318,67 @@ fn Model.book(edit self, edit rng: random.Rng, clients: [TestClient], on: Int? =
   _ = @parties.pop()
 }
 
+// Returns the parties that were booked on it.
+fn Model.strand(edit self, sailing: Int) -> List<Int> {
+  @sailings[sailing].is_canceled = true
+  aboard = positions(@parties.size)
+    .filter(at => @parties[at].sailing == sailing and @parties[at].place is :aboard(_))
+  for at in aboard { @parties[at].place = :waiting }
+  aboard
+}
+
 fn Model.cancel_sailing(edit self, sailing: Int) {
   reply = cancel(sailing + 1)
   expect reply.status() == if @sailings[sailing].is_canceled { 409 } else { 200 }
   if @sailings[sailing].is_canceled { return }
 
-  @sailings[sailing].is_canceled = true
-  aboard = positions(@parties.size)
-    .filter(at => @parties[at].sailing == sailing and @parties[at].place is :aboard(_))
-  for at in aboard { @parties[at].place = :waiting }
+  aboard = @strand(sailing)
   @rebook()
 
   waiting = aboard.count(at => @parties[at].place == :waiting)
   expect (reply.int_at("rebooked"), reply.int_at("waiting")) == (aboard.size - waiting, waiting)
+}
+
+// Previews a disruption, and then declares it.
+fn Model.disrupt(edit self, edit rng: random.Rng) {
+  var running = positions(@sailings.size).filter(at => not @sailings[at].is_canceled)
+  if running.is_empty() { return }
+  rng.shuffle(edit running)
+
+  // Most sailings are empty, so those with parties come first.
+  running.sort_by(
+    at => not @parties.any(party => party.sailing == at and party.place != :withdrawn)
+  )
+  running.truncate(1 + rng.below(4))
+  canceled = @by_time().filter(at => running.has(at))
+  var booked = List<List<Int>>(), relief = List<Int>()
+  for at in canceled { booked.push(@strand(at)) }
+  for _ in 0..rng.below(5) {
+    new = @draw_sailing(edit rng) else continue
+    relief.push(@sailings.size)
+    @sailings.push(new)
+  }
+
+  body = disruption_json(
+    running.map(at => at + 1),
+    relief.map(at => {
+      new = @sailings[at]
+      sailing_json(new.vessel + 1, new.hour, new.origin, new.destination)
+    }),
+  )
+  tried = dispatcher().post("/disruptions/preview", body)
+
+  // The preview has used up ids, and the model needs them to have no gaps.
+  with db.Pool = db.new_pool(), db.Db = test_db.of_scene() {
+    _ = db.execute(db.unchecked("select setval('sailing_id_seq', max(id)) from sailing"))
+  }
+
+  reply = dispatcher().post("/disruptions", body)
+  @rebook()
+
+  done = ModelDisruption { id: created_id(reply), canceled, booked, relief, parties: @parties }
+  for shown in [tried, reply] { done.compare_counts(shown, none) }
+  @disruptions.push(done)
 }
 
 // It's usually the party's own agent who asks.
@@ -428,7 +496,41 @@ fn Model.compare_bookings(self, clients: [TestClient]) {
   }
 }
 
-fn play_day(seed: Int, vessels: List<Int>, check_end: fn(Model)) {
+// With no agency, everyone is counted.
+fn ModelDisruption.compare_counts(self, shown: Reply, agency: Int?) {
+  seen =
+    positions(@parties.size).filter(at => agency is none or agency == some(@parties[at].agency))
+  expect shown.int_at("canceled.size") == @canceled.size
+  for line, sailing in @canceled {
+    own = @booked[line].filter(at => seen.has(at)).map(at => copy @parties[at])
+    waiting = own.filter(party => party.place == :waiting)
+    expect shown.json_at("canceled.{line}")
+      == json.object()
+        .put("sailing_id", sailing + 1)
+        .put("rebooked", own.count(party => party.place is :aboard(_)))
+        .put("waiting", waiting.size)
+        .put("waiting_passengers", waiting.sum(party => party.people()))
+        .put("waiting_vehicles", waiting.sum(party => party.vehicles.size))
+        .finish()
+  }
+
+  expect positions(shown.int_at("relief.size")).map(line => shown.int_at("relief.{line}.parties"))
+    == @relief.map(sailing => seen.count(at => @parties[at].sailing == sailing))
+}
+
+fn Model.compare_disruptions(self, clients: [TestClient]) {
+  for agency, client in clients {
+    expect listed_ids(client.get("/disruptions")) == @disruptions.map(done => done.id).reversed()
+    for done in @disruptions {
+      done.compare_counts(client.get("/disruptions/{done.id}"), agency)
+      own = positions(@parties.size)
+        .filter(at => @parties[at].agency == agency and done.booked.any(ids => ids.has(at)))
+      expect listed_ids(client.get("/bookings?disruption_id={done.id}")) == own.map(at => at + 1)
+    }
+  }
+}
+
+fn play_day(seed: Int, vessels: List<Int>, is_stormy: Bool = false, check_end: fn(Model)) {
   var rng = random.new(seed)
   with_server(() => {
     clients = agents.map(name => add_agent(name))
@@ -444,7 +546,12 @@ fn play_day(seed: Int, vessels: List<Int>, check_end: fn(Model)) {
     }
 
     for step in 1..=150 {
-      model.take_step(edit rng, clients)
+      if is_stormy and step % 15 == 0 {
+        model.disrupt(edit rng)
+      } else {
+        model.take_step(edit rng, clients)
+      }
+
       expect stored_lines() == model.lines()
       expect model.stored_holds() == model.holds()
       model.compare_stranded()
@@ -452,6 +559,7 @@ fn play_day(seed: Int, vessels: List<Int>, check_end: fn(Model)) {
     }
 
     model.compare_bookings(clients)
+    model.compare_disruptions(clients)
     check_end(model)
   })
 }
@@ -465,7 +573,12 @@ test "the server agrees with a plain model" {
 
 test "the server agrees with a plain model about holds" {
   set_time_limit(10m)
-  play_day(each(0..12), List.filled(12, 5) + List.filled(7, 6) + [convoy_vessel], model => {
-    expect model.new_holds > 0
+  play_day(each(0..12), convoy_fleet, model => { expect model.new_holds > 0 })
+}
+
+test "the server agrees with a plain model about disruptions" {
+  set_time_limit(10m)
+  play_day(each(0..6), each([0, 1, 2, 3, 4], convoy_fleet), is_stormy: true, model => {
+    expect model.disruptions.any(done => done.booked.count(parties => not parties.is_empty()) > 1)
   })
 }
