@@ -53,10 +53,13 @@ class Server:
         body = {"name": name, "max_passengers": max_passengers, "decks": decks}
         return self.ok("POST", "/vessels", body)["id"]
 
-    def add_sailing(self, vessel, hour):
-        departs_at = (TOMORROW + datetime.timedelta(hours=hour)).isoformat()
-        body = {"vessel_id": vessel, "origin": "OBAN", "destination": "MULL", "departs_at": departs_at}
-        return self.ok("POST", "/sailings", body)["id"]
+    def add_sailing(self, vessel, hour, origin="OBAN"):
+        return self.ok("POST", "/sailings", new_sailing(vessel, hour, origin))["id"]
+
+
+def new_sailing(vessel, hour, origin):
+    departs_at = (TOMORROW + datetime.timedelta(hours=hour)).isoformat()
+    return {"vessel_id": vessel, "origin": origin, "destination": "MULL", "departs_at": departs_at}
 
 
 def car(passengers=("Driver",)):
