@@ -67,6 +67,10 @@ pub fn cancel_sailing(edit tx: Tx, dispatcher: Dispatcher, sailing_id: Int) -> O
   Outcome { rebooked: lost.booking_ids.size - waiting, waiting }
 }
 
+spec fn was_rebooked(ports: PortsLock) -> Bool {
+  any rebook(_, lock, _) returned _ { lock.covers(ports.origin, ports.destination) }
+}
+
 // Both lists are in the order of the request.
 pub data Disrupted { lost: List<Lost>, relief_ids: List<Int> }
 
@@ -78,7 +82,28 @@ pub fn disrupt(
   cancel: [Int],
   relief: [NewSailing],
 ) -> Disrupted {
+  claim if succeeds {
+    call_off.calls.size == cancel.size and lay_on.calls.size == relief.size
+  }
+
+  // Nobody is rebooked until the timetable is as it will stay.
+  claim before call_off(_, _, _, _) { rebook never called }
+  claim before lay_on(_, _, _, _) { rebook never called }
+
+  // Each pair of ports whose timetable changed is then rebooked.
+  claim if succeeds {
+    after call_off(_, _, lock, _) returned _ { was_rebooked(lock) }
+  }
+
+  claim if succeeds {
+    after lay_on(_, _, lock, _) returned _ { was_rebooked(lock) }
+  }
+
   // Every lock comes before any write, since a lock's holder may be waiting to use the same vessel.
+  claim before access.lock_ports(_, _, _) {
+    access.lock_disruptions returned _ and call_off never called and lay_on never called
+  }
+
   access.lock_disruptions(edit tx)
   var locks = List<PortsLock>()
   for at, id in cancel {
@@ -91,16 +116,26 @@ pub fn disrupt(
 
   var lost = List<Lost>(), relief_ids = List<Int>()
   for at, id in cancel {
+    invariant every call_off(_, _, used, _) returned _ {
+      any held in locks { held.covers(used.origin, used.destination) }
+    }
+
     lost.push(in_entry("cancel", at, () => call_off(edit tx, dispatcher, locks[at], id)))
   }
 
   // Sailings that leave together fill in the order of their ids.
   for at, new in relief {
+    invariant every lay_on(_, _, used, _) returned _ {
+      any held in locks { held.covers(used.origin, used.destination) }
+    }
+
     lock = locks[cancel.size + at]
     relief_ids.push(in_entry("relief", at, () => lay_on(edit tx, dispatcher, lock, new)))
   }
 
   for at, lock in locks {
+    invariant every done in 0..at { was_rebooked(locks[done]) }
+
     if locks[..at].any(earlier => earlier.covers(lock.origin, lock.destination)) { continue }
     lost_at = lost
       .filter(sailing => lock.covers(sailing.origin, sailing.destination))
