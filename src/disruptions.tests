@@ -1,5 +1,5 @@
 import tasks
-import server/scenarios { Reply, TestClient, set_peer }
+import server/scenarios { Reply, TestClient, set_peer, wait }
 import ./helpers {
   TestDeck, add_agent, add_booking, add_sailing, add_vessel, car, created_id, dispatcher,
   disruption_json, prioritize, sailing_json, sailing_of, cancel, even_convoy, listed_ids, odd_decks,
@@ -273,6 +273,7 @@ test "a disruption is never left half done, whatever fails" {
   with_day(day => {
     before = everything()
     reply = simulate(() => send(day.gale(relief: [15])))
+    wait(3m)  // If the client was cut off, the server may still be working on its request.
 
     if dispatcher().get("/disruptions").int_at("items.size") == 0 {
       expect reply.end is not :status(201) and everything() == before
@@ -289,6 +290,7 @@ test "a preview changes nothing, whatever fails" {
   with_day(day => {
     before = everything()
     _ = simulate(() => try_out(day.gale(relief: [15])))
+    wait(3m)
     expect everything() == before
   })
 }
