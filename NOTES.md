@@ -9,7 +9,7 @@ None.
 3. My party is never split or lost. All of us and our vehicles are on one sailing that's running, or all of us are on the waiting list.
 4. After a cancellation, nobody with a lower priority gets a place that my party could have had, and nor does a new booking.
 5. We're only ever moved to a later sailing between the same ports.
-6. No other agency sees or changes our bookings, and only dispatchers set priorities, schedule or cancel sailings, and declare or preview disruptions.
+6. No other agency sees or changes our bookings, and only dispatchers set priorities, schedule, delay or cancel sailings, and declare or preview disruptions.
 7. We're never left waiting while a sailing that we could take has room for us on sale.
 8. No party ever keeps more than one sailing from other people.
 9. While a sailing is held for my party, nobody behind us and no new booking takes its deck space or the seats that we need.
@@ -17,6 +17,8 @@ None.
 11. Whichever of a disruption's sailings my party was on, nobody with a lower priority, and no new booking, gets a place that we could have had.
 12. A disruption happens whole or not at all. Nobody sees half of one, or books into the middle of one.
 13. A preview changes nothing, and if nothing else changes, declaring the disruption gives just the counts that the preview did.
+14. A delay never costs my party its place, or moves our vehicles to another deck.
+15. A sailing never leaves earlier than we were last told.
 
 Rules 4, 7 and 11 have one exception, for a party whose fit can't be settled, which README.md gives under Holds.
 
@@ -39,10 +41,14 @@ Rules 4, 7 and 11 have one exception, for a party whose fit can't be settled, wh
 - A preview ignores an `idempotency-key`, so it's always worked out afresh, and the declaration may use the same key.
 - In a disruption, each pair of ports has a rebooking of its own, with its own 2 million tries.
 - Every agent can read a disruption's reason.
-- Booking closes at the departure time. A booking can be withdrawn at any time, and is kept as a record.
+- Booking closes at the departure time, and opens again if the sailing is then delayed. A booking can be withdrawn at any time, and is kept as a record.
 - A sailing may be canceled after its departure time, and everyone who was booked on it is then rebooked.
+- A delayed sailing's new time is the one that counts everywhere. So if it's then canceled, its parties only get sailings that leave after that, and the stranded report shows that time.
+- A delay offers the sailing's room to the waiting list before any new booking, since it may now be late enough for a party, or no longer have left.
+- If a held sailing is delayed past another that's in doubt for its holder, the hold moves to that one, which is now the earliest.
+- A sailing that's delayed while someone pages through the timetable may be on two of their pages.
 - A vessel can't have two sailings that leave at the same moment. Nothing else about its timetable is checked.
-- Vessels and sailings can't be edited, and a cancellation can't be undone. To change a sailing, declare a disruption that cancels it and has the new one as relief. Its parties only follow if the new one is later.
+- Vessels can't be edited, a sailing can only be delayed, and neither a delay nor a cancellation can be undone. To change a sailing in any other way, declare a disruption that cancels it and has the new one as relief. Its parties only follow if the new one is later.
 - Agents may infer totals about other agencies, from a sailing's room, whether it's held, and gaps in the ids. That includes the size of a party, though not whose it is.
 - Dispatchers add vessels, agencies and accounts.
 - Agencies and vessels have unique names, as do one vessel's decks.
