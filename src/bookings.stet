@@ -164,7 +164,7 @@ fn book(agent: Agent, edit tx: Tx, new: NewBooking) -> Created<Booking> {
   }
 
   lock = access.lock_ports_of(edit tx, new.sailing_id)
-  sailing = row.required(tx.find<Sailing>(access.sailings(), new.sailing_id))
+  sailing = row.required(tx.find<Sailing>(sailings.timetable(), new.sailing_id))
   if sailing.is_canceled {
     fail error.conflict("That sailing is canceled.", code: "canceled")
   }

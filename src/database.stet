@@ -253,5 +253,8 @@ pub Migrations is db.Schema {
         alter table disrupted_party alter lost_sailing_id drop not null
         """,
     ),
+
+    // It's null until the sailing is delayed, so rows that an earlier build adds need no filling.
+    db.step("add_first_departs_at", "alter table sailing add first_departs_at timestamptz"),
   ]
 }

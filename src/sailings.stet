@@ -28,6 +28,7 @@ pub data Sailing {
   origin: Text,
   destination: Text,
   departs_at: Moment,
+  first_departs_at: Moment,  // The time that it was first scheduled for, which is only for display.
   is_canceled: Bool,
   room: Room? = none,  // A canceled sailing has none.
   is_held: Bool = false,
@@ -41,6 +42,14 @@ pub Sailing is Row {
 }
 
 pub Sailing is row_ids.Searchable
+
+pub fn timetable() -> sql.Rows<Sailing> {
+  """
+    select id, vessel_id, origin, destination, departs_at, is_canceled,
+      coalesce(first_departs_at, departs_at) as first_departs_at
+    from {access.sailings()}
+    """
+}
 
 fn with_room(edit tx: Tx, take sailing: Sailing) -> Sailing {
   if sailing.is_canceled { return sailing }
@@ -62,7 +71,7 @@ data Search is http.Query {
 }
 
 fn list_sailings(_: SignedIn<Text>, edit tx: Tx, search: Search, paging: Paging) -> Page<Sailing> {
-  var rows = access.sailings().where("departs_at >= {search.from else Clock.now()}")
+  var rows = timetable().where("departs_at >= {search.from else Clock.now()}")
   if search.origin is some(code) { rows = rows.where("origin = {code}") }
   if search.destination is some(code) { rows = rows.where("destination = {code}") }
   page = tx.page<Sailing>(rows, "departs_at, id", paging.page())
@@ -70,7 +79,7 @@ fn list_sailings(_: SignedIn<Text>, edit tx: Tx, search: Search, paging: Paging)
 }
 
 fn show_sailing(_: SignedIn<Text>, edit tx: Tx, id: Int) -> Sailing {
-  with_room(edit tx, error.found(tx.find<Sailing>(access.sailings(), id)))
+  with_room(edit tx, error.found(tx.find<Sailing>(timetable(), id)))
 }
 
 // RFC 3339 can't write a later time, and an offset from UTC could get one past its parser.
@@ -92,7 +101,7 @@ pub fn check_new(edit tx: Tx, new: NewSailing) {
 fn schedule_sailing(dispatcher: Dispatcher, edit tx: Tx, new: NewSailing) -> Created<Sailing> {
   check_new(edit tx, new)
   id = rebooking.schedule_sailing(edit tx, dispatcher, new)
-  Created(with_room(edit tx, row.required(tx.find<Sailing>(access.sailings(), id))))
+  Created(with_room(edit tx, row.required(tx.find<Sailing>(timetable(), id))))
 }
 
 // The sailing is canceled and its parties are rebooked together, or not at all.

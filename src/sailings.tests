@@ -1,6 +1,8 @@
+import sql
 import server/scenarios { move_clock }
 import ./helpers {
   add_agent, add_sailing, add_vessel, created_id, dispatcher, listed_ids, sailing_json, with_server,
+  with_old_rows,
 }
 
 with scenarios
@@ -50,5 +52,24 @@ test "a departure in the far future reads back" {
 
     // In UTC, this is in the year 10000, which RFC 3339 can't write.
     expect dispatcher().post("/sailings", body.replace(":00Z", ":00-05:00")).status() == 400
+  })
+}
+
+test "a sailing's first time is its departure, even if an earlier build scheduled it" {
+  rows: Sql = """
+    insert into vessel (name, max_passengers) values ('Puffin', 10);
+    insert into sailing (vessel_id, origin, destination, departs_at, is_canceled)
+    values (1, 'OBAN', 'MULL', '2027-03-01 10:00Z', false),
+      (1, 'OBAN', 'MULL', '2027-03-01 11:00Z', true)
+    """
+  with_old_rows(24, rows, () => {
+    new = dispatcher().post("/sailings", sailing_json(1, 12))
+    expect new.text_at("first_departs_at") == "2027-03-01T12:00:00.000Z"
+
+    list = dispatcher().get("/sailings")
+    for at, hour in [10, 11, 12] {
+      expect list.text_at("items.{at}.first_departs_at") == "2027-03-01T{hour}:00:00.000Z"
+      expect list.json_at("items.{at}") == dispatcher().get("/sailings/{at + 1}").body
+    }
   })
 }
