@@ -160,7 +160,7 @@ pub type Sailings {}
 
 Sailings is tables.Shared {
   name = "sailing"
-  fixed = ["vessel_id", "origin", "destination", "departs_at"]
+  fixed = ["vessel_id", "origin", "destination"]
 }
 
 pub Sailings is row_ids.Table {

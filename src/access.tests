@@ -8,7 +8,7 @@ import server/two_worlds
 import ./helpers {
   TestDeck, TestVehicle, add_agency, add_agent_at, add_booking, add_sailing, add_vessel, cancel,
   add_agent, car, created_id, dispatcher, disruption_json, sailing_json, try_booking, prioritize,
-  with_server,
+  delay, with_server,
 }
 
 with scenarios
@@ -25,7 +25,9 @@ fn set_up_agency(name: Str) -> Customer {
   ids = List.filled_by(2, _ => add_booking(agent, lost, [vehicle], on_foot: 1))
   prioritize(ids[1], 1)
   _ = cancel(lost)
-  _ = add_booking(agent, add_sailing(large, 14, "MULL", port), [vehicle])
+  late = add_sailing(large, 14, "MULL", port)
+  _ = add_booking(agent, late, [vehicle])
+  _ = delay(late, 15)
 
   // A disruption moves one more to a relief sailing.
   stormy = add_sailing(large, 16, port, "COLL")
@@ -45,7 +47,7 @@ fn set_up_agency(name: Str) -> Customer {
     staff: [dispatcher()],
     staff_only: [
       "/agencies", "/accounts/*", "/stranded", "/bookings/:id/priority", "/sailings/:id/cancel",
-      "POST /disruptions", "/disruptions/preview",
+      "/sailings/:id/delay", "POST /disruptions", "/disruptions/preview",
     ],
     never_changes: [
       ([agent], "select * from vessel"),

@@ -256,5 +256,12 @@ pub Migrations is db.Schema {
 
     // It's null until the sailing is delayed, so rows that an earlier build adds need no filling.
     db.step("add_first_departs_at", "alter table sailing add first_departs_at timestamptz"),
+
+    // A canceled sailing keeps its time, since its waiting parties may take any that's later.
+    db_rules.on_update(
+      "sailing_only_runs_later",
+      "sailing",
+      "new.departs_at = old.departs_at or (new.departs_at > old.departs_at and not old.is_canceled)",
+    ),
   ]
 }

@@ -116,6 +116,16 @@ test "the database refuses to hold two sailings for one party" {
   })
 }
 
+test "the database refuses to bring a sailing forward, or to change a canceled one's time" {
+  with_full_sailing(() => {
+    rule = "sailing_only_runs_later"
+    expect is_refused_by(rule, ["update sailing set departs_at = departs_at - interval '1s'"])
+
+    _ = helpers.cancel(1)
+    expect is_refused_by(rule, ["update sailing set departs_at = departs_at + interval '1s'"])
+  })
+}
+
 test "the database refuses to store a token for the admin" {
   with_server(() => {
     expect is_refused_by("admin_has_no_stored_token", ["update account set token_hash = 'hash'"])

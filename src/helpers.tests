@@ -135,6 +135,14 @@ pub fn prioritize(booking_id: Int, priority: Int) {
 
 pub fn cancel(sailing_id: Int) -> Reply { dispatcher().post("/sailings/{sailing_id}/cancel", "") }
 
+pub fn delay_json(hour: Int) -> Text {
+  json.object().put("departs_at", "2027-03-01T{hour.zero_pad(2)}:00:00Z").finish()
+}
+
+pub fn delay(sailing_id: Int, hour: Int) -> Reply {
+  dispatcher().post("/sailings/{sailing_id}/delay", delay_json(hour))
+}
+
 // Each relief sailing comes from `sailing_json`.
 pub fn disruption_json(cancel: List<Int>, relief: List<Text> = []) -> Text {
   body = json.object().put("reason", "Gale").put("cancel", cancel)

@@ -52,6 +52,15 @@ pub fn change_booking(edit tx: Tx, view: View, id: Int, change: fn(edit Tx, Book
   offer_room(edit tx, lock, sailing_id)
 }
 
+// The sailing's parties stay aboard. This fails with 404 or 409 if it can't have the new time.
+pub fn delay_sailing(edit tx: Tx, dispatcher: Dispatcher, sailing_id: Int, departs_at: Moment) {
+  lock = access.lock_ports_of(edit tx, sailing_id)
+  put_back(edit tx, dispatcher, lock, sailing_id, departs_at)
+
+  // It may now be late enough for a waiting party, or no longer have left.
+  offer_room(edit tx, lock, sailing_id)
+}
+
 // Cancels a sailing and rebooks its parties. This fails with 404 or 409 if it isn't running.
 pub fn cancel_sailing(edit tx: Tx, dispatcher: Dispatcher, sailing_id: Int) -> Outcome {
   claim if succeeds { rebook returned _ }
@@ -157,7 +166,36 @@ fn lay_on(edit tx: Tx, dispatcher: Dispatcher, lock: PortsLock, new: NewSailing)
     values ({new.vessel_id}, {new.origin}, {new.destination}, {new.departs_at})
     on conflict do nothing returning id
     """)
-    else fail error.conflict("That vessel already sails at that time.", code: "vessel_busy")
+    else fail vessel_busy()
+}
+
+fn vessel_busy() -> error.Error {
+  error.conflict("That vessel already sails at that time.", code: "vessel_busy")
+}
+
+// This fails with 409 if the sailing is canceled, the time isn't later or the vessel sails then.
+fn put_back(
+  edit tx: Tx,
+  dispatcher: Dispatcher,
+  lock: PortsLock,
+  sailing_id: Int,
+  departs_at: Moment,
+) {
+  due_at = tx.one<Moment>(
+    "select departs_at from {access.sailings()} where id = {sailing_id} and not is_canceled"
+  ) else fail error.conflict("That sailing is canceled.", code: "canceled")
+  if departs_at <= due_at {
+    fail error.conflict("That isn't later than the sailing's departure time.", code: "not_later")
+  }
+
+  // The lock doesn't cover the vessel's sailings between other ports, so the index has to decide.
+  _ = tx.try_execute("""
+    update {access.sailings_to_change(dispatcher, lock)}
+    set departs_at = {departs_at}, first_departs_at = coalesce(first_departs_at, departs_at)
+    where id = {sailing_id}
+    """) catch error.Error { cause: :duplicate("sailing_by_vessel"), .. } {
+    fail vessel_busy()
+  }
 }
 
 // A canceled sailing, and the parties that were booked on it.

@@ -18,6 +18,7 @@ pub fn add_routes(edit router: http.Router<Text>) {
   router.query("GET /sailings/:id", show_sailing)
   router.with(rebooking.route_limits, group => {
     group.change("POST /sailings", schedule_sailing)
+    group.change("POST /sailings/:id/delay", delay_sailing)
     group.change("POST /sailings/:id/cancel", cancel_sailing)
   })
 }
@@ -85,14 +86,18 @@ fn show_sailing(_: SignedIn<Text>, edit tx: Tx, id: Int) -> Sailing {
 // RFC 3339 can't write a later time, and an offset from UTC could get one past its parser.
 const start_of_year_10000 = Moment.from_seconds(253_402_300_800)
 
+fn check_time(departs_at: Moment) {
+  if departs_at <= Clock.now() { fail error.bad_request("That departure time has passed.") }
+  if departs_at >= start_of_year_10000 { fail error.bad_request("That's after the year 9999.") }
+}
+
 // Fails with 400 or 404 if it couldn't run, whatever else is on the timetable.
 pub fn check_new(edit tx: Tx, new: NewSailing) {
   if new.origin == new.destination {
     fail error.bad_request("A sailing needs two different ports.")
   }
 
-  if new.departs_at <= Clock.now() { fail error.bad_request("That departure time has passed.") }
-  if new.departs_at >= start_of_year_10000 { fail error.bad_request("That's after the year 9999.") }
+  check_time(new.departs_at)
   if tx.one<Int>("select id from {access.vessels()} where id = {new.vessel_id}") is none {
     fail error.not_found("There's no such vessel.")
   }
@@ -102,6 +107,14 @@ fn schedule_sailing(dispatcher: Dispatcher, edit tx: Tx, new: NewSailing) -> Cre
   check_new(edit tx, new)
   id = rebooking.schedule_sailing(edit tx, dispatcher, new)
   Created(with_room(edit tx, row.required(tx.find<Sailing>(timetable(), id))))
+}
+
+data Delay is Json { departs_at: Moment }
+
+fn delay_sailing(dispatcher: Dispatcher, edit tx: Tx, id: Int, delay: Delay) -> Sailing {
+  check_time(delay.departs_at)
+  rebooking.delay_sailing(edit tx, dispatcher, id, delay.departs_at)
+  with_room(edit tx, row.required(tx.find<Sailing>(timetable(), id)))
 }
 
 // The sailing is canceled and its parties are rebooked together, or not at all.

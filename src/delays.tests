@@ -1,0 +1,171 @@
+// A sailing that runs late keeps its parties, and its new time counts for every purpose.
+import server/scenarios { Reply, TestClient, move_clock }
+import ./helpers {
+  TestDeck, add_agent, add_booking, add_sailing, add_vessel, cancel, car, delay, delay_json,
+  dispatcher, listed_ids, prioritize, sailing_json, sailing_of, try_booking, with_server,
+}
+
+with scenarios
+
+// This is the ticket's day, but four hours later, since a scene begins at 09:00. Each sailing takes
+// two cars, and P and Q fill the first, which begins as the 12:00.
+data Day { agent: TestClient, vessel: Int, first: Int, two: Int, four: Int, p: Int, q: Int }
+
+fn with_day(scene: fn(Day)) {
+  with_server(() => {
+    (agent, vessel) = (add_agent("ann"), add_vessel("Puffin", 10, [TestDeck { lane_cm: 1000 }]))
+    (first, two, four) = (add_sailing(vessel, 12), add_sailing(vessel, 14), add_sailing(vessel, 16))
+    (p, q) = (add_booking(agent, first, [car]), add_booking(agent, first, [car]))
+    scene(Day { agent, vessel, first, two, four, p, q })
+  })
+}
+
+fn at_hour(hour: Int) -> Text { "2027-03-01T{hour}:00:00.000Z" }
+
+// When it leaves, and when it was first scheduled for.
+fn times_of(sailing_id: Int) -> (Text, Text) {
+  sailing = dispatcher().get("/sailings/{sailing_id}")
+  (sailing.text_at("departs_at"), sailing.text_at("first_departs_at"))
+}
+
+fn refusal(reply: Reply) -> Text { "{reply.status()} {reply.text_at("code")}" }
+
+// All that a dispatcher can see of the sailings and bookings.
+fn everything() -> List<Text> {
+  paths: List<Text> = ["/sailings", "/bookings"]
+  paths.map(path => dispatcher().get(path).body)
+}
+
+test "a delayed sailing keeps its id and its parties, and isn't a disruption" {
+  with_day(day => {
+    prioritize(day.q, 7)
+    bookings = day.agent.get("/bookings").body
+    late = delay(day.first, 13)
+    expect late.status() == 200 and late.int_at("id") == day.first
+    expect late.body == day.agent.get("/sailings/{day.first}").body
+    expect late.int_at("room.passengers") == 8 and late.int_at("room.decks.0.lane_cm") == 0
+    expect [day.first, day.two, day.four].map(id => times_of(id))
+      == [(at_hour(13), at_hour(12)), (at_hour(14), at_hour(14)), (at_hour(16), at_hour(16))]
+
+    expect day.agent.get("/bookings").body == bookings
+    expect dispatcher().get("/stranded").int_at("items.size") == 0
+    expect dispatcher().get("/disruptions").int_at("items.size") == 0
+  })
+}
+
+test "a sailing may be delayed again and past another, but not brought forward" {
+  with_day(day => {
+    for hour in [13, 15] { expect delay(day.first, hour).status() == 200 }
+    expect times_of(day.first) == (at_hour(15), at_hour(12))
+    expect listed_ids(day.agent.get("/sailings")) == [day.two, day.first, day.four]
+    expect listed_ids(day.agent.get("/sailings?from=2027-03-01T14:30:00Z")) == [day.first, day.four]
+
+    sooner =
+      dispatcher().post("/sailings/{day.first}/delay", `{"departs_at":"2027-03-01T14:30:00Z"}`)
+    expect refusal(sooner) == "409 not_later"
+
+    // The vessel also sails at this time, but that refusal comes second.
+    expect refusal(delay(day.first, 14)) == "409 not_later"
+  })
+}
+
+test "a refused delay changes nothing" {
+  with_day(day => {
+    _ = add_sailing(day.vessel, 15, "MULL", "OBAN")
+    (before, path) = (everything(), "/sailings/{day.first}/delay")
+    for hour in [12, 11] { expect refusal(delay(day.first, hour)) == "409 not_later" }
+    for hour in [14, 15] { expect refusal(delay(day.first, hour)) == "409 vessel_busy" }
+    expect day.agent.post(path, delay_json(13)).status() == 403
+    expect delay(99, 13).status() == 404
+
+    // In UTC, the last is in the year 10000.
+    bad: List<Text> = [
+      delay_json(8),
+      "\{}",
+      `{"departs_at":"soon"}`,
+      `{"departs_at":"9999-12-31T23:00:00-05:00"}`,
+    ]
+    for body in bad {
+      expect dispatcher().post(path, body).status() == 400
+      expect dispatcher().post("/sailings/99/delay", body).status() == 400
+    }
+
+    expect everything() == before and times_of(day.first) == (at_hour(12), at_hour(12))
+  })
+}
+
+test "a canceled sailing can't be delayed, and doesn't keep its vessel busy" {
+  with_day(day => {
+    _ = cancel(day.four)
+    for hour in [17, 15, 14] { expect refusal(delay(day.four, hour)) == "409 canceled" }
+    expect delay(day.four, 8).status() == 400
+    expect delay(day.first, 16).status() == 200
+  })
+}
+
+test "a delayed sailing's vessel is busy at the new time, and free at the old" {
+  with_day(day => {
+    _ = delay(day.first, 13)
+    expect refusal(dispatcher().post("/sailings", sailing_json(day.vessel, 13)))
+      == "409 vessel_busy"
+    expect dispatcher().post("/sailings", sailing_json(day.vessel, 12)).status() == 201
+  })
+}
+
+test "if a delayed sailing is canceled, its parties only get one that's later than its new time" {
+  with_day(day => {
+    _ = delay(day.first, 15)
+    expect cancel(day.first).body == `{"rebooked":2,"waiting":0}`
+    expect [day.p, day.q].all(id => sailing_of(id) == some(day.four))
+    expect times_of(day.first) == (at_hour(15), at_hour(12))
+  })
+}
+
+test "a sailing that's delayed after its time has passed takes bookings again" {
+  with_day(day => {
+    move_clock(3h + 5m)
+    expect refusal(try_booking(day.agent, day.first, [], on_foot: 1)) == "409 departed"
+    expect delay(day.first, 13).status() == 200
+    expect try_booking(day.agent, day.first, [], on_foot: 1).status() == 201
+  })
+}
+
+test "a retried delay gets the first reply" {
+  with_day(day => {
+    retrying = dispatcher().with_header("idempotency-key", "fog")
+    replies = List.filled_by(2, _ => retrying.post("/sailings/{day.first}/delay", delay_json(13)))
+    expect replies.all(reply => reply.status() == 200) and replies[1].body == replies[0].body
+    expect refusal(delay(day.first, 13)) == "409 not_later"
+  })
+}
+
+// ## The waiting list
+
+test "a sailing that's now late enough for waiting parties takes them, in priority order" {
+  with_day(day => {
+    (r, s) = (add_booking(day.agent, day.four, [car]), add_booking(day.agent, day.four, [car]))
+    _ = add_booking(day.agent, day.two, [car])
+    prioritize(s, 1)
+    _ = cancel(day.four)
+
+    // This is no later than the sailing that they lost.
+    expect delay(day.two, 16).int_at("room.decks.0.lane_cm") == 500
+    expect delay(day.two, 17).int_at("room.decks.0.lane_cm") == 0
+    expect [r, s].map(id => sailing_of(id)) == [none, some(day.two)]
+
+    // Whatever its priority, a waiting party doesn't displace those who are aboard.
+    prioritize(r, 1000)
+    _ = delay(day.first, 18)
+    expect [day.p, day.q, r].map(id => sailing_of(id)) == [some(day.first), some(day.first), none]
+  })
+}
+
+test "a sailing that turns out not to have left takes the parties that were waiting" {
+  with_day(day => {
+    _ = cancel(day.four)
+    move_clock(5h + 5m)
+    expect cancel(day.first).int_at("waiting") == 2
+    _ = delay(day.two, 15)
+    expect [day.p, day.q].all(id => sailing_of(id) == some(day.two))
+  })
+}
