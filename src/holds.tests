@@ -4,7 +4,7 @@ import tasks
 import server/scenarios { TestClient, move_clock }
 import ./helpers {
   add_agent, add_booking, add_sailing, add_vessel, cancel, car, dispatcher, even_convoy, listed_ids,
-  odd_decks, prioritize, sailing_of, try_booking, with_old_rows, with_server, TestDeck,
+  odd_decks, prioritize, sailing_of, try_booking, with_old_rows, with_server, TestDeck, delay,
 }
 
 with scenarios
@@ -130,6 +130,49 @@ test "a hold ends when its sailing leaves, and the party gets another when it's 
 
     _ = day.agent.post("/bookings/{day.single}/withdraw", "")
     expect holds() == [(day.two, day.convoys[0])]
+  })
+}
+
+// ## Delays
+
+test "a hold stays with a delayed sailing for as long as that's the earliest in doubt" {
+  with_day(day => {
+    _ = cancel(day.ten)
+
+    // The 14:00 has a car, which settles that the convoy doesn't fit there.
+    for hour in [13, 15] {
+      expect delay(day.noon, hour).json_at("is_held") == "true"
+      expect holds() == [(day.noon, day.convoys[0])] and seats_on(day.noon) == 9
+    }
+
+    expect delay(day.noon, 17).json_at("is_held") == "false"
+    expect holds() == [(day.four, day.convoys[0])] and sailing_of(day.walker) == some(day.noon)
+    expect try_booking(day.agent, day.noon, [car]).status() == 201
+  })
+}
+
+test "of sailings that a delay leaves at the same time, the one scheduled first is held" {
+  with_day(day => {
+    twin = add_sailing(add_vessel("Twin", 40, odd_decks), 12)
+    _ = day.agent.post("/bookings/{day.single}/withdraw", "")
+    _ = cancel(day.ten)
+    _ = delay(day.noon, 13)
+    expect holds() == [(twin, day.convoys[0])]
+
+    _ = delay(twin, 13)
+    expect holds() == [(day.noon, day.convoys[0])]
+  })
+}
+
+test "a sailing whose hold ended when its time passed is held again if it's then delayed" {
+  with_day(day => {
+    _ = cancel(day.ten)
+    move_clock(3h)
+    expect holds().is_empty()
+
+    (hour, held) = each((13, day.noon), (17, day.four))
+    _ = delay(day.noon, hour)
+    expect holds() == [(held, day.convoys[0])]
   })
 }
 

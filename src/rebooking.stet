@@ -55,10 +55,11 @@ pub fn change_booking(edit tx: Tx, view: View, id: Int, change: fn(edit Tx, Book
 // The sailing's parties stay aboard. This fails with 404 or 409 if it can't have the new time.
 pub fn delay_sailing(edit tx: Tx, dispatcher: Dispatcher, sailing_id: Int, departs_at: Moment) {
   lock = access.lock_ports_of(edit tx, sailing_id)
-  put_back(edit tx, dispatcher, lock, sailing_id, departs_at)
+  was_due_at = put_back(edit tx, dispatcher, lock, sailing_id, departs_at)
 
-  // It may now be late enough for a waiting party, or no longer have left.
-  offer_room(edit tx, lock, sailing_id)
+  // It may now be late enough for a waiting party, or no longer have left. And if it's held, the
+  // earliest sailing in doubt may now be one that it has fallen behind.
+  rebook(edit tx, lock, "departs_at between {was_due_at} and {departs_at}")
 }
 
 // Cancels a sailing and rebooks its parties. This fails with 404 or 409 if it isn't running.
@@ -173,14 +174,15 @@ fn vessel_busy() -> error.Error {
   error.conflict("That vessel already sails at that time.", code: "vessel_busy")
 }
 
-// This fails with 409 if the sailing is canceled, the time isn't later or the vessel sails then.
+// Returns the time that the sailing had. This fails with 409 if it's canceled, the new time isn't
+// later or the vessel already sails then.
 fn put_back(
   edit tx: Tx,
   dispatcher: Dispatcher,
   lock: PortsLock,
   sailing_id: Int,
   departs_at: Moment,
-) {
+) -> Moment {
   due_at = tx.one<Moment>(
     "select departs_at from {access.sailings()} where id = {sailing_id} and not is_canceled"
   ) else fail error.conflict("That sailing is canceled.", code: "canceled")
@@ -196,6 +198,8 @@ fn put_back(
     """) catch error.Error { cause: :duplicate("sailing_by_vessel"), .. } {
     fail vessel_busy()
   }
+
+  due_at
 }
 
 // A canceled sailing, and the parties that were booked on it.
