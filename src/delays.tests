@@ -1,8 +1,10 @@
 // A sailing that runs late keeps its parties, and its new time counts for every purpose.
-import server/scenarios { Reply, TestClient, move_clock }
+import tasks
+import server/scenarios { Reply, TestClient, move_clock, set_peer, wait }
 import ./helpers {
   TestDeck, add_agent, add_booking, add_sailing, add_vessel, cancel, car, delay, delay_json,
-  dispatcher, listed_ids, prioritize, sailing_json, sailing_of, try_booking, with_server,
+  dispatcher, disruption_json, listed_ids, prioritize, sailing_json, sailing_of, try_booking,
+  with_server,
 }
 
 with scenarios
@@ -167,5 +169,106 @@ test "a sailing that turns out not to have left takes the parties that were wait
     expect cancel(day.first).int_at("waiting") == 2
     _ = delay(day.two, 15)
     expect [day.p, day.q].all(id => sailing_of(id) == some(day.two))
+  })
+}
+
+// ## Races and failures
+
+test "of two delays at once, the later time stands" {
+  with_day(day => {
+    (short, long) =
+      simulate(only: [], () => tasks.all(() => delay(day.first, 13), () => delay(day.first, 15)))
+    expect long.status() == 200 and (short.status() == 200 or refusal(short) == "409 not_later")
+    expect times_of(day.first) == (at_hour(15), at_hour(12))
+  })
+}
+
+test "a delay and a change between other ports can't both have the vessel at one time" {
+  is_new = each(false, true)
+  with_day(day => {
+    back = add_sailing(day.vessel, 10, "MULL", "OBAN")
+    (late, other) = simulate(
+      only: [],
+      () => tasks.all(
+        () => delay(day.first, 13),
+        () => if is_new {
+          dispatcher().post("/sailings", sailing_json(day.vessel, 13, "MULL", "OBAN"))
+        } else {
+          delay(back, 13)
+        },
+      ),
+    )
+
+    if late.status() == 200 {
+      expect refusal(other) == "409 vessel_busy"
+    } else {
+      expect refusal(late) == "409 vessel_busy" and other.status() == if is_new { 201 } else { 200 }
+    }
+  })
+}
+
+// Each may come to wait for the other, and the database then has one of them run again.
+test "a delay and a disruption that each need the time that the other frees are both refused" {
+  head_start = 20ms * each(0..12)
+  with_day(day => {
+    back = add_sailing(day.vessel, 13, "MULL", "OBAN")
+    gale = disruption_json([back], [sailing_json(day.vessel, 12, "MULL", "OBAN")])
+    before = everything()
+    set_peer("sql", :slow(20ms))
+    (declared, late) = tasks.all(
+      () => dispatcher().post("/disruptions", gale),
+      () => {
+        wait(head_start)
+        delay(day.first, 13)
+      },
+    )
+
+    expect refusal(late) == "409 vessel_busy" and refusal(declared) == "409 vessel_busy"
+    expect everything() == before
+  })
+}
+
+test "a delay that races a cancellation comes wholly before it or is refused" {
+  with_day(day => {
+    (late, canceled) =
+      simulate(only: [], () => tasks.all(() => delay(day.first, 15), () => cancel(day.first)))
+    expect canceled.int_at("rebooked") == 2
+    if late.status() == 200 {
+      expect sailing_of(day.p) == some(day.four)
+    } else {
+      expect refusal(late) == "409 canceled" and sailing_of(day.p) == some(day.two)
+    }
+  })
+}
+
+test "a booking that races a delay doesn't get ahead of the waiting list" {
+  with_day(day => {
+    _ = cancel(day.four)
+    move_clock(5h + 5m)
+    _ = cancel(day.first)
+    (late, booked) = simulate(
+      only: [],
+      () => tasks.all(() => delay(day.two, 15), () => try_booking(day.agent, day.two, [car])),
+    )
+
+    expect late.status() == 200 and refusal(booked) is "409 departed" | "409 no_room"
+    expect [day.p, day.q].all(id => sailing_of(id) == some(day.two))
+  })
+}
+
+test "a delay is never left half done, whatever fails" {
+  set_time_limit(5m)
+  with_day(day => {
+    patient = add_booking(day.agent, day.four, [], on_foot: 1)
+    _ = cancel(day.four)
+    before = everything()
+    reply = simulate(() => delay(day.first, 17))
+    wait(3m)  // If the client was cut off, the server may still be working on its request.
+
+    if times_of(day.first) == (at_hour(17), at_hour(12)) {
+      expect [day.p, day.q, patient].all(id => sailing_of(id) == some(day.first))
+    } else {
+      expect reply.end is not :status(200) and everything() == before
+    }
   })
 }
