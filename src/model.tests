@@ -7,7 +7,7 @@ import server/scenarios { Reply, TestClient, move_clock }
 import server/test_db
 import ./helpers {
   TestDeck, TestVehicle, add_agent, add_sailing, add_vessel, cancel, car, dispatcher, even_convoy,
-  created_id, disruption_json, sailing_json, listed_ids, odd_decks, prioritize, try_booking,
+  created_id, disruption_json, sailing_json, listed_ids, odd_decks, prioritize, try_booking, delay,
   with_server,
 }
 
@@ -71,6 +71,7 @@ data ModelSailing {
   origin: Text,
   destination: Text,
   is_canceled: Bool = false,
+  hours_late: Int = 0,  // `hour` includes these.
 }
 
 // `decks` has a position in the vessel's list for each vehicle.
@@ -105,6 +106,7 @@ data Model {
   disruptions: List<ModelDisruption> = [],
   moves: Int = 0,
   new_holds: Int = 0,
+  delays: Int = 0,
 }
 
 fn positions(count: Int) -> List<Int> { List.filled_by(count, at => at) }
@@ -245,6 +247,10 @@ fn Model.give_hold(edit self, party: Int, earlier: Int?, in_doubt: [Int]) {
 
 // ## Requests
 
+fn Model.is_busy(self, vessel: Int, hour: Int) -> Bool {
+  @sailings.any(other => not other.is_canceled and other.vessel == vessel and other.hour == hour)
+}
+
 // Returns none if the vessel that's drawn already sails at that hour.
 fn Model.draw_sailing(self, edit rng: random.Rng) -> ModelSailing? {
   new = ModelSailing {
@@ -254,12 +260,7 @@ fn Model.draw_sailing(self, edit rng: random.Rng) -> ModelSailing? {
     destination: if rng.below(8) == 0 { "COLL" } else { "MULL" },
   }
 
-  if @sailings.any(
-    other => not other.is_canceled and other.vessel == new.vessel and other.hour == new.hour
-  ) {
-    return none
-  }
-
+  if @is_busy(new.vessel, new.hour) { return none }
   new
 }
 
@@ -337,6 +338,41 @@ fn Model.cancel_sailing(edit self, sailing: Int) {
 
   waiting = aboard.count(at => @parties[at].place == :waiting)
   expect (reply.int_at("rebooked"), reply.int_at("waiting")) == (aboard.size - waiting, waiting)
+}
+
+// Few sailings are held, so one of those is often the one that's delayed.
+fn Model.delay_sailing(edit self, edit rng: random.Rng) {
+  held = positions(@sailings.size).filter(at => @is_held(at))
+  sailing = if rng.below(2) == 0 and rng.choice(held) is some(at) {
+    at
+  } else {
+    rng.below(@sailings.size)
+  }
+
+  was = copy @sailings[sailing]
+  hour = min(max(was.hour, @hour) - 1 + rng.below(8), 23)
+  reply = delay(sailing + 1, hour)
+  if hour <= @hour {
+    expect reply.status() == 400
+    return
+  }
+
+  refusal: Str = if was.is_canceled {
+    "canceled"
+  } else if hour <= was.hour {
+    "not_later"
+  } else if @is_busy(was.vessel, hour) {
+    "vessel_busy"
+  } else {
+    expect reply.status() == 200 and reply.body == dispatcher().get("/sailings/{sailing + 1}").body
+    @sailings[sailing].hour = hour
+    @sailings[sailing].hours_late += hour - was.hour
+    @delays += 1
+    @rebook()
+    return
+  }
+
+  expect reply.status() == 409 and reply.text_at("code") == refusal
 }
 
 // Previews a disruption, and then declares it.
@@ -462,6 +498,8 @@ fn Model.compare_timetable(self) {
   to_come = @by_time().filter(at => @sailings[at].hour > @hour)
   expect listed_ids(shown) == to_come.map(at => at + 1)
   for line, at in to_come {
+    first_hour = @sailings[at].hour - @sailings[at].hours_late
+    expect shown.text_at("items.{line}.first_departs_at") == "2027-03-01T{first_hour}:00:00.000Z"
     if @sailings[at].is_canceled { continue }
     room = @room_on(at)
     decks = fleet[@sailings[at].vessel].lowest_first().map(deck => room.decks[deck])
@@ -530,7 +568,13 @@ fn Model.compare_disruptions(self, clients: [TestClient]) {
   }
 }
 
-fn play_day(seed: Int, vessels: List<Int>, is_stormy: Bool = false, check_end: fn(Model)) {
+fn play_day(
+  seed: Int,
+  vessels: List<Int>,
+  is_stormy: Bool = false,
+  is_foggy: Bool = false,
+  check_end: fn(Model),
+) {
   var rng = random.new(seed)
   with_server(() => {
     clients = agents.map(name => add_agent(name))
@@ -548,6 +592,8 @@ fn play_day(seed: Int, vessels: List<Int>, is_stormy: Bool = false, check_end: f
     for step in 1..=150 {
       if is_stormy and step % 15 == 0 {
         model.disrupt(edit rng)
+      } else if is_foggy and step % 4 == 1 {
+        model.delay_sailing(edit rng)
       } else {
         model.take_step(edit rng, clients)
       }
@@ -580,5 +626,13 @@ test "the server agrees with a plain model about disruptions" {
   set_time_limit(10m)
   play_day(each(0..6), each([0, 1, 2, 3, 4], convoy_fleet), is_stormy: true, model => {
     expect model.disruptions.any(done => done.booked.count(parties => not parties.is_empty()) > 1)
+  })
+}
+
+test "the server agrees with a plain model about delays" {
+  set_time_limit(10m)
+  (seed, vessels) = (each(0..8), each([0, 1, 2, 3, 4], convoy_fleet))
+  play_day(seed, vessels, is_stormy: seed % 4 == 0, is_foggy: true, model => {
+    expect model.delays > 0
   })
 }
