@@ -7,7 +7,7 @@ import pathlib
 import sys
 
 sys.path.insert(0, str(pathlib.Path(__file__).resolve().parent.parent / "test"))
-from harness import car, running, timed
+from harness import car, new_sailing, running, timed
 
 with running() as server:
     # The party's lengths are even and the small vessel's lanes odd, so each deck wastes a
@@ -36,6 +36,9 @@ with running() as server:
     on_foot = {"sailing_id": later[0], "foot_passengers": ["B"] * 69}
     timed("a booking beside a holder", lambda: server.ok("POST", "/bookings", on_foot, agent))
     timed("a withdrawal", lambda: server.ok("POST", f"/bookings/{walker['id']}/withdraw"))
+    last = {"departs_at": new_sailing(small, 70, "OBAN")["departs_at"]}
+    timed("a delay past every held sailing", lambda: server.ok("POST", f"/sailings/{later[0]}/delay", last))
+    assert [booking["id"] for booking in server.every_item(f"/bookings?holding={later[1]}")] == parties[:1]
     timed("a sailing that takes none of them", lambda: server.add_sailing(small, 1))
     relief = timed("a sailing that takes them all", lambda: server.add_sailing(large, 1))
     assert server.every_item("/stranded") == []

@@ -1,6 +1,6 @@
 #!/usr/bin/env python3
-"""Books, lists and rebooks the largest parties that the limits allow, on the largest vessel."""
-from harness import car, running, timed
+"""Books, lists, delays and rebooks the largest parties that the limits allow, on the largest vessel."""
+from harness import car, new_sailing, running, timed
 
 with running() as server:
     agent = server.add_agent("Blue")
@@ -13,6 +13,10 @@ with running() as server:
     timed("50 bookings", lambda: [server.ok("POST", "/bookings", party, agent) for _ in range(50)])
     page = timed("a full page of them", lambda: server.ok("GET", "/bookings", token=agent))
     assert [booking["passenger_count"] for booking in page["items"]] == [1000] * 50
+
+    later = {"departs_at": new_sailing(vessel, 0.5, "OBAN")["departs_at"]}
+    timed("delaying them", lambda: server.ok("POST", f"/sailings/{lost}/delay", later))
+    assert server.ok("GET", "/bookings", token=agent) == page
 
     outcome = timed("rebooking them", lambda: server.ok("POST", f"/sailings/{lost}/cancel"))
     assert outcome == {"rebooked": 50, "waiting": 0}
