@@ -54,6 +54,18 @@ pub fn change_booking(edit tx: Tx, view: View, id: Int, change: fn(edit Tx, Book
 
 // The sailing's parties stay aboard. This fails with 404 or 409 if it can't have the new time.
 pub fn delay_sailing(edit tx: Tx, dispatcher: Dispatcher, sailing_id: Int, departs_at: Moment) {
+  // Its own ports are locked before its time is read, and rebooked once that has changed.
+  claim before put_back(_, _, lock, id, _) {
+    rebook never called and any access.lock_ports_of(_, locked) returned held {
+      locked == id and lock.covers(held.origin, held.destination)
+    }
+  }
+
+  claim if succeeds { put_back returned _ }
+  claim if succeeds {
+    after put_back(_, _, lock, _, _) returned _ { was_rebooked(lock) }
+  }
+
   lock = access.lock_ports_of(edit tx, sailing_id)
   was_due_at = put_back(edit tx, dispatcher, lock, sailing_id, departs_at)
 
@@ -183,6 +195,8 @@ fn put_back(
   sailing_id: Int,
   departs_at: Moment,
 ) -> Moment {
+  claim if succeeds { result < departs_at }
+
   due_at = tx.one<Moment>(
     "select departs_at from {access.sailings()} where id = {sailing_id} and not is_canceled"
   ) else fail error.conflict("That sailing is canceled.", code: "canceled")
