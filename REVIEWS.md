@@ -1,5 +1,22 @@
 # Reviews
 
+## 2027-01-07, at b3d7fe3
+I found no new bug. The code hasn't changed since the review below, so its bug and its eight questions are still open. I didn't repeat them.
+
+### For the owner to decide
+None of these breaks README.md or NOTES.md. I saw each, and each could hurt someone.
+1. **A stranded party can drop off the report without having traveled.** A car was waiting, and another party withdrew about a second before its own sailing left. The car was booked on that sailing and vanished from `GET /stranded`. It didn't get a sailing that was then added an hour later, and only its booking shows that it was moved. Should a party need some notice before it's given a sailing?
+2. **One convoy can leave another waiting beside an empty sailing that it fits.** A convoy of 30 cars was in doubt on 121 sailings, which spent the rebooking's 2 million tries. The next party, of 18 mixed vehicles, was left waiting with a hold on an empty sailing that had 5% to spare on each deck. An identical new booking got 201 on that vessel's next sailing. Without the convoy the party was rebooked at once, and setting its priority to what it already was also got it a place. This happened to 2 of 35 such parties, and to none of 50 with 10% to spare. Should a party that was cut short be tried again without being asked?
+3. **A convoy that can never fit keeps closing sailings to vehicles.** Its 30 cars miss three decks by centimeters. It held an empty sailing until that left. Adding a sailing weeks ahead then had it hold the next empty one, where a car got `held`. A dispatcher can only end this by withdrawing the party or laying on a larger vessel. Should there be a way to release a hold?
+4. **Withdrawing and canceling ignore a body,** though a booking with an unknown field gets 400. `POST /bookings/:id/withdraw` with `{"vehicles": [1]}` withdrew the whole party, and `POST /sailings/:id/cancel` with `{"preview": true}` canceled the sailing. `POST /disruptions?preview=true` declared the disruption, too. None can be undone. Should they be refused?
+
+### What I tried
+- **Two copies on one database,** for 60 random days of 300 requests, ten at once, on four routes that share vessels, with convoys, holds, delays, disruptions and previews. On 30 of them I kept cutting database connections, and retried about 500 503s, the writes with their idempotency keys. No booking, sailing or disruption was lost or made twice, and no read showed half a party. The holds and the stranded report agreed with the bookings, and nobody waited beside seats and a single deck that would take them.
+- **Upgrades and backups.** I opened databases written by the builds at 09e5cbb and 226e7e2, starting two copies at once, and then booked, delayed and disrupted there. I restored a `pg_dump` of 5,000 bookings, and its bookings, sailings, disruptions and stranded report read the same.
+- **Years of history:** 2 million bookings and 260,000 sailings, loaded by SQL. Ordinary requests took about a tenth of a second or less. A disruption that left a truck waiting on each of 19 routes took 9 s, and adding a vessel with 20 decks took 6 s.
+- **Other large inputs.** Canceling 1,500 cars took 7 to 9 s, or 13 s with that history. A disruption of 200 sailings took 10 s with 20,000 walkers, and 75 s with 200,000. I also booked 350 tight parties of up to 50 vehicles on up to 20 decks, and listed pages of the largest parties, with no timeout.
+- **Odd input:** names that look like SQL arrays or have control characters, unknown and repeated fields, empty filters, and paging through sailings that leave microseconds apart.
+
 ## 2027-01-06, at dc41114
 I found one bug, in large cancellations. I saw no wrong placement, oversale, leak or lost data, and no bug in delays.
 
