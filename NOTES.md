@@ -35,7 +35,7 @@ Rules 4, 7 and 11 have one exception, for a party whose fit can't be settled, wh
 - Of parties with the same priority, the one that booked first goes first.
 - A party gets the earliest sailing with room that leaves strictly after the one it last lost, since that's the time that its people were given, and hasn't left yet. If it loses that one too, it's reported as stranded from that one.
 - A waiting party waits until it fits or is withdrawn. It's booked without being asked, and isn't moved again if an earlier sailing gains room.
-- Changes between the same two ports take turns, so a booking waits while a cancellation there is rebooked. Saving a very large one also delays vehicle bookings between other ports, by under a second for 500 cars and several seconds for 1,500. For a disruption of 20,000 it's up to a minute, so some of those bookings may time out.
+- Changes between the same two ports take turns, so a booking waits while a cancellation there is rebooked. Saving a very large one also delays bookings between other ports, by under a second for 500 or 1,500 cars, about a second for 20,000 and about five for 100,000.
 - Disruptions and previews take turns with each other, whatever their ports, and with other changes between any ports that they name. So a booking there waits for a preview too.
 - A preview, like a refused request, may leave a gap in the ids of sailings and disruptions.
 - A preview ignores an `idempotency-key`, so it's always worked out afresh, and the declaration may use the same key.

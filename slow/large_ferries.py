@@ -65,4 +65,4 @@ with running() as server, ThreadPoolExecutor(100) as pool:
     assert outcome == {"rebooked": 500, "waiting": 0} and longest < 1
 
     done, seconds, _ = beside_bookings("2,000 cars", lambda: declare(routes[1][2:4] + routes[2][2:4]), 0.1)
-    assert counts(done) == [(500, 0)] * 4 and seconds < 4
+    assert counts(done) == [(500, 0)] * 4 and seconds < 3

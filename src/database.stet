@@ -65,8 +65,8 @@ pub Migrations is db.Schema {
         create index sailing_by_time on sailing (departs_at, id)
         """,
     ),
-    // Only the booking names a sailing, so a party can't be split. While it's waiting, that's the
-    // canceled sailing that it was last on. `first_sailing_id` is the one that its agent chose.
+    // Only the booking is given a sailing, so a party can't be split. While it's waiting, that's
+    // the canceled sailing that it was last on. `first_sailing_id` is the one that its agent chose.
     db.step(
       "create_booking",
       """
@@ -262,6 +262,67 @@ pub Migrations is db.Schema {
       "sailing_only_runs_later",
       "sailing",
       "new.departs_at = old.departs_at or (new.departs_at > old.departs_at and not old.is_canceled)",
+    ),
+
+    // The database copies each booking's sailing to its vehicles, and keeps the two the same. A
+    // rule that goes by the copy is checked once for a sailing, and not again for each party that
+    // moves.
+    db.step(
+      "index_booking_on_sailing",
+      "create unique index concurrently if not exists booking_on_sailing on booking (sailing_id, id)",
+    ),
+    db.step("drop_booking_by_sailing", "drop index concurrently if exists booking_by_sailing"),
+    db.step(
+      "add_vehicle_sailing",
+      """
+        alter table vehicle add sailing_id bigint,
+          add constraint vehicle_sails_with_its_party foreign key (sailing_id, booking_id)
+            references booking (sailing_id, id) match full on update cascade not valid;
+        create function copy_sailing_id() returns trigger language plpgsql as $$
+          begin
+            new.sailing_id := (select sailing_id from booking where id = new.booking_id);
+            return new;
+          end $$;
+        create trigger copy_sailing_id before insert or update on vehicle
+          for each row when (new.sailing_id is null) execute function copy_sailing_id()
+        """,
+    ),
+    db.step(
+      "index_vehicle_by_sailing",
+      "create index concurrently if not exists vehicle_by_sailing on vehicle (sailing_id, booking_id)",
+    ),
+    db.step(
+      "fill_vehicle_sailing",
+      """
+        update vehicle set sailing_id = (select sailing_id from booking where id = vehicle.booking_id)
+        where id = any(array(
+          select id from vehicle where sailing_id is null order by sailing_id, booking_id limit 1000))
+        """,
+    ).repeat_until_done(),
+    db.step(
+      "validate_vehicle_sailing",
+      "alter table vehicle validate constraint vehicle_sails_with_its_party",
+    ),
+    db_rules.always(
+      "decks_within_limits_by_sailing",
+      "sailing",
+      """
+        not exists (
+          select 1 from vehicle join deck on deck.id = vehicle.deck_id
+          where vehicle.sailing_id = sailing.id
+          group by deck.id
+          having deck.vessel_id <> sailing.vessel_id
+            or max(vehicle.height_cm) > deck.max_height_cm
+            or sum(vehicle.lane_cm) > deck.lane_cm
+            or sum(vehicle.weight_kg) > deck.max_weight_kg)
+        """,
+    ),
+    db_rules.drop("decks_within_limits"),
+
+    // Without this, that rule reads every vehicle that was ever booked whenever a deck is added.
+    db.step(
+      "index_vehicle_by_deck",
+      "create index concurrently if not exists vehicle_by_deck on vehicle (deck_id, sailing_id)",
     ),
   ]
 }

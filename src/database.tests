@@ -2,7 +2,9 @@
 import sql
 import server/scenarios
 import server/test_db
-import ./helpers { TestDeck, add_agent, add_booking, add_sailing, add_vessel, car, with_server }
+import ./helpers {
+  TestDeck, add_agent, add_booking, add_sailing, add_vessel, car, with_old_rows, with_server,
+}
 
 with scenarios
 
@@ -41,6 +43,52 @@ test "the database refuses to oversell a sailing, or to put a vehicle on the wro
     expect is_refused_by("every_passenger_is_counted", [
       "update vehicle set passengers = array['Driver', 'Stowaway']",
     ])
+  })
+}
+
+test "the database counts a vehicle on its party's sailing, whatever the vehicle's row says" {
+  with_server(() => {
+    agent = add_agent("ann")
+    vessel = add_vessel("Puffin", 100, [TestDeck { lane_cm: 500 }])
+    for hour in [10, 12] { _ = add_booking(agent, add_sailing(vessel, hour), [car]) }
+    _ = add_sailing(add_vessel("Tern"), 14)
+
+    // The party moves, and nothing is said of its car.
+    cancel: Sql = "update sailing set is_canceled = true where id = 1"
+    expect is_refused_by("decks_within_limits", [cancel, "update booking set sailing_id = 2"])
+    expect is_refused_by("decks_within_limits", [
+      cancel,
+      "update booking set sailing_id = 3 where id = 1",
+    ])
+
+    expect is_refused_by("vehicle_sails_with_its_party", ["update vehicle set sailing_id = 3"])
+    expect is_refused_by("decks_within_limits", [
+      "update vehicle set sailing_id = null, lane_cm = 501",
+    ])
+  })
+}
+
+test "the database counts the vehicles that an earlier build stored" {
+  // Each of two sailings is full, and there are more cars than one batch of the migration takes.
+  rows: Sql = """
+    insert into agency (name) values ('Blue');
+    insert into vessel (name, max_passengers) values ('Puffin', 0);
+    insert into deck (vessel_id, name, max_height_cm, max_weight_kg, lane_cm)
+      values (1, 'main', 150, 1000000, 600 * 500);
+    insert into sailing (vessel_id, origin, destination, departs_at)
+      values (1, 'OBAN', 'MULL', '2027-03-01 10:00Z'), (1, 'OBAN', 'MULL', '2027-03-01 12:00Z');
+    with parties as (
+      insert into booking (agency_id, first_sailing_id, sailing_id, foot_passengers, passenger_count)
+      select 1, n % 2 + 1, n % 2 + 1, array[]::text[], 0 from generate_series(1, 24) n returning id)
+    insert into vehicle (booking_id, length_cm, height_cm, weight_kg, lane_cm, passengers, deck_id)
+      select id, 450, 150, 1500, 500, array[]::text[], 1 from parties, generate_series(1, 50)
+    """
+  with_old_rows(26, rows, () => {
+    expect is_refused_by("decks_within_limits", ["update vehicle set lane_cm = 501 where id = 1"])
+    expect is_refused_by("decks_within_limits", ["update deck set lane_cm = lane_cm - 1"])
+
+    _ = add_sailing(1, 14)
+    expect helpers.cancel(1).body == `{"rebooked":12,"waiting":0}`
   })
 }
 
