@@ -159,6 +159,20 @@ pub fn sailing_of(booking_id: Int) -> Int? {
   booking.int_at("sailing_id")
 }
 
+// One vessel sails at 12:00 and 14:00, and takes two cars. P and Q are booked on the first, and R
+// and S on the second, in that order.
+pub data FullDay { agent: TestClient, vessel: Int, noon: Int, two: Int, p: Int, q: Int, r: Int, s: Int }
+
+pub fn with_full_day(scene: fn(FullDay)) {
+  with_server(() => {
+    (agent, vessel) = (add_agent("ann"), add_vessel("Puffin", 10, [TestDeck { lane_cm: 1000 }]))
+    (noon, two) = (add_sailing(vessel, 12), add_sailing(vessel, 14))
+    (p, q) = (add_booking(agent, noon, [car]), add_booking(agent, noon, [car]))
+    (r, s) = (add_booking(agent, two, [car]), add_booking(agent, two, [car]))
+    scene(FullDay { agent, vessel, noon, two, p, q, r, s })
+  })
+}
+
 // This party fits on `tight_decks` to the centimeter and the kilogram, with every third car on the
 // same deck, but the search gives up on it.
 pub fn hard_convoy() -> List<TestVehicle> { List.filled_by(30, at => convoy_car(at)) }
