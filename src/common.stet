@@ -1,6 +1,7 @@
 // What the requests of several routes have in common.
 import error
 import json { Json }
+import server/http
 import server/owned
 
 pub type Name = Text
@@ -9,6 +10,22 @@ pub type Name = Text
 
 // Reads a list's `after` and `limit` from the query string.
 pub type Paging = owned.Wanted<50>
+
+// Every write takes this, so that one with a query parameter gets 400.
+pub type NoQuery {}
+
+pub NoQuery is http.Input {
+  source = :query
+
+  fn read(request: http.Request, _name: Str) -> NoQuery {
+    (_, query) = request.target().cut('?')
+    if query is some(text) and not text.is_empty() {
+      fail error.bad_request("A write takes no query parameters.")
+    }
+
+    NoQuery {}
+  }
+}
 
 // These bounds are far past any ferry's. They keep every total well inside an Int.
 pub type Centimeters = Int where 1 <= it <= 10_000_000

@@ -161,7 +161,16 @@ pub fn sailing_of(booking_id: Int) -> Int? {
 
 // One vessel sails at 12:00 and 14:00, and takes two cars. P and Q are booked on the first, and R
 // and S on the second, in that order.
-pub data FullDay { agent: TestClient, vessel: Int, noon: Int, two: Int, p: Int, q: Int, r: Int, s: Int }
+pub data FullDay {
+  agent: TestClient,
+  vessel: Int,
+  noon: Int,
+  two: Int,
+  p: Int,
+  q: Int,
+  r: Int,
+  s: Int,
+}
 
 pub fn with_full_day(scene: fn(FullDay)) {
   with_server(() => {

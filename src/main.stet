@@ -12,6 +12,7 @@ import ./access { Role }
 import ./accounts
 import ./bookings
 import ./capacity
+import ./common { NoQuery }
 import ./database
 import ./disruptions
 import ./rebooking
@@ -30,6 +31,9 @@ claim never uses access.every_booking except [
 
 // A new booking is the one change that isn't followed by rebooking, since it frees no room.
 claim never uses access.Agent.bookings_to_add except [bookings.book]
+
+// A route writes nothing until its query has been found to be empty.
+claim before Db.write inside http.run_route { http.has_read<NoQuery> called }
 
 fn add_routes(edit router: http.Router<Text>) {
   accounts.add_routes(edit router)
