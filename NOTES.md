@@ -19,6 +19,7 @@ None.
 13. A preview changes nothing, and if nothing else changes, declaring the disruption gives just the counts that the preview did.
 14. A delay never costs my party its place, or moves our vehicles to another deck.
 15. A sailing never leaves earlier than we were last told.
+16. A write with a field or parameter that the service doesn't understand changes nothing.
 
 Rules 4, 7 and 11 have one exception, for a party whose fit can't be settled, which README.md gives under Holds.
 
@@ -50,5 +51,6 @@ Rules 4, 7 and 11 have one exception, for a party whose fit can't be settled, wh
 - A vessel can't have two sailings that leave at the same moment. Nothing else about its timetable is checked.
 - Vessels can't be edited, a sailing can only be delayed, and neither a delay nor a cancellation can be undone. To change a sailing in any other way, declare a disruption that cancels it and has the new one as relief. Its parties only follow if the new one is later.
 - Agents may infer totals about other agencies, from a sailing's room, whether it's held, and gaps in the ids. That includes the size of a party, though not whose it is.
+- A path or a method that has no route gets 404 or 405, whoever calls and whatever its query. A `?` with nothing after it isn't a parameter.
 - Dispatchers add vessels, agencies and accounts.
 - Agencies and vessels have unique names, as do one vessel's decks.

@@ -10,5 +10,8 @@ limits src/main.stet
   only src/capacity, src/rebooking may use src/access.every_booking
   nobody may use db.unchecked
 
+  // Only `NoFields` reads a request by hand, since no typed body may be left out.
+  only src/common may use http.Request.any_sent
+
   // So no route can free room, or reorder the waiting list, and forget to offer that list the room.
   only src/rebooking may use src/access.sailings_to_change, src/access.View.bookings_to_change

@@ -9,7 +9,7 @@ import server/row
 import server/row_ids { Id }
 import server/verbs { Verbs }
 import ./access { Accounts, Agencies, Dispatcher, Role }
-import ./common { Name, Paging }
+import ./common { NoQuery, NoFields, Name, Paging }
 
 pub fn add_routes(edit router: http.Router<Text>) {
   router.read("GET /me", show_own_account)
@@ -30,7 +30,12 @@ fn list_agencies(dispatcher: Dispatcher, paging: Paging) -> Page<Agency> {
   db.page<Agency>(access.agencies(dispatcher), "id", paging.page())
 }
 
-fn create_agency(dispatcher: Dispatcher, edit tx: Tx, new: NewAgency) -> Created<Agency> {
+fn create_agency(
+  dispatcher: Dispatcher,
+  edit tx: Tx,
+  _: NoQuery,
+  new: NewAgency,
+) -> Created<Agency> {
   added = tx.execute_one<Agency>("""
     insert into {access.agencies(dispatcher)} (name) values ({new.name})
     on conflict (name) do nothing returning *
@@ -49,7 +54,12 @@ fn list_accounts(dispatcher: Dispatcher, paging: Paging) -> Page<Account> {
   db.page<Account>(access.accounts(dispatcher), "id", paging.page())
 }
 
-fn create_account(dispatcher: Dispatcher, edit tx: Tx, new: NewAccount) -> Created<Account> {
+fn create_account(
+  dispatcher: Dispatcher,
+  edit tx: Tx,
+  _: NoQuery,
+  new: NewAccount,
+) -> Created<Account> {
   if (new.role == :agent) != (new.agency_id is not none) {
     fail error.bad_request("An agent needs an agency_id, and a dispatcher can't have one.")
   }
@@ -73,12 +83,18 @@ fn set_token(dispatcher: Dispatcher, edit tx: Tx, id: Int, hash: [u8]?) {
   tx.must_change("update {access.accounts(dispatcher)} set token_hash = {hash} where id = {id}")
 }
 
-fn replace_token(dispatcher: Dispatcher, edit tx: Tx, id: Int) -> http.Response {
+fn replace_token(
+  dispatcher: Dispatcher,
+  edit tx: Tx,
+  _: NoQuery,
+  _: NoFields,
+  id: Int,
+) -> http.Response {
   token = auth.new_token()
   set_token(dispatcher, edit tx, id, token.hash)
   http.json_with_token(201, "token", token)
 }
 
-fn revoke_token(dispatcher: Dispatcher, edit tx: Tx, id: Int) {
+fn revoke_token(dispatcher: Dispatcher, edit tx: Tx, _: NoQuery, _: NoFields, id: Int) {
   set_token(dispatcher, edit tx, id, none)
 }

@@ -9,7 +9,7 @@ import server/row_ids { Id }
 import server/verbs { Verbs }
 import ./access { Agent, Bookings, Dispatcher, User, Vehicles, View }
 import ./capacity
-import ./common { Centimeters, Kilograms, Name, Paging, Priority }
+import ./common { NoQuery, NoFields, Centimeters, Kilograms, Name, Paging, Priority }
 import ./rebooking
 import ./sailings { Sailing }
 import ./stowage
@@ -148,7 +148,7 @@ fn choose_decks(room: stowage.Room, new: NewBooking) -> List<Int> {
   }
 }
 
-fn book(agent: Agent, edit tx: Tx, new: NewBooking) -> Created<Booking> {
+fn book(agent: Agent, edit tx: Tx, _: NoQuery, new: NewBooking) -> Created<Booking> {
   // Nobody else can take the room between this reading it and booking it.
   claim before capacity.on_sale(_, asked, _) { access.lock_ports_of(sailing_id: asked) returned _ }
   claim before capacity.room_on(_, _, _) {
@@ -207,7 +207,7 @@ fn book(agent: Agent, edit tx: Tx, new: NewBooking) -> Created<Booking> {
 // ## Changing a booking
 
 // The booking is kept as a record. Withdrawing it again changes nothing.
-fn withdraw(user: User, edit tx: Tx, id: Int) -> Booking {
+fn withdraw(user: User, edit tx: Tx, _: NoQuery, _: NoFields, id: Int) -> Booking {
   rebooking.change_booking(edit tx, user.view(), id, (same, booking) => {
     same.must_change("update {booking} set status = 'withdrawn' where id = {id}")
     same.execute("update {access.vehicles_in(booking)} set deck_id = null where booking_id = {id}")
@@ -218,7 +218,13 @@ fn withdraw(user: User, edit tx: Tx, id: Int) -> Booking {
 
 data NewPriority is Json { priority: Priority }
 
-fn set_priority(dispatcher: Dispatcher, edit tx: Tx, id: Int, new: NewPriority) -> Booking {
+fn set_priority(
+  dispatcher: Dispatcher,
+  edit tx: Tx,
+  _: NoQuery,
+  id: Int,
+  new: NewPriority,
+) -> Booking {
   view = access.full_view(dispatcher)
   rebooking.change_booking(edit tx, view, id, (same, booking) => {
     same.must_change("update {booking} set priority = {new.priority} where id = {id}")

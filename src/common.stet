@@ -27,6 +27,21 @@ pub NoQuery is http.Input {
   }
 }
 
+// The body of a write that takes no fields. Any but an empty one or an empty object gets 400.
+pub type NoFields {}
+
+data EmptyObject is Json {}
+
+pub NoFields is http.Input {
+  source = :body
+
+  fn read(request: http.Request, _name: Str) -> NoFields {
+    sent = request.any_sent()
+    if not sent.body().is_empty() { _ = sent.json_strict<EmptyObject>() }
+    NoFields {}
+  }
+}
+
 // These bounds are far past any ferry's. They keep every total well inside an Int.
 pub type Centimeters = Int where 1 <= it <= 10_000_000
 pub type Kilograms = Int where 1 <= it <= 1_000_000_000

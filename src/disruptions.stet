@@ -8,7 +8,7 @@ import server/row
 import server/row_ids { Id }
 import server/verbs { Verbs }
 import ./access { Bookings, Dispatcher, Disruptions, User, View }
-import ./common { Name, NewSailing, Paging, in_entry }
+import ./common { NoQuery, Name, NewSailing, Paging, in_entry }
 import ./rebooking { Disrupted }
 import ./sailings
 
@@ -113,7 +113,12 @@ type NewSailings = List<NewSailing> where it.size <= 20
 
 data NewDisruption is Json { reason: Name, cancel: SailingIds, relief: NewSailings = [] }
 
-fn declare(dispatcher: Dispatcher, edit tx: Tx, new: NewDisruption) -> Created<Disruption> {
+fn declare(
+  dispatcher: Dispatcher,
+  edit tx: Tx,
+  _: NoQuery,
+  new: NewDisruption,
+) -> Created<Disruption> {
   Created(carry_out(edit tx, dispatcher, new))
 }
 
@@ -177,7 +182,7 @@ data Preview is Json { reason: Text, canceled: List<Canceled>, relief: List<Reli
 Preview is row_ids.Searchable { skip reason }
 
 // This does all that declaring does, so the two can't disagree, and then it's all undone.
-fn preview(dispatcher: Dispatcher, edit tx: Tx, new: NewDisruption) -> Preview {
+fn preview(dispatcher: Dispatcher, edit tx: Tx, _: NoQuery, new: NewDisruption) -> Preview {
   claim if succeeds { Tx.rollback called }
 
   tried = carry_out(edit tx, dispatcher, new)

@@ -9,7 +9,7 @@ import server/row_ids { Id }
 import server/verbs { Verbs }
 import ./access { Dispatcher, Sailings }
 import ./capacity
-import ./common { NewSailing, Paging, PortCode }
+import ./common { NoQuery, NoFields, NewSailing, Paging, PortCode }
 import ./rebooking
 import ./stowage { Room }
 
@@ -103,7 +103,12 @@ pub fn check_new(edit tx: Tx, new: NewSailing) {
   }
 }
 
-fn schedule_sailing(dispatcher: Dispatcher, edit tx: Tx, new: NewSailing) -> Created<Sailing> {
+fn schedule_sailing(
+  dispatcher: Dispatcher,
+  edit tx: Tx,
+  _: NoQuery,
+  new: NewSailing,
+) -> Created<Sailing> {
   check_new(edit tx, new)
   id = rebooking.schedule_sailing(edit tx, dispatcher, new)
   Created(with_room(edit tx, row.required(tx.find<Sailing>(timetable(), id))))
@@ -111,13 +116,25 @@ fn schedule_sailing(dispatcher: Dispatcher, edit tx: Tx, new: NewSailing) -> Cre
 
 data Delay is Json { departs_at: Moment }
 
-fn delay_sailing(dispatcher: Dispatcher, edit tx: Tx, id: Int, delay: Delay) -> Sailing {
+fn delay_sailing(
+  dispatcher: Dispatcher,
+  edit tx: Tx,
+  _: NoQuery,
+  id: Int,
+  delay: Delay,
+) -> Sailing {
   check_time(delay.departs_at)
   rebooking.delay_sailing(edit tx, dispatcher, id, delay.departs_at)
   with_room(edit tx, row.required(tx.find<Sailing>(timetable(), id)))
 }
 
 // The sailing is canceled and its parties are rebooked together, or not at all.
-fn cancel_sailing(dispatcher: Dispatcher, edit tx: Tx, id: Int) -> rebooking.Outcome {
+fn cancel_sailing(
+  dispatcher: Dispatcher,
+  edit tx: Tx,
+  _: NoQuery,
+  _: NoFields,
+  id: Int,
+) -> rebooking.Outcome {
   rebooking.cancel_sailing(edit tx, dispatcher, id)
 }

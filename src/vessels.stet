@@ -7,7 +7,7 @@ import server/http { Created, SignedIn }
 import server/row_ids { Id }
 import server/verbs { Verbs }
 import ./access { Decks, Dispatcher, Vessels }
-import ./common { Centimeters, Kilograms, Name, Paging }
+import ./common { NoQuery, Centimeters, Kilograms, Name, Paging }
 
 pub fn add_routes(edit router: http.Router<Text>) {
   router.query("GET /vessels", list_vessels)
@@ -52,7 +52,12 @@ type NewDecks = List<NewDeck> where it.size <= 20
 type PassengerLimit = Int where 0 <= it <= 100_000
 data NewVessel is Json { name: Name, max_passengers: PassengerLimit, decks: NewDecks }
 
-fn create_vessel(dispatcher: Dispatcher, edit tx: Tx, new: NewVessel) -> Created<Vessel> {
+fn create_vessel(
+  dispatcher: Dispatcher,
+  edit tx: Tx,
+  _: NoQuery,
+  new: NewVessel,
+) -> Created<Vessel> {
   vessel = tx.execute_one<Vessel>("""
     insert into {access.vessels_to_change(dispatcher)} (name, max_passengers)
     values ({new.name}, {new.max_passengers}) on conflict (name) do nothing returning *
