@@ -96,10 +96,38 @@ test "a refused delay changes nothing" {
   })
 }
 
+test "one delay may move a sailing by at most 24 hours" {
+  with_day(day => {
+    _ = add_sailing(day.vessel, 24 + 14)
+    before = everything()
+    expect refusal(delay(day.first, 366 * 24 + 13)) == "409 too_late"
+    for past in [1s, 1us] {
+      expect refusal(delay(day.first, 24 + 12, past)) == "409 too_late"
+    }
+
+    // The vessel also sails at this time, but that refusal comes second.
+    expect refusal(delay(day.first, 24 + 14)) == "409 too_late"
+    expect everything() == before
+
+    for days in [1, 2] { expect delay(day.first, days * 24 + 12).status() == 200 }
+    expect times_of(day.first) == ("2027-03-03T12:00:00.000Z", at_hour(12))
+    expect [day.p, day.q].all(id => sailing_of(id) == some(day.first))
+  })
+}
+
+test "a sailing that was due over 24 hours ago can't be delayed" {
+  with_day(day => {
+    move_clock(27h + 1m)
+    expect delay(day.first, 24 + 12).status() == 400
+    expect refusal(delay(day.first, 24 + 13)) == "409 too_late"
+    expect delay(day.two, 24 + 13).status() == 200
+  })
+}
+
 test "a canceled sailing can't be delayed, and doesn't keep its vessel busy" {
   with_day(day => {
     _ = cancel(day.four)
-    for hour in [17, 15, 14] { expect refusal(delay(day.four, hour)) == "409 canceled" }
+    for hour in [99, 17, 15, 14] { expect refusal(delay(day.four, hour)) == "409 canceled" }
     expect delay(day.four, 8).status() == 400
     expect delay(day.first, 16).status() == 200
   })

@@ -63,7 +63,9 @@ pub fn add_vessel(
   created_id(dispatcher().post("/vessels", vessel_json(name, max_passengers, decks)))
 }
 
-// A scene begins at 09:00 on the day that `hour` is in.
+// A scene begins at hour 9, on 2027-03-01. Hours past 23 are on the days that follow.
+pub fn time_at(hour: Int) -> Moment { Moment.from_seconds(1_803_859_200) + 1h * hour }
+
 pub fn sailing_json(
   vessel_id: Int,
   hour: Int,
@@ -74,7 +76,7 @@ pub fn sailing_json(
     .put("vessel_id", vessel_id)
     .put("origin", origin)
     .put("destination", destination)
-    .put("departs_at", "2027-03-01T{hour.zero_pad(2)}:00:00Z")
+    .put("departs_at", "{time_at(hour)}")
     .finish()
 }
 
@@ -135,12 +137,12 @@ pub fn prioritize(booking_id: Int, priority: Int) {
 
 pub fn cancel(sailing_id: Int) -> Reply { dispatcher().post("/sailings/{sailing_id}/cancel", "") }
 
-pub fn delay_json(hour: Int) -> Text {
-  json.object().put("departs_at", "2027-03-01T{hour.zero_pad(2)}:00:00Z").finish()
+pub fn delay_json(hour: Int, past: Duration = 0s) -> Text {
+  json.object().put("departs_at", "{time_at(hour) + past}").finish()
 }
 
-pub fn delay(sailing_id: Int, hour: Int) -> Reply {
-  dispatcher().post("/sailings/{sailing_id}/delay", delay_json(hour))
+pub fn delay(sailing_id: Int, hour: Int, past: Duration = 0s) -> Reply {
+  dispatcher().post("/sailings/{sailing_id}/delay", delay_json(hour, past))
 }
 
 // Each relief sailing comes from `sailing_json`.
