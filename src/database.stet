@@ -324,5 +324,10 @@ pub Migrations is db.Schema {
       "index_vehicle_by_deck",
       "create index concurrently if not exists vehicle_by_deck on vehicle (deck_id, sailing_id)",
     ),
+    db_rules.on_update(
+      "delay_is_at_most_a_day",
+      "sailing",
+      "new.departs_at <= old.departs_at + interval '24 hours'",
+    ),
   ]
 }

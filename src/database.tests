@@ -174,6 +174,14 @@ test "the database refuses to bring a sailing forward, or to change a canceled o
   })
 }
 
+test "the database refuses to delay a sailing by over 24 hours at once" {
+  with_full_sailing(() => {
+    expect is_refused_by("delay_is_at_most_a_day", [
+      "update sailing set departs_at = departs_at + interval '24:00:00.000001'",
+    ])
+  })
+}
+
 test "the database refuses to store a token for the admin" {
   with_server(() => {
     expect is_refused_by("admin_has_no_stored_token", ["update account set token_hash = 'hash'"])

@@ -350,7 +350,12 @@ fn Model.delay_sailing(edit self, edit rng: random.Rng) {
   }
 
   was = copy @sailings[sailing]
-  hour = min(max(was.hour, @hour) - 1 + rng.below(8), 23)
+  hour = if rng.below(6) == 0 {
+    was.hour + 23 + rng.below(4)
+  } else {
+    min(max(was.hour, @hour) - 1 + rng.below(8), 23)
+  }
+
   reply = delay(sailing + 1, hour)
   if hour <= @hour {
     expect reply.status() == 400
@@ -361,6 +366,8 @@ fn Model.delay_sailing(edit self, edit rng: random.Rng) {
     "canceled"
   } else if hour <= was.hour {
     "not_later"
+  } else if hour - was.hour > 24 {
+    "too_late"
   } else if @is_busy(was.vessel, hour) {
     "vessel_busy"
   } else {
