@@ -44,6 +44,7 @@ Rules 4, 7 and 11 have one exception, for a party whose fit can't be settled, wh
 - Every agent can read a disruption's reason.
 - Booking closes at the departure time, and opens again if the sailing is then delayed. A booking can be withdrawn at any time, and is kept as a record.
 - A sailing may be canceled after its departure time, and everyone who was booked on it is then rebooked.
+- A sailing that an earlier build delayed by over 24 hours keeps its time.
 - A delayed sailing's new time is the one that counts everywhere. So if it's then canceled, its parties only get sailings that leave after that, and the stranded report shows that time.
 - A delay offers the sailing's room to the waiting list before any new booking, since it may now be late enough for a party, or no longer have left.
 - If a held sailing is delayed past another that's in doubt for its holder, the hold moves to that one, which is now the earliest.

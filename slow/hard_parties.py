@@ -19,7 +19,7 @@ with running() as server:
 
     # A party skips sailings with the same decks as the first that's in doubt, so the rest differ.
     twin = server.add_vessel("Twin", 100, decks=3, lane_cm=4871)
-    later = [server.add_sailing(twin if hour else small, 2 + hour) for hour in range(60)]
+    later = [server.add_sailing(twin if n else small, 2 + n / 4) for n in range(60)]
 
     lengths = [352] + [350 + 6 * number for number in range(1, 30)]
     party = {"sailing_id": lost, "vehicles": [{**car(), "length_cm": length} for length in lengths]}
@@ -36,7 +36,7 @@ with running() as server:
     on_foot = {"sailing_id": later[0], "foot_passengers": ["B"] * 69}
     timed("a booking beside a holder", lambda: server.ok("POST", "/bookings", on_foot, agent))
     timed("a withdrawal", lambda: server.ok("POST", f"/bookings/{walker['id']}/withdraw"))
-    last = {"departs_at": new_sailing(small, 70, "OBAN")["departs_at"]}
+    last = {"departs_at": new_sailing(small, 20, "OBAN")["departs_at"]}
     timed("a delay past every held sailing", lambda: server.ok("POST", f"/sailings/{later[0]}/delay", last))
     assert [booking["id"] for booking in server.every_item(f"/bookings?holding={later[1]}")] == parties[:1]
     timed("a sailing that takes none of them", lambda: server.add_sailing(small, 1))

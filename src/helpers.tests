@@ -2,6 +2,7 @@
 // network and clock.
 import json { Json }
 import sql
+import time
 import server/db { Schema }
 import server/scenarios { Reply, TestClient, as_user }
 import server/test_db
@@ -76,7 +77,7 @@ pub fn sailing_json(
     .put("vessel_id", vessel_id)
     .put("origin", origin)
     .put("destination", destination)
-    .put("departs_at", "{time_at(hour)}")
+    .put("departs_at", time.Timestamp.of(time_at(hour)).format_fixed(0))
     .finish()
 }
 

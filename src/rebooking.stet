@@ -186,8 +186,11 @@ fn vessel_busy() -> error.Error {
   error.conflict("That vessel already sails at that time.", code: "vessel_busy")
 }
 
+// A delay can't be undone, so this keeps a mistyped date from stranding everyone aboard.
+const max_delay = 24h
+
 // Returns the time that the sailing had. This fails with 409 if it's canceled, the new time isn't
-// later or the vessel already sails then.
+// later or is too late, or the vessel already sails then.
 fn put_back(
   edit tx: Tx,
   dispatcher: Dispatcher,
@@ -202,6 +205,10 @@ fn put_back(
   ) else fail error.conflict("That sailing is canceled.", code: "canceled")
   if departs_at <= due_at {
     fail error.conflict("That isn't later than the sailing's departure time.", code: "not_later")
+  }
+
+  if departs_at - due_at > max_delay {
+    fail error.conflict("One delay can move a sailing by at most 24 hours.", code: "too_late")
   }
 
   // The lock doesn't cover the vessel's sailings between other ports, so the index has to decide.
