@@ -4,7 +4,7 @@ import json { Json }
 import sql
 import time
 import server/db { Schema }
-import server/scenarios { Reply, TestClient, as_user }
+import server/scenarios { Reply, TestClient, as_user, move_clock }
 import server/test_db
 import ./database
 import ./main
@@ -66,6 +66,8 @@ pub fn add_vessel(
 
 // A scene begins at hour 9, on 2027-03-01. Hours past 23 are on the days that follow.
 pub fn time_at(hour: Int) -> Moment { Moment.from_seconds(1_803_859_200) + 1h * hour }
+
+pub fn set_clock(hour: Int, past: Duration) { move_clock(time_at(hour) + past - Clock.now()) }
 
 pub fn sailing_json(
   vessel_id: Int,

@@ -5,6 +5,7 @@ import server/scenarios { TestClient, move_clock }
 import ./helpers {
   add_agent, add_booking, add_sailing, add_vessel, cancel, car, dispatcher, even_convoy, listed_ids,
   odd_decks, prioritize, sailing_of, try_booking, with_old_rows, with_server, TestDeck, delay,
+  set_clock,
 }
 
 with scenarios
@@ -130,6 +131,31 @@ test "a hold ends when its sailing leaves, and the party gets another when it's 
 
     _ = day.agent.post("/bookings/{day.single}/withdraw", "")
     expect holds() == [(day.two, day.convoys[0])]
+  })
+}
+
+test "a hold ends once its sailing leaves in under 15 minutes, and all of that goes on sale" {
+  (cars, on_foot) = each((1, 0), (0, 40))
+  with_day(day => {
+    for id in [day.single, day.walker] { _ = day.agent.post("/bookings/{id}/withdraw", "") }
+    for id in [day.two, day.four, day.ten] { _ = cancel(id) }
+    set_clock(11, 44m)
+    expect holds() == [(day.noon, day.convoys[0])]
+    expect try_booking(day.agent, day.noon, [car]).text_at("code") == "held"
+
+    set_clock(11, 46m)
+    expect holds().is_empty() and seats_on(day.noon) == 40
+    expect try_booking(day.agent, day.noon, List.filled(cars, car), on_foot).status() == 201
+    expect sailing_of(day.convoys[0]) is none
+  })
+}
+
+test "nobody gets a hold on a sailing that leaves in under 15 minutes" {
+  with_day(day => {
+    set_clock(11, 46m)
+    _ = cancel(day.ten)
+    expect holds() == [(day.two, day.convoys[0])]
+    expect sailing_of(day.walker) == some(day.two) and sailing_of(day.single) == some(day.four)
   })
 }
 
