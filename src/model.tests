@@ -2,13 +2,14 @@
 // change, the model takes each waiting party in turn, and tries it on the whole timetable.
 import json { Json }
 import random
+import time
 import server/db
-import server/scenarios { Reply, TestClient, move_clock }
+import server/scenarios { Reply, TestClient }
 import server/test_db
 import ./helpers {
   TestDeck, TestVehicle, add_agent, add_sailing, add_vessel, cancel, car, dispatcher, even_convoy,
   created_id, disruption_json, sailing_json, listed_ids, odd_decks, prioritize, try_booking, delay,
-  with_server,
+  set_clock, time_at, with_server,
 }
 
 with scenarios
@@ -97,10 +98,12 @@ data ModelDisruption {
   parties: List<ModelParty>,
 }
 
-// Each thing's id on the server is one more than its position here. It's just after `hour`.
+// Each thing's id on the server is one more than its position here. It's just after `minute`
+// past `hour`.
 data Model {
   vessels: List<Int>,  // New sailings are drawn from these.
   hour: Int = 9,
+  minute: Int = 0,
   sailings: List<ModelSailing> = [],
   parties: List<ModelParty> = [],
   disruptions: List<ModelDisruption> = [],
@@ -153,6 +156,10 @@ fn Model.room_on(self, sailing: Int) -> ModelRoom {
   }
 
   room
+}
+
+fn Model.gives_notice(self, sailing: Int) -> Bool {
+  60 * @sailings[sailing].hour - (60 * @hour + @minute) > 15
 }
 
 fn Model.is_held(self, sailing: Int) -> Bool { @parties.any(party => party.hold == some(sailing)) }
@@ -211,7 +218,8 @@ fn Model.rebook(edit self) {
     for at in @by_time() {
       other = copy @sailings[at]
       is_of_use = not other.is_canceled
-        and other.hour > max(lost.hour, @hour)
+        and other.hour > lost.hour
+        and @gives_notice(at)
         and (other.origin, other.destination) == (lost.origin, lost.destination)
       if is_of_use and @try_boarding(party, at) {
         @moves += 1
@@ -225,8 +233,8 @@ fn Model.rebook(edit self) {
   }
 }
 
-// If a held sailing leaves, or its party turns out not to fit, the party may or may not get another
-// hold straight away. That much is taken from the server, but not which sailing it is.
+// If a held sailing gets too near, or its party turns out not to fit, the party may or may not get
+// another hold straight away. That much is taken from the server, but not which sailing it is.
 fn Model.give_hold(edit self, party: Int, earlier: Int?, in_doubt: [Int]) {
   if earlier is some(at)
       and not in_doubt.has(at)
@@ -253,9 +261,11 @@ fn Model.is_busy(self, vessel: Int, hour: Int) -> Bool {
 
 // Returns none if the vessel that's drawn already sails at that hour.
 fn Model.draw_sailing(self, edit rng: random.Rng) -> ModelSailing? {
+  // Few would be close to the limit on notice by chance.
+  is_soon = @minute > 0 and rng.below(2) == 0
   new = ModelSailing {
     vessel: @vessels[rng.below(@vessels.size)],
-    hour: @hour + 1 + rng.below(23 - @hour),
+    hour: @hour + 1 + if is_soon { 0 } else { rng.below(23 - @hour) },
     origin: if rng.below(8) == 0 { "IONA" } else { "OBAN" },
     destination: if rng.below(8) == 0 { "COLL" } else { "MULL" },
   }
@@ -456,8 +466,9 @@ fn Model.take_step(edit self, edit rng: random.Rng, clients: [TestClient]) {
       prioritize(party + 1, @parties[party].priority)
     }
     20..=21 if @hour < 20 => {
-      move_clock(1h)
       @hour += 1
+      @minute = [0, 44, 46, 59][rng.below(4)]
+      set_clock(@hour, 1m * @minute + 1s)
     }
     else => @book(edit rng, clients)
   }
@@ -488,12 +499,12 @@ fn stored_lines() -> List<Text> {
     .map(cells => cells.map(cell => cell else "").join(" "))
 }
 
-// Each is a party and a sailing. A hold on one that has left no longer counts.
+// Each is a party and a sailing. A hold on one that's too near no longer counts.
 fn Model.stored_holds(self) -> List<(Int, Int)> {
   test_db.rows("select booking_id - 1, sailing_id - 1 from hold order by booking_id")
     .map(cells => cells.map(cell => cell?.to_int() else panic("a hold has two ids")))
     .map(ids => (ids[0], ids[1]))
-    .filter(((_, sailing)) => @sailings[sailing].hour > @hour)
+    .filter(((_, sailing)) => @gives_notice(sailing))
 }
 
 fn Model.holds(self) -> List<(Int, Int)> {
@@ -575,6 +586,16 @@ fn Model.compare_disruptions(self, clients: [TestClient]) {
   }
 }
 
+// Whatever the rules above say, nobody is moved to a sailing that they couldn't catch.
+fn Model.check_notice(self, before: [Text], after: [Text]) {
+  for party, line in before {
+    if after[party] == line or not after[party].starts_with("booked") { continue }
+    sailing_id = after[party].words().get(1) else panic("a line has a sailing")
+    departs_at = time.parse(dispatcher().get("/sailings/{sailing_id}").text_at("departs_at"))
+    expect departs_at is some(at) and at - time_at(@hour) - 1m * @minute >= 15m
+  }
+}
+
 fn play_day(
   seed: Int,
   vessels: List<Int>,
@@ -597,6 +618,7 @@ fn play_day(
     }
 
     for step in 1..=150 {
+      before = model.lines()
       if is_stormy and step % 15 == 0 {
         model.disrupt(edit rng)
       } else if is_foggy and step % 4 == 1 {
@@ -605,7 +627,9 @@ fn play_day(
         model.take_step(edit rng, clients)
       }
 
-      expect stored_lines() == model.lines()
+      after = stored_lines()
+      model.check_notice(before, after)
+      expect after == model.lines()
       expect model.stored_holds() == model.holds()
       model.compare_stranded()
       if step % 5 == 0 { model.compare_timetable() }
