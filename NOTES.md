@@ -20,8 +20,10 @@ None.
 14. A delay never costs my party its place, or moves our vehicles to another deck.
 15. A sailing never leaves earlier than we were last told.
 16. A write with a field or parameter that the service doesn't understand changes nothing.
+17. We're never moved to a sailing without 15 minutes' notice.
+18. No check against overselling a sailing or splitting a party is given up for speed.
 
-Rules 4, 7 and 11 have one exception, for a party whose fit can't be settled, which README.md gives under Holds.
+In rules 4, 7 and 11, a sailing that leaves in under 15 minutes isn't one that a waiting party could take. They have one exception, for a party whose fit can't be settled, which README.md gives under Holds.
 
 ## Other rules
 - A deck's weight limit is for all of its vehicles together.
@@ -34,19 +36,19 @@ Rules 4, 7 and 11 have one exception, for a party whose fit can't be settled, wh
 - Priority only orders the parties that are waiting, and never displaces one that's booked. So when sailings are canceled one after another, and not in one disruption, priority 0 from the first can take the last place ahead of priority 1000 from the second.
 - A small party may go ahead of a larger one that doesn't fit, whatever their priorities.
 - Of parties with the same priority, the one that booked first goes first.
-- A party gets the earliest sailing with room that leaves strictly after the one it last lost, since that's the time that its people were given, and hasn't left yet. If it loses that one too, it's reported as stranded from that one.
+- A party gets the earliest sailing with room that leaves strictly after the one it last lost, since that's the time that its people were given, and is at least 15 minutes away. If it loses that one too, it's reported as stranded from that one.
 - A waiting party waits until it fits or is withdrawn. It's booked without being asked, and isn't moved again if an earlier sailing gains room.
 - Changes between the same two ports take turns, so a booking waits while a cancellation there is rebooked. Saving a very large one also delays bookings between other ports, by under a second for 500 or 1,500 cars, about a second for 20,000 and about five for 100,000.
 - Disruptions and previews take turns with each other, whatever their ports, and with other changes between any ports that they name. So a booking there waits for a preview too.
 - A preview, like a refused request, may leave a gap in the ids of sailings and disruptions.
 - A preview ignores an `idempotency-key`, so it's always worked out afresh, and the declaration may use the same key.
-- In a disruption, each pair of ports has a rebooking of its own, with its own 2 million tries.
+- In a disruption, each pair of ports has a rebooking of its own, with its own 2 million tries. The 15 minutes count from when that one starts, after any wait for its turn.
 - Every agent can read a disruption's reason.
 - Booking closes at the departure time, and opens again if the sailing is then delayed. A booking can be withdrawn at any time, and is kept as a record.
 - A sailing may be canceled after its departure time, and everyone who was booked on it is then rebooked.
 - A sailing that an earlier build delayed by over 24 hours keeps its time.
 - A delayed sailing's new time is the one that counts everywhere. So if it's then canceled, its parties only get sailings that leave after that, and the stranded report shows that time.
-- A delay offers the sailing's room to the waiting list before any new booking, since it may now be late enough for a party, or no longer have left.
+- A delay offers the sailing's room to the waiting list before any new booking, since it may now be late enough for a party, or no longer be too near.
 - If a held sailing is delayed past another that's in doubt for its holder, the hold moves to that one, which is now the earliest.
 - A sailing that's delayed while someone pages through the timetable may be on two of their pages.
 - A vessel can't have two sailings that leave at the same moment. Nothing else about its timetable is checked.

@@ -88,7 +88,7 @@ fn list_bookings(user: User, edit tx: Tx, filter: Filter, paging: Paging) -> Pag
     rows = rows.where("""
       id in (select hold.booking_id
         from {view.holds()} join {access.sailings()} on sailing.id = hold.sailing_id
-        where sailing.id = {id} and sailing.departs_at > {Clock.now()})
+        where sailing.id = {id} and sailing.departs_at >= {rebooking.earliest_to_catch()})
       """)
   }
 
@@ -173,6 +173,7 @@ fn book(agent: Agent, edit tx: Tx, _: NoQuery, new: NewBooking) -> Created<Booki
     fail error.conflict("That sailing has left.", code: "departed")
   }
 
+  rebooking.clear_ended_hold(edit tx, lock, new.sailing_id, sailing.departs_at)
   var on_sale = capacity.on_sale(edit tx, new.sailing_id, sailing.vessel_id)
   if on_sale.is_held {
     if not new.vehicles.is_empty() {

@@ -25,6 +25,7 @@ import ./vessels
 claim never uses access.every_booking except [
   capacity.room_on,
   capacity.held_seats,
+  rebooking.clear_ended_hold,
   rebooking.rebook,
   rebooking.seat_waiting_walkers,
 ]

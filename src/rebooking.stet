@@ -69,7 +69,7 @@ pub fn delay_sailing(edit tx: Tx, dispatcher: Dispatcher, sailing_id: Int, depar
   lock = access.lock_ports_of(edit tx, sailing_id)
   was_due_at = put_back(edit tx, dispatcher, lock, sailing_id, departs_at)
 
-  // It may now be late enough for a waiting party, or no longer have left. And if it's held, the
+  // It may now be late enough for a waiting party, or no longer too near. And if it's held, the
   // earliest sailing in doubt may now be one that it has fallen behind.
   rebook(edit tx, lock, "departs_at between {was_due_at} and {departs_at}")
 }
@@ -256,6 +256,18 @@ fn call_off(edit tx: Tx, dispatcher: Dispatcher, lock: PortsLock, sailing_id: In
 
 // ## Offering room
 
+// A waiting party couldn't catch a sailing that leaves before this. So it isn't offered one, and
+// its hold on one has ended, though that stays stored until it's cleared or the route is rebooked.
+pub fn earliest_to_catch() -> Moment { Clock.now() + 15m }
+
+// The database would refuse to sell the room while an ended hold is stored.
+pub fn clear_ended_hold(edit tx: Tx, _: PortsLock, sailing_id: Int, departs_at: Moment) {
+  if departs_at >= earliest_to_catch() { return }
+  tx.execute(
+    "delete from {access.holds_of(access.every_booking())} where sailing_id = {sailing_id}"
+  )
+}
+
 // An earlier build's holds kept every seat, so a party on foot may still be waiting for the `seats`
 // that a held sailing now has on sale. If so, this rebooks it before a new booking can take them.
 pub fn seat_waiting_walkers(edit tx: Tx, lock: PortsLock, sailing_id: Int, seats: Size) {
@@ -290,7 +302,7 @@ fn rebook(edit tx: Tx, lock: PortsLock, is_offered: sql.Fragment<Sailings>) {
     where sailing_id in (select sailing.id from {route}) returning sailing_id, booking_id
     """)
   were_held = released.map(hold => hold.sailing_id)
-  to_come = route.where("not is_canceled and departs_at > {Clock.now()}")
+  to_come = route.where("not is_canceled and departs_at >= {earliest_to_catch()}")
   offered = to_come.where("(({is_offered}) or id = any({were_held}))")
   var allocation = allocate(edit tx, route, offered)
 

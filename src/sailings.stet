@@ -55,8 +55,8 @@ pub fn timetable() -> sql.Rows<Sailing> {
 fn with_room(edit tx: Tx, take sailing: Sailing) -> Sailing {
   if sailing.is_canceled { return sailing }
 
-  // A hold ends when its sailing leaves, though it's stored until the route's next rebooking.
-  if sailing.departs_at <= Clock.now() {
+  // Any hold that's stored for it has ended.
+  if sailing.departs_at < rebooking.earliest_to_catch() {
     room = capacity.room_on(edit tx, sailing.id.value, sailing.vessel_id)
     return Sailing { ..sailing, room }
   }
