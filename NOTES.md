@@ -39,6 +39,7 @@ In rules 4, 7 and 11, a sailing that leaves in under 15 minutes isn't one that a
 - A party gets the earliest sailing with room that leaves strictly after the one it last lost, since that's the time that its people were given, and is at least 15 minutes away. If it loses that one too, it's reported as stranded from that one.
 - A waiting party waits until it fits or is withdrawn. It's booked without being asked, and isn't moved again if an earlier sailing gains room.
 - Changes between the same two ports take turns, so a booking waits while a cancellation there is rebooked. Saving a very large one also delays bookings between other ports, by under a second for 500 or 1,500 cars, about a second for 20,000 and about five for 100,000.
+- A request that's waiting for its ports keeps one of its server's database connections, of which there are 16 unless SQL_POOL says otherwise. So if over a dozen wait for a disruption, bookings between other ports wait for it too, and get 503 if that takes over 30 seconds.
 - Disruptions and previews take turns with each other, whatever their ports, and with other changes between any ports that they name. So a booking there waits for a preview too.
 - A preview, like a refused request, may leave a gap in the ids of sailings and disruptions.
 - A preview ignores an `idempotency-key`, so it's always worked out afresh, and the declaration may use the same key.
