@@ -91,6 +91,17 @@ test "a retry doesn't book twice, even if a reply is lost" {
   })
 }
 
+test "an idempotency key can't be used again for another party" {
+  with_server(() => {
+    ann = add_agent("ann").with_header("idempotency-key", "k")
+    sailing = add_sailing(add_vessel("Puffin"), 10)
+    id = add_booking(ann, sailing, [car])
+    again = try_booking(ann, sailing, [car], on_foot: 1)
+    expect again.status() == 409 and again.text_at("code") == "key_reused"
+    expect listed_ids(ann.get("/bookings")) == [id]
+  })
+}
+
 test "a sailing shows the room that's left, and a withdrawal gives it back" {
   with_server(() => {
     (ann, bo) = (add_agent("ann"), add_agent("bo"))

@@ -202,6 +202,36 @@ test "a sailing whose hold ended when its time passed is held again if it's then
   })
 }
 
+// The convoy holds the empty 12:00, which is the last sailing. This many people book it on foot
+// once that hold has ended, and it's then delayed to 13:00.
+fn sell_seats_and_delay(day: Day, on_foot: Size) {
+  for id in [day.single, day.walker] { _ = day.agent.post("/bookings/{id}/withdraw", "") }
+  for id in [day.two, day.four, day.ten] { _ = cancel(id) }
+  expect holds() == [(day.noon, day.convoys[0])]
+
+  set_clock(11, 46m)
+  _ = add_booking(day.agent, day.noon, [], on_foot)
+  expect delay(day.noon, 13).status() == 200
+}
+
+test "a delay brings back a hold that had ended, if its party's seats weren't sold meanwhile" {
+  with_day(day => {
+    sell_seats_and_delay(day, on_foot: 10)
+    expect holds() == [(day.noon, day.convoys[0])] and seats_on(day.noon) == 0
+    refused = try_booking(day.agent, day.noon, [car])
+    expect refused.status() == 409 and refused.text_at("code") == "held"
+  })
+}
+
+test "a delay doesn't bring back a hold if one of its party's seats was sold meanwhile" {
+  with_day(day => {
+    sell_seats_and_delay(day, on_foot: 11)
+    expect holds().is_empty() and seats_on(day.noon) == 29
+    expect try_booking(day.agent, day.noon, [car]).status() == 201
+    expect sailing_of(day.convoys[0]) is none
+  })
+}
+
 // ## People on foot
 
 test "people on foot may have the seats that the holder doesn't need, and no more" {

@@ -194,6 +194,24 @@ test "a party that has left the waiting list isn't rebooked, nor is room on a de
   })
 }
 
+test "a party that was moved and then withdrew stays withdrawn, whatever its priority" {
+  with_server(() => {
+    (ann, vessel) = (add_agent("ann"), add_vessel("Puffin"))
+    (noon, two, _) = (add_sailing(vessel, 12), add_sailing(vessel, 14), add_sailing(vessel, 16))
+    id = add_booking(ann, noon, [car])
+    _ = cancel(noon)
+    expect ann.post("/bookings/{id}/withdraw", "").status() == 200
+
+    expect dispatcher().put("/bookings/{id}/priority", `{"priority":1000}`).status() == 200
+    expect dispatcher().put("/bookings/{id}/priority", `{"priority":1001}`).status() == 400
+    expect cancel(two).body == `{"rebooked":0,"waiting":0}`
+
+    booking = ann.get("/bookings/{id}")
+    expect booking.text_at("status") == "withdrawn" and booking.int_at("priority") == 1000
+    expect booking.int_at("sailing_id") == two and booking.int_at("first_sailing_id") == noon
+  })
+}
+
 test "two cancellations at once don't give away the same room, or lose anyone" {
   with_server(() => {
     (ann, vessel) = (add_agent("ann"), add_vessel_for(1))

@@ -44,6 +44,32 @@ test "only a dispatcher schedules a sailing, and only one that could run" {
   })
 }
 
+test "a port's code has 1 to 20 capitals, in a new sailing or in a search" {
+  with_server(() => {
+    vessel = add_vessel("Puffin")
+    for (letters, status) in [(0, 400), (21, 400), (20, 201)] {
+      body = sailing_json(vessel, 12, "A".repeat(letters))
+      expect dispatcher().post("/sailings", body).status() == status
+    }
+
+    expect dispatcher().get("/sailings?origin=Oban").status() == 400
+  })
+}
+
+test "a list's limit is from 1 to 50" {
+  with_server(() => {
+    vessel = add_vessel("Puffin")
+    ids = List.filled_by(55, at => add_sailing(vessel, 10 + at))
+    for (query, size) in [("", 50), ("?limit=50", 50), ("?limit=1", 1)] {
+      expect listed_ids(dispatcher().get("/sailings{query}")) == ids[..size]
+    }
+
+    for limit in [0, 51] {
+      expect dispatcher().get("/sailings?limit={limit}").status() == 400
+    }
+  })
+}
+
 test "a departure in the far future reads back" {
   with_server(() => {
     body = sailing_json(add_vessel("Puffin"), 23).replace("2027-03-01", "9999-12-31")

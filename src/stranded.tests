@@ -1,6 +1,7 @@
 import server/scenarios { Reply }
 import ./helpers {
   add_agent, add_booking, add_sailing, add_vessel, cancel, car, dispatcher, with_server,
+  TestVehicle, delay, listed_ids,
 }
 
 with scenarios
@@ -41,5 +42,22 @@ test "the report says which agencies still have passengers stranded from which c
 
     _ = add_sailing(vessel, 14)
     expect lines_of(dispatcher().get("/stranded")) == [lines[2]]
+  })
+}
+
+test "a car with no passengers is stranded from its sailing's delayed time" {
+  with_server(() => {
+    (ann, noon) = (add_agent("ann"), add_sailing(add_vessel("Puffin"), 12))
+    _ = add_booking(ann, noon, [TestVehicle { passengers: [] }])
+    expect delay(noon, 13).status() == 200 and cancel(noon).status() == 200
+
+    report = dispatcher().get("/stranded")
+    expect lines_of(report) == ["ann travel {noon} OBAN 1 0 1"]
+    expect report.text_at("items.0.departs_at") == "2027-03-01T13:00:00.000Z"
+
+    listed = ann.get("/sailings")
+    expect listed_ids(listed) == [noon] and not listed.contains("room")
+    expect listed.json_at("items.0.is_canceled") == "true"
+    expect listed.json_at("items.0.is_held") == "false"
   })
 }

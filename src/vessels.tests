@@ -37,3 +37,22 @@ test "a vessel that's refused leaves nothing behind" {
     expect dispatcher().get("/vessels").int_at("items.size") == 1
   })
 }
+
+test "a vessel may reach each limit, but not pass it" {
+  with_server(() => {
+    decks = List.filled_by(21, at => {
+      TestDeck { name: "Deck {at}", lane_cm: 10_000_000, max_weight_kg: 1_000_000_000 }
+    })
+
+    for body in [
+      vessel_json("Gull", 1, decks),
+      vessel_json("Gull", 100_001, []),
+      vessel_json("Gull", 1, [TestDeck { lane_cm: 10_000_001 }]),
+      vessel_json("Gull", 1, [TestDeck { max_weight_kg: 1_000_000_001 }]),
+    ] {
+      expect dispatcher().post("/vessels", body).status() == 400
+    }
+
+    expect dispatcher().post("/vessels", vessel_json("Gull", 100_000, decks[..20])).status() == 201
+  })
+}
