@@ -7,11 +7,15 @@ limits src/main.stet
 
   // One file says which rows a statement can reach. Plain SQL can reach any.
   only src/access may use server/tables
-  only src/capacity, src/rebooking may use src/access.every_booking
+  only src/capacity, src/rebooking, src/sales may use src/access.every_booking
   nobody may use db.unchecked
 
   // Only `NoFields` reads a request by hand, since no typed body may be left out.
   only src/common may use http.Request.any_sent
+
+  // A stored hold may have ended, so routes have to ask src/sales what's held and what's on sale.
+  only src/rebooking, src/sales may use src/access.holds_of, src/access.View.holds
+  only src/rebooking, src/sales may use src/capacity.room_on
 
   // So no route can free room, or reorder the waiting list, and forget to offer that list the room.
   only src/rebooking may use src/access.sailings_to_change, src/access.View.bookings_to_change

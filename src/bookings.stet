@@ -7,11 +7,11 @@ import server/http { Created }
 import server/row
 import server/row_ids { Id }
 import server/verbs { Verbs }
-import ./access { Agent, Bookings, Dispatcher, User, Vehicles, View }
+import ./access { Agent, Bookings, Dispatcher, PortsLock, User, Vehicles, View }
 import ./capacity
 import ./common { NoQuery, NoFields, Centimeters, Kilograms, Name, Paging, Priority }
 import ./rebooking
-import ./sailings { Sailing }
+import ./sales
 import ./stowage
 
 pub fn add_routes(edit router: http.Router<Text>) {
@@ -84,14 +84,7 @@ fn list_bookings(user: User, edit tx: Tx, filter: Filter, paging: Paging) -> Pag
   var rows = view.bookings()
   if filter.sailing_id is some(id) { rows = rows.where("sailing_id = {id}") }
   if filter.status is some(status) { rows = rows.where("status = {status}") }
-  if filter.holding is some(id) {
-    rows = rows.where("""
-      id in (select hold.booking_id
-        from {view.holds()} join {access.sailings()} on sailing.id = hold.sailing_id
-        where sailing.id = {id} and sailing.departs_at >= {rebooking.earliest_to_catch()})
-      """)
-  }
-
+  if filter.holding is some(id) { rows = rows.where(sales.is_holding(view, id)) }
   if filter.disruption_id is some(id) {
     rows = rows.where("""
       id in (select disrupted_party.booking_id from {view.disrupted_parties()}
@@ -128,6 +121,32 @@ fn NewBooking.passenger_count(self) -> Size {
   @foot_passengers.size + @vehicles.sum(vehicle => vehicle.passengers.size)
 }
 
+fn book(agent: Agent, edit tx: Tx, _: NoQuery, new: NewBooking) -> Created<Booking> {
+  // Nobody else can take the room between this reading it and booking it.
+  claim before sales.on_sale(_, asked, _, _) { access.lock_ports_of(sailing_id: asked) returned _ }
+  claim before capacity.room_on(_, _, _) {
+    access.lock_ports_of(sailing_id: new.sailing_id) returned _
+  }
+
+  check_party_size(new)
+  lock = access.lock_ports_of(edit tx, new.sailing_id)
+  room =
+    sales.room_to_book(edit tx, lock, new.sailing_id, has_vehicles: not new.vehicles.is_empty())
+  deck_ids = choose_decks(room, new)
+  id = save_party(edit tx, agent, lock, new, deck_ids)
+  Created(find_booking(edit tx, agent.view(), id))
+}
+
+fn check_party_size(new: NewBooking) {
+  if new.vehicles.is_empty() and new.foot_passengers.is_empty() {
+    fail error.bad_request("A party needs a vehicle or a passenger.")
+  }
+
+  if new.passenger_count() > max_party_size {
+    fail error.bad_request("A party can have up to 1000 passengers.")
+  }
+}
+
 // Returns the id of each vehicle's deck, in the order that the request lists them.
 fn choose_decks(room: stowage.Room, new: NewBooking) -> List<Int> {
   vehicles = List.filled_by(new.vehicles.size, at => stowage.Vehicle {
@@ -148,47 +167,12 @@ fn choose_decks(room: stowage.Room, new: NewBooking) -> List<Int> {
   }
 }
 
-fn book(agent: Agent, edit tx: Tx, _: NoQuery, new: NewBooking) -> Created<Booking> {
-  // Nobody else can take the room between this reading it and booking it.
-  claim before capacity.on_sale(_, asked, _) { access.lock_ports_of(sailing_id: asked) returned _ }
-  claim before capacity.room_on(_, _, _) {
-    access.lock_ports_of(sailing_id: new.sailing_id) returned _
-  }
-
-  if new.vehicles.is_empty() and new.foot_passengers.is_empty() {
-    fail error.bad_request("A party needs a vehicle or a passenger.")
-  }
-
-  if new.passenger_count() > max_party_size {
-    fail error.bad_request("A party can have up to 1000 passengers.")
-  }
-
-  lock = access.lock_ports_of(edit tx, new.sailing_id)
-  sailing = row.required(tx.find<Sailing>(sailings.timetable(), new.sailing_id))
-  if sailing.is_canceled {
-    fail error.conflict("That sailing is canceled.", code: "canceled")
-  }
-
-  if sailing.departs_at <= Clock.now() {
-    fail error.conflict("That sailing has left.", code: "departed")
-  }
-
-  rebooking.clear_ended_hold(edit tx, lock, new.sailing_id, sailing.departs_at)
-  var on_sale = capacity.on_sale(edit tx, new.sailing_id, sailing.vessel_id)
-  if on_sale.is_held {
-    if not new.vehicles.is_empty() {
-      fail error.conflict("That sailing is held for the waiting list.", code: "held")
-    }
-
-    rebooking.seat_waiting_walkers(edit tx, lock, new.sailing_id, on_sale.room.passengers)
-    on_sale = capacity.on_sale(edit tx, new.sailing_id, sailing.vessel_id)
-  }
-
-  deck_ids = choose_decks(on_sale.room, new)
+// Returns the new booking's id.
+fn save_party(edit tx: Tx, agent: Agent, lock: PortsLock, new: NewBooking, deck_ids: [Int]) -> Int {
   id = row.required(tx.execute_one<Int>("""
     insert into {agent.bookings_to_add(lock)}
       (agency_id, first_sailing_id, sailing_id, foot_passengers, passenger_count)
-    values ({agent.agency_id}, {sailing.id}, {sailing.id}, {new.foot_passengers}::text[],
+    values ({agent.agency_id}, {new.sailing_id}, {new.sailing_id}, {new.foot_passengers}::text[],
       {new.passenger_count()})
     returning id
     """))
@@ -202,7 +186,7 @@ fn book(agent: Agent, edit tx: Tx, _: NoQuery, new: NewBooking) -> Created<Booki
       """)
   }
 
-  Created(find_booking(edit tx, agent.view(), id))
+  id
 }
 
 // ## Changing a booking

@@ -4,7 +4,8 @@ import server/row
 import ./access
 import ./stowage { DeckRoom, Room }
 
-// What's left on the sailing, with its lowest deck first.
+// What's left on the sailing, with its lowest deck first. Some of it may be held, so
+// src/sales.stet says what's on sale.
 pub fn room_on(edit tx: Tx, sailing_id: Int, vessel_id: Int) -> Room {
   aboard = access.every_booking().where("sailing_id = {sailing_id} and status = 'booked'")
   passengers = row.required(tx.one<Size>("""
@@ -25,23 +26,4 @@ pub fn room_on(edit tx: Tx, sailing_id: Int, vessel_id: Int) -> Room {
     """)
 
   Room { passengers, decks }
-}
-
-// If the sailing is held for a waiting party, `room` leaves out that party's seats, and none of its
-// deck space is on sale.
-pub data OnSale { room: Room, is_held: Bool }
-
-pub fn on_sale(edit tx: Tx, sailing_id: Int, vessel_id: Int) -> OnSale {
-  room = room_on(edit tx, sailing_id, vessel_id)
-  seats = held_seats(edit tx, sailing_id) else return OnSale { room, is_held: false }
-  OnSale { room: Room { ..room, passengers: room.passengers - seats }, is_held: true }
-}
-
-// How many passengers the party that holds the sailing has, or none if it isn't held.
-pub fn held_seats(edit tx: Tx, sailing_id: Int) -> Size? {
-  bookings = access.every_booking()
-  tx.one<Size>("""
-    select passenger_count from {bookings} join {access.holds_of(bookings)} on booking_id = booking.id
-    where hold.sailing_id = {sailing_id}
-    """)
 }

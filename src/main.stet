@@ -17,6 +17,7 @@ import ./database
 import ./disruptions
 import ./rebooking
 import ./sailings
+import ./sales
 import ./stranded
 import ./vessels
 
@@ -24,10 +25,10 @@ import ./vessels
 // return only a sailing's room and what's held of it, or nothing at all.
 claim never uses access.every_booking except [
   capacity.room_on,
-  capacity.held_seats,
-  rebooking.clear_ended_hold,
   rebooking.rebook,
-  rebooking.seat_waiting_walkers,
+  sales.clear_ended_hold,
+  sales.seat_walkers_left_by_old_hold,
+  sales.stored_hold_seats,
 ]
 
 // A new booking is the one change that isn't followed by rebooking, since it frees no room.

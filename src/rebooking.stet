@@ -257,32 +257,10 @@ fn call_off(edit tx: Tx, dispatcher: Dispatcher, lock: PortsLock, sailing_id: In
 // ## Offering room
 
 // A waiting party couldn't catch a sailing that leaves before this. So it isn't offered one, and
-// its hold on one has ended, though that stays stored until it's cleared or the route is rebooked.
+// its hold on one has ended.
 pub fn earliest_to_catch() -> Moment { Clock.now() + 15m }
 
-// The database would refuse to sell the room while an ended hold is stored.
-pub fn clear_ended_hold(edit tx: Tx, _: PortsLock, sailing_id: Int, departs_at: Moment) {
-  if departs_at >= earliest_to_catch() { return }
-  tx.execute(
-    "delete from {access.holds_of(access.every_booking())} where sailing_id = {sailing_id}"
-  )
-}
-
-// An earlier build's holds kept every seat, so a party on foot may still be waiting for the `seats`
-// that a held sailing now has on sale. If so, this rebooks it before a new booking can take them.
-pub fn seat_waiting_walkers(edit tx: Tx, lock: PortsLock, sailing_id: Int, seats: Size) {
-  waiting = access.every_booking().where("status = 'waiting' and passenger_count <= {seats}")
-  walker = tx.one<Int>("""
-    select booking.id from {waiting} join {access.sailings()} on sailing.id = booking.sailing_id
-    where origin = {lock.origin} and destination = {lock.destination}
-      and departs_at < (select departs_at from {access.sailings()} where id = {sailing_id})
-      and not exists (select 1 from {access.vehicles_in(waiting)} where booking_id = booking.id)
-    limit 1
-    """)
-  if walker is not none { offer_room(edit tx, lock, sailing_id) }
-}
-
-fn offer_room(edit tx: Tx, lock: PortsLock, sailing_id: Int) {
+pub fn offer_room(edit tx: Tx, lock: PortsLock, sailing_id: Int) {
   claim if succeeds { rebook returned _ }
 
   rebook(edit tx, lock, "id = {sailing_id}")

@@ -8,9 +8,9 @@ import server/row
 import server/row_ids { Id }
 import server/verbs { Verbs }
 import ./access { Dispatcher, Sailings }
-import ./capacity
 import ./common { NoQuery, NoFields, NewSailing, Paging, PortCode }
 import ./rebooking
+import ./sales
 import ./stowage { Room }
 
 pub fn add_routes(edit router: http.Router<Text>) {
@@ -44,7 +44,7 @@ pub Sailing is Row {
 
 pub Sailing is row_ids.Searchable
 
-pub fn timetable() -> sql.Rows<Sailing> {
+fn timetable() -> sql.Rows<Sailing> {
   """
     select id, vessel_id, origin, destination, departs_at, is_canceled,
       coalesce(first_departs_at, departs_at) as first_departs_at
@@ -55,13 +55,7 @@ pub fn timetable() -> sql.Rows<Sailing> {
 fn with_room(edit tx: Tx, take sailing: Sailing) -> Sailing {
   if sailing.is_canceled { return sailing }
 
-  // Any hold that's stored for it has ended.
-  if sailing.departs_at < rebooking.earliest_to_catch() {
-    room = capacity.room_on(edit tx, sailing.id.value, sailing.vessel_id)
-    return Sailing { ..sailing, room }
-  }
-
-  on_sale = capacity.on_sale(edit tx, sailing.id.value, sailing.vessel_id)
+  on_sale = sales.on_sale(edit tx, sailing.id.value, sailing.vessel_id, sailing.departs_at)
   Sailing { ..sailing, room: on_sale.room, is_held: on_sale.is_held }
 }
 
