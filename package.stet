@@ -18,4 +18,7 @@ limits src/main.stet
   only src/rebooking, src/sales may use src/capacity.room_on
 
   // So no route can free room, or reorder the waiting list, and forget to offer that list the room.
-  only src/rebooking may use src/access.sailings_to_change, src/access.View.bookings_to_change
+  only src/timetable may use src/access.sailings_to_change
+  only src/changes, src/timetable may use src/access.View.bookings_to_change
+  only src/changes may use src/timetable.stet
+  only src/changes, src/sales may use src/rebooking.rebook, src/rebooking.offer_room

@@ -282,7 +282,7 @@ pub fn View.bookings(self) -> sql.Rows<Bookings> { @rows().read_only() }
 pub fn View.vehicles(self) -> sql.Rows<Vehicles> { vehicles_in(@rows()).read_only() }
 pub fn View.holds(self) -> sql.Rows<Holds> { holds_of(@rows()).read_only() }
 
-// Routes change a booking through `rebooking.change_booking`, which alone may call this.
+// Routes change a booking through `changes.change_booking`, since they may not call this.
 pub fn View.bookings_to_change(self, _: PortsLock) -> BookingRows { @rows() }
 
 pub fn Agent.bookings_to_add(self, _: PortsLock) -> BookingRows { @view().rows() }

@@ -10,15 +10,15 @@ import server/verbs { Verbs }
 import ./access { Agent, Bookings, Dispatcher, PortsLock, User, Vehicles, View }
 import ./capacity
 import ./common { NoQuery, NoFields, Centimeters, Kilograms, Name, Paging, Priority }
-import ./rebooking
 import ./sales
 import ./stowage
+import ./changes
 
 pub fn add_routes(edit router: http.Router<Text>) {
   router.query("GET /bookings", list_bookings)
   router.query("GET /bookings/:id", show_booking)
   router.with(http.Options { max_body: 512 << 10 }, group => group.change("POST /bookings", book))
-  router.with(rebooking.route_limits, group => {
+  router.with(changes.route_limits, group => {
     group.change("POST /bookings/:id/withdraw", withdraw)
     group.change("PUT /bookings/:id/priority", set_priority)
   })
@@ -193,7 +193,7 @@ fn save_party(edit tx: Tx, agent: Agent, lock: PortsLock, new: NewBooking, deck_
 
 // The booking is kept as a record. Withdrawing it again changes nothing.
 fn withdraw(user: User, edit tx: Tx, _: NoQuery, _: NoFields, id: Int) -> Booking {
-  rebooking.change_booking(edit tx, user.view(), id, (same, booking) => {
+  changes.change_booking(edit tx, user.view(), id, (same, booking) => {
     same.must_change("update {booking} set status = 'withdrawn' where id = {id}")
     same.execute("update {access.vehicles_in(booking)} set deck_id = null where booking_id = {id}")
   })
@@ -211,7 +211,7 @@ fn set_priority(
   new: NewPriority,
 ) -> Booking {
   view = access.full_view(dispatcher)
-  rebooking.change_booking(edit tx, view, id, (same, booking) => {
+  changes.change_booking(edit tx, view, id, (same, booking) => {
     same.must_change("update {booking} set priority = {new.priority} where id = {id}")
   })
 

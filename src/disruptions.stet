@@ -8,14 +8,14 @@ import server/row
 import server/row_ids { Id }
 import server/verbs { Verbs }
 import ./access { Bookings, Dispatcher, Disruptions, User, View }
+import ./changes { Disrupted }
 import ./common { NoQuery, Name, NewSailing, Paging, in_entry }
-import ./rebooking { Disrupted }
 import ./sailings
 
 pub fn add_routes(edit router: http.Router<Text>) {
   router.query("GET /disruptions", list_disruptions)
   router.query("GET /disruptions/:id", show_disruption)
-  router.with(rebooking.route_limits, group => {
+  router.with(changes.route_limits, group => {
     group.change("POST /disruptions", declare)
     group.change("POST /disruptions/preview", preview, key: :ignored)
   })
@@ -133,7 +133,7 @@ fn carry_out(edit tx: Tx, dispatcher: Dispatcher, new: NewDisruption) -> Disrupt
     in_entry("relief", at, () => sailings.check_new(edit tx, sailing))
   }
 
-  done = rebooking.disrupt(edit tx, dispatcher, new.cancel, new.relief)
+  done = changes.disrupt(edit tx, dispatcher, new.cancel, new.relief)
   stored = record(edit tx, dispatcher, new.reason, done)
   with_counts(edit tx, access.full_view(dispatcher), stored)
 }

@@ -9,14 +9,14 @@ import server/row_ids { Id }
 import server/verbs { Verbs }
 import ./access { Dispatcher, Sailings }
 import ./common { NoQuery, NoFields, NewSailing, Paging, PortCode }
-import ./rebooking
 import ./sales
 import ./stowage { Room }
+import ./changes
 
 pub fn add_routes(edit router: http.Router<Text>) {
   router.query("GET /sailings", list_sailings)
   router.query("GET /sailings/:id", show_sailing)
-  router.with(rebooking.route_limits, group => {
+  router.with(changes.route_limits, group => {
     group.change("POST /sailings", schedule_sailing)
     group.change("POST /sailings/:id/delay", delay_sailing)
     group.change("POST /sailings/:id/cancel", cancel_sailing)
@@ -104,7 +104,7 @@ fn schedule_sailing(
   new: NewSailing,
 ) -> Created<Sailing> {
   check_new(edit tx, new)
-  id = rebooking.schedule_sailing(edit tx, dispatcher, new)
+  id = changes.schedule_sailing(edit tx, dispatcher, new)
   Created(with_room(edit tx, row.required(tx.find<Sailing>(timetable(), id))))
 }
 
@@ -118,7 +118,7 @@ fn delay_sailing(
   delay: Delay,
 ) -> Sailing {
   check_time(delay.departs_at)
-  rebooking.delay_sailing(edit tx, dispatcher, id, delay.departs_at)
+  changes.delay_sailing(edit tx, dispatcher, id, delay.departs_at)
   with_room(edit tx, row.required(tx.find<Sailing>(timetable(), id)))
 }
 
@@ -129,6 +129,6 @@ fn cancel_sailing(
   _: NoQuery,
   _: NoFields,
   id: Int,
-) -> rebooking.Outcome {
-  rebooking.cancel_sailing(edit tx, dispatcher, id)
+) -> changes.Outcome {
+  changes.cancel_sailing(edit tx, dispatcher, id)
 }
