@@ -20,5 +20,5 @@ limits src/main.stet
   // So no route can free room, or reorder the waiting list, and forget to offer that list the room.
   only src/timetable may use src/access.sailings_to_change
   only src/changes, src/timetable may use src/access.View.bookings_to_change
-  only src/changes may use src/timetable.stet
+  only src/changes may use src/timetable.stet except src/timetable.running_sailing
   only src/changes, src/sales may use src/rebooking.rebook, src/rebooking.offer_room

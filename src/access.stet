@@ -174,7 +174,7 @@ pub fn sailings_to_change(_: Dispatcher, _: PortsLock) -> sql.Writable<Sailings,
   Sailings.rows()
 }
 
-// ## Taking turns
+// ## Locks
 // A party never leaves its two ports, so changes between other ports can't affect it.
 
 // Until this transaction ends, no other changes the sailings between these ports, or their
@@ -186,7 +186,7 @@ pub fn PortsLock.covers(self, origin: Str, destination: Str) -> Bool {
 }
 
 pub fn lock_ports(edit tx: Tx, origin: Str, destination: Str) -> PortsLock {
-  wait_for_turn(edit tx, "{origin} to {destination}")
+  wait_for_lock(edit tx, "{origin} to {destination}")
   PortsLock { origin, destination }
 }
 
@@ -200,9 +200,9 @@ pub fn lock_ports_of(edit tx: Tx, sailing_id: Int) -> PortsLock {
 
 // A change has to call this before it locks a second pair of ports, or two could wait for each
 // other. It also keeps disruptions that only share a vessel from overlapping.
-pub fn lock_disruptions(edit tx: Tx) { wait_for_turn(edit tx, "disruptions") }
+pub fn lock_disruptions(edit tx: Tx) { wait_for_lock(edit tx, "disruptions") }
 
-fn wait_for_turn(edit tx: Tx, name: Str) {
+fn wait_for_lock(edit tx: Tx, name: Str) {
   _ = tx.execute_one<Int>(
     "select 1 from pg_advisory_xact_lock(hashtextextended(current_schema() || ' ' || {name}, 0))"
   )

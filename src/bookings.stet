@@ -9,10 +9,10 @@ import server/row_ids { Id }
 import server/verbs { Verbs }
 import ./access { Agent, Bookings, Dispatcher, PortsLock, User, Vehicles, View }
 import ./capacity
+import ./changes
 import ./common { NoQuery, NoFields, Centimeters, Kilograms, Name, Paging, Priority }
 import ./sales
 import ./stowage
-import ./changes
 
 pub fn add_routes(edit router: http.Router<Text>) {
   router.query("GET /bookings", list_bookings)

@@ -17,15 +17,15 @@ import ./timetable
 pub const route_limits = http.Options { cpu: 3s, time_limit: 2m }
 
 // How many of a canceled sailing's parties went each way.
-pub data Outcome { rebooked: Int, waiting: Int }
-pub Outcome is Json
+pub data CancellationCounts { rebooked: Int, waiting: Int }
+pub CancellationCounts is Json
 
 // Returns the new sailing's id. This fails with 409 if the vessel already sails at that time.
 pub fn schedule_sailing(edit tx: Tx, dispatcher: Dispatcher, new: NewSailing) -> Int {
   claim if succeeds { rebooking.offer_room(sailing_id: result) returned _ }
 
   lock = access.lock_ports(edit tx, new.origin, new.destination)
-  id = timetable.lay_on(edit tx, dispatcher, lock, new)
+  id = timetable.schedule(edit tx, dispatcher, lock, new)
   rebooking.offer_room(edit tx, lock, id)
   id
 }
@@ -47,19 +47,19 @@ pub fn change_booking(edit tx: Tx, view: View, id: Int, change: fn(edit Tx, Book
 // The sailing's parties stay aboard. This fails with 404 or 409 if it can't have the new time.
 pub fn delay_sailing(edit tx: Tx, dispatcher: Dispatcher, sailing_id: Int, departs_at: Moment) {
   // Its own ports are locked before its time is read, and rebooked once that has changed.
-  claim before timetable.put_back(_, _, lock, id, _) {
+  claim before timetable.delay(_, _, lock, id, _) {
     rebooking.rebook never called and any access.lock_ports_of(_, locked) returned held {
       locked == id and lock.covers(held.origin, held.destination)
     }
   }
 
-  claim if succeeds { timetable.put_back returned _ }
+  claim if succeeds { timetable.delay returned _ }
   claim if succeeds {
-    after timetable.put_back(_, _, lock, _, _) returned _ { was_rebooked(lock) }
+    after timetable.delay(_, _, lock, _, _) returned _ { was_rebooked(lock) }
   }
 
   lock = access.lock_ports_of(edit tx, sailing_id)
-  was_due_at = timetable.put_back(edit tx, dispatcher, lock, sailing_id, departs_at)
+  was_due_at = timetable.delay(edit tx, dispatcher, lock, sailing_id, departs_at)
 
   // It may now be late enough for a waiting party, or no longer too near. And if it's held, the
   // earliest sailing in doubt may now be one that it has fallen behind.
@@ -67,18 +67,18 @@ pub fn delay_sailing(edit tx: Tx, dispatcher: Dispatcher, sailing_id: Int, depar
 }
 
 // Cancels a sailing and rebooks its parties. This fails with 404 or 409 if it isn't running.
-pub fn cancel_sailing(edit tx: Tx, dispatcher: Dispatcher, sailing_id: Int) -> Outcome {
+pub fn cancel_sailing(edit tx: Tx, dispatcher: Dispatcher, sailing_id: Int) -> CancellationCounts {
   claim if succeeds { rebooking.rebook returned _ }
 
   lock = access.lock_ports_of(edit tx, sailing_id)
-  lost = timetable.call_off(edit tx, dispatcher, lock, sailing_id)
+  lost = timetable.cancel(edit tx, dispatcher, lock, sailing_id)
 
   // A party that held this sailing may be able to take another that leaves at the same time.
   rebooking.rebook(edit tx, lock, "departs_at >= {lost.departs_at}")
 
   on_sailing = access.full_view(dispatcher).bookings().where("sailing_id = {sailing_id}")
   waiting = row.required(tx.one<Int>("select count(*) from {on_sailing} where status = 'waiting'"))
-  Outcome { rebooked: lost.booking_ids.size - waiting, waiting }
+  CancellationCounts { rebooked: lost.booking_ids.size - waiting, waiting }
 }
 
 spec fn was_rebooked(ports: PortsLock) -> Bool {
@@ -97,27 +97,27 @@ pub fn disrupt(
   relief: [NewSailing],
 ) -> Disrupted {
   claim if succeeds {
-    timetable.call_off.calls.size == cancel.size and timetable.lay_on.calls.size == relief.size
+    timetable.cancel.calls.size == cancel.size and timetable.schedule.calls.size == relief.size
   }
 
   // Nobody is rebooked until the timetable is as it will stay.
-  claim before timetable.call_off(_, _, _, _) { rebooking.rebook never called }
-  claim before timetable.lay_on(_, _, _, _) { rebooking.rebook never called }
+  claim before timetable.cancel(_, _, _, _) { rebooking.rebook never called }
+  claim before timetable.schedule(_, _, _, _) { rebooking.rebook never called }
 
   // Each pair of ports whose timetable changed is then rebooked.
   claim if succeeds {
-    after timetable.call_off(_, _, lock, _) returned _ { was_rebooked(lock) }
+    after timetable.cancel(_, _, lock, _) returned _ { was_rebooked(lock) }
   }
 
   claim if succeeds {
-    after timetable.lay_on(_, _, lock, _) returned _ { was_rebooked(lock) }
+    after timetable.schedule(_, _, lock, _) returned _ { was_rebooked(lock) }
   }
 
   // Every lock comes before any write, since a lock's holder may be waiting to use the same vessel.
   claim before access.lock_ports(_, _, _) {
     access.lock_disruptions returned _
-      and timetable.call_off never called
-      and timetable.lay_on never called
+      and timetable.cancel never called
+      and timetable.schedule never called
   }
 
   access.lock_disruptions(edit tx)
@@ -132,21 +132,23 @@ pub fn disrupt(
 
   var lost = List<timetable.Lost>(), relief_ids = List<Int>()
   for at, id in cancel {
-    invariant every timetable.call_off(_, _, used, _) returned _ {
+    invariant every timetable.cancel(_, _, used, _) returned _ {
       any held in locks { held.covers(used.origin, used.destination) }
     }
 
-    lost.push(in_entry("cancel", at, () => timetable.call_off(edit tx, dispatcher, locks[at], id)))
+    lost.push(in_entry("cancel", at, () => timetable.cancel(edit tx, dispatcher, locks[at], id)))
   }
 
   // Sailings that leave together fill in the order of their ids.
   for at, new in relief {
-    invariant every timetable.lay_on(_, _, used, _) returned _ {
+    invariant every timetable.schedule(_, _, used, _) returned _ {
       any held in locks { held.covers(used.origin, used.destination) }
     }
 
     lock = locks[cancel.size + at]
-    relief_ids.push(in_entry("relief", at, () => timetable.lay_on(edit tx, dispatcher, lock, new)))
+    relief_ids.push(
+      in_entry("relief", at, () => timetable.schedule(edit tx, dispatcher, lock, new))
+    )
   }
 
   for at, lock in locks {

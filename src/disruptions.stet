@@ -95,7 +95,7 @@ fn with_counts(edit tx: Tx, view: View, stored: Stored) -> Disruption {
   }
 }
 
-// Disruptions take turns, so their ids are in the order that they were saved.
+// Disruptions run one at a time, so their ids are in the order that they were saved.
 fn list_disruptions(user: User, edit tx: Tx, paging: Paging) -> Page<Disruption> {
   view = user.view()
   page = tx.page<Stored>(access.disruptions(), "id desc", paging.page())

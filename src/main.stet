@@ -62,8 +62,9 @@ pub fn main() {
   // Check the settings first, since a migration can't be undone.
   http_config.validate(host)
 
-  // Changes between the same ports take turns, by `access.lock_ports`. At the serializable level, a
-  // long rebooking would have to start again whenever a booking came in, and might never finish.
+  // Changes between the same ports run one at a time, by `access.lock_ports`. At the serializable
+  // level, a long rebooking would have to start again whenever a booking came in, and might never
+  // finish.
   var opened = db.open_from_settings(db.all_read_committed())
   opened.migrate<database.Migrations>()
 

@@ -7,8 +7,7 @@ import ./capacity
 import ./common { Priority }
 import ./queue { Party, Turn }
 import ./stowage { Vehicle }
-
-data Crossing is Row { id: Int, vessel_id: Int, departs_at: Moment }
+import ./timetable { SailingRow }
 
 // A waiting party couldn't catch a sailing that leaves before this. So it isn't offered one, and
 // its hold on one has ended.
@@ -49,14 +48,13 @@ pub fn rebook(edit tx: Tx, lock: PortsLock, is_offered: sql.Fragment<Sailings>) 
 }
 
 fn allocate(edit tx: Tx, route: sql.Rows<Sailings>, offered: sql.Rows<Sailings>) -> Allocation {
-  crossings = tx.all<Crossing>("select * from {offered} order by departs_at, id")
-  last = crossings.last() else return Allocation {}
+  sailings = tx.all<SailingRow>("select * from {offered} order by departs_at, id")
+  last = sailings.last() else return Allocation {}
 
   waiting = parties_waiting_on(edit tx, route.where("departs_at < {last.departs_at}"))
   if waiting.is_empty() { return Allocation {} }
 
-  (timetable, turns) = take_turns(edit tx, waiting, crossings)
-  Allocation { timetable, turns }
+  allocate_in_batches(edit tx, waiting, sailings)
 }
 
 fn Allocation.holds(self) -> List<Hold> {
@@ -104,26 +102,23 @@ fn parties_waiting_on(edit tx: Tx, route: sql.Rows<Sailings>) -> List<Party> {
 }
 
 // The first few sailings usually take everyone, so it only reads the room on more if they don't.
-fn take_turns(
-  edit tx: Tx,
-  waiting: [Party],
-  crossings: [Crossing],
-) -> (List<queue.Sailing>, List<Turn>) {
+fn allocate_in_batches(edit tx: Tx, waiting: [Party], sailings: [SailingRow]) -> Allocation {
   // It stops early only if nobody is left waiting.
   claim if succeeds {
-    result.0.size == crossings.size or every turn in result.1 { turn.outcome is :boards(_, _) }
+    result.timetable.size == sailings.size
+      or every turn in result.turns { turn.outcome is :boards(_, _) }
   }
 
   var timetable = List<queue.Sailing>(), last_heard = Clock.monotonic()
   loop {
-    for crossing in crossings[timetable.size..].first_items(3 * timetable.size + 1) {
-      room = capacity.room_on(edit tx, crossing.id, crossing.vessel_id)
-      timetable.push(queue.Sailing { id: crossing.id, departs_at: crossing.departs_at, room })
+    for sailing in sailings[timetable.size..].first_items(3 * timetable.size + 1) {
+      room = capacity.room_on(edit tx, sailing.id, sailing.vessel_id)
+      timetable.push(queue.Sailing { id: sailing.id, departs_at: sailing.departs_at, room })
     }
 
     turns = queue.take_turns(waiting, timetable, () => keep_alive(edit tx, edit last_heard))
-    if timetable.size == crossings.size or turns.all(turn => turn.outcome is :boards(_, _)) {
-      return (timetable, turns)
+    if timetable.size == sailings.size or turns.all(turn => turn.outcome is :boards(_, _)) {
+      return Allocation { timetable, turns }
     }
   }
 }

@@ -1,4 +1,4 @@
-// The timetable.
+// The routes that show the timetable and change it.
 import error
 import json { Json }
 import sql { Row }
@@ -8,10 +8,10 @@ import server/row
 import server/row_ids { Id }
 import server/verbs { Verbs }
 import ./access { Dispatcher, Sailings }
+import ./changes
 import ./common { NoQuery, NoFields, NewSailing, Paging, PortCode }
 import ./sales
 import ./stowage { Room }
-import ./changes
 
 pub fn add_routes(edit router: http.Router<Text>) {
   router.query("GET /sailings", list_sailings)
@@ -129,6 +129,6 @@ fn cancel_sailing(
   _: NoQuery,
   _: NoFields,
   id: Int,
-) -> changes.Outcome {
+) -> changes.CancellationCounts {
   changes.cancel_sailing(edit tx, dispatcher, id)
 }

@@ -1,12 +1,13 @@
 // What's on sale now. A hold ends when its sailing gets too near, but stays stored until that's
 // next booked or its ports are rebooked. So routes ask this module, and never read a hold.
 import error
-import sql { Row }
+import sql
 import server/db { Tx }
 import ./access { Bookings, PortsLock, View }
 import ./capacity
 import ./rebooking
 import ./stowage { Room }
+import ./timetable
 
 // If the sailing is held for a waiting party, `room` leaves out that party's seats, and none of its
 // deck space is on sale.
@@ -41,14 +42,10 @@ fn stored_hold_seats(edit tx: Tx, sailing_id: Int) -> Size? {
 
 // ## Selling
 
-data SailingRow is Row { vessel_id: Int, departs_at: Moment }
-
 // The room that a new party may be given in this transaction. This fails with 409 if the sailing is
 // canceled or has left, or if it's held and the party has vehicles.
 pub fn room_to_book(edit tx: Tx, lock: PortsLock, sailing_id: Int, has_vehicles: Bool) -> Room {
-  sailing = tx.one<SailingRow>(
-    "select * from {access.sailings()} where id = {sailing_id} and not is_canceled"
-  ) else fail error.conflict("That sailing is canceled.", code: "canceled")
+  sailing = timetable.running_sailing(edit tx, lock, sailing_id)
   if sailing.departs_at <= Clock.now() {
     fail error.conflict("That sailing has left.", code: "departed")
   }

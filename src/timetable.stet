@@ -1,12 +1,27 @@
-// Schedules, delays and cancels one sailing. That offers nobody any room, so package.stet only lets
-// src/changes.stet do it.
+// Schedules, delays and cancels one sailing. None of those offers anybody room, so package.stet
+// only lets src/changes.stet call them.
 import error
+import sql { Row }
 import server/db { Tx }
 import ./access { Dispatcher, PortsLock }
 import ./common { NewSailing }
 
+pub data SailingRow { id: Int, vessel_id: Int, departs_at: Moment }
+pub SailingRow is Row
+
+// This fails with 409 if the sailing is canceled. Taking the lock has found that it exists.
+pub fn running_sailing(edit tx: Tx, _: PortsLock, sailing_id: Int) -> SailingRow {
+  tx.one<SailingRow>(
+    "select * from {access.sailings()} where id = {sailing_id} and not is_canceled"
+  ) else fail canceled()
+}
+
+fn canceled() -> error.Error {
+  error.conflict("That sailing is canceled.", code: "canceled")
+}
+
 // Returns the new sailing's id. This fails with 409 if the vessel already sails at that time.
-pub fn lay_on(edit tx: Tx, dispatcher: Dispatcher, lock: PortsLock, new: NewSailing) -> Int {
+pub fn schedule(edit tx: Tx, dispatcher: Dispatcher, lock: PortsLock, new: NewSailing) -> Int {
   tx.execute_one<Int>("""
     insert into {access.sailings_to_change(dispatcher, lock)}
       (vessel_id, origin, destination, departs_at)
@@ -25,7 +40,7 @@ const max_delay = 24h
 
 // Returns the time that the sailing had. This fails with 409 if it's canceled, the new time isn't
 // later or is too late, or the vessel already sails then.
-pub fn put_back(
+pub fn delay(
   edit tx: Tx,
   dispatcher: Dispatcher,
   lock: PortsLock,
@@ -34,9 +49,7 @@ pub fn put_back(
 ) -> Moment {
   claim if succeeds { result < departs_at }
 
-  due_at = tx.one<Moment>(
-    "select departs_at from {access.sailings()} where id = {sailing_id} and not is_canceled"
-  ) else fail error.conflict("That sailing is canceled.", code: "canceled")
+  due_at = running_sailing(edit tx, lock, sailing_id).departs_at
   if departs_at <= due_at {
     fail error.conflict("That isn't later than the sailing's departure time.", code: "not_later")
   }
@@ -67,12 +80,12 @@ pub data Lost {
 }
 
 // Puts the sailing's parties on the waiting list. This fails with 409 if it's already canceled.
-pub fn call_off(edit tx: Tx, dispatcher: Dispatcher, lock: PortsLock, sailing_id: Int) -> Lost {
+pub fn cancel(edit tx: Tx, dispatcher: Dispatcher, lock: PortsLock, sailing_id: Int) -> Lost {
   departs_at = tx.execute_one<Moment>("""
     update {access.sailings_to_change(dispatcher, lock)} set is_canceled = true
     where id = {sailing_id} and not is_canceled returning departs_at
     """)
-    else fail error.conflict("That sailing is canceled.", code: "canceled")
+    else fail canceled()
 
   aboard = access.full_view(dispatcher).bookings_to_change(lock).where("sailing_id = {sailing_id}")
   booking_ids = tx.execute_all<Int>(

@@ -1,7 +1,7 @@
 #!/usr/bin/env python3
 """No change makes the database read more than 100 rows for each car that it concerns.
 
-Commits take turns while their rules are checked, so work that grows any faster comes to stop
+Commits run one at a time while their rules are checked, so work that grows any faster comes to stop
 bookings between other ports. This counts rows and not seconds, so a busy machine can't sway it.
 """
 import os
