@@ -2,7 +2,7 @@ import tasks
 import server/scenarios { move_clock }
 import ./helpers {
   TestDeck, TestVehicle, add_agency, add_agent, add_agent_at, add_booking, add_sailing, add_vessel,
-  car, dispatcher, listed_ids, prioritize, try_booking, with_server,
+  car, dispatcher, listed_ids, prioritize, try_booking, with_server, withdraw_booking,
 }
 
 with scenarios
@@ -111,10 +111,10 @@ test "a sailing shows the room that's left, and a withdrawal gives it back" {
     expect bo.get("/sailings").json_at("items.0.room")
       == `{"passengers":0,"decks":[{"id":1,"height_cm":450,"lane_cm":9500,"weight_kg":98500}]}`
 
-    expect bo.post("/bookings/{id}/withdraw", "").status() == 404
+    expect withdraw_booking(bo, id).status() == 404
     expect ann.get("/bookings/{id}").int_at("vehicles.0.deck_id") == 1
     for client in [ann, ann, dispatcher()] {
-      withdrawn = client.post("/bookings/{id}/withdraw", "")
+      withdrawn = withdraw_booking(client, id)
       expect withdrawn.text_at("status") == "withdrawn"
       expect withdrawn.json_at("vehicles.0.deck_id") == "null"
       expect bo.get("/sailings/{sailing}").json_at("room") == empty

@@ -3,8 +3,8 @@ import tasks
 import server/scenarios { Reply, TestClient, move_clock, set_peer, wait }
 import ./helpers {
   TestDeck, add_agent, add_booking, add_sailing, add_vessel, cancel, car, delay, delay_json,
-  dispatcher, disruption_json, listed_ids, prioritize, sailing_json, sailing_of, try_booking,
-  with_server,
+  dispatcher, disruption_json, everything, listed_ids, prioritize, sailing_json, sailing_of,
+  try_booking, with_server,
 }
 
 with scenarios
@@ -31,12 +31,6 @@ fn times_of(sailing_id: Int) -> (Text, Text) {
 }
 
 fn refusal(reply: Reply) -> Text { "{reply.status()} {reply.text_at("code")}" }
-
-// All that a dispatcher can see of the sailings and bookings.
-fn everything() -> List<Text> {
-  paths: List<Text> = ["/sailings", "/bookings"]
-  paths.map(path => dispatcher().get(path).body)
-}
 
 test "a delayed sailing keeps its id and its parties, and isn't a disruption" {
   with_day(day => {

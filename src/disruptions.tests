@@ -1,9 +1,9 @@
 import tasks
 import server/scenarios { Reply, TestClient, set_peer, wait }
 import ./helpers {
-  TestDeck, add_agent, add_booking, add_sailing, add_vessel, car, created_id, dispatcher,
-  disruption_json, prioritize, sailing_json, sailing_of, cancel, even_convoy, listed_ids, odd_decks,
-  try_booking, with_server,
+  TestDeck, add_agent, add_booking, add_sailing, add_vessel, cancel, car, created_id, dispatcher,
+  disruption_json, even_convoy, everything, listed_ids, odd_decks, prioritize, sailing_json,
+  sailing_of, try_booking, with_server, withdraw_booking,
 }
 
 with scenarios
@@ -63,12 +63,6 @@ fn taken(reply: Reply) -> List<Int> {
 
 fn relief_id(reply: Reply, at: Int = 0) -> Int? { reply.int_at("relief.{at}.sailing_id") }
 
-// All that a dispatcher can see of the sailings, bookings and disruptions.
-fn everything() -> List<Text> {
-  paths: List<Text> = ["/sailings", "/bookings", "/disruptions"]
-  paths.map(path => dispatcher().get(path).body)
-}
-
 test "the parties of all of a disruption's sailings are rebooked in one priority order" {
   is_reversed = each(false, true)
   with_day(day => {
@@ -93,7 +87,7 @@ test "sailings between any ports are shown by departure and id, without withdraw
     walker = add_booking(day.blue, early, [], on_foot: 1)
     _ = add_booking(day.blue, back, [car, car], on_foot: 3)
     _ = add_booking(day.red, back, [], on_foot: 2)
-    _ = day.red.post("/bookings/{add_booking(day.red, back, [car])}/withdraw", "")
+    _ = withdraw_booking(day.red, add_booking(day.red, back, [car]))
 
     expect counts(send(disruption_json([back, day.two, early])))
       == [[early, 1, 0, 0, 0], [day.two, 1, 0, 0, 0], [back, 0, 2, 7, 2]]
@@ -211,7 +205,7 @@ test "a preview is worked out afresh under the same key, and doesn't use that ke
   with_day(day => {
     retrying = dispatcher().with_header("idempotency-key", "gale")
     expect counts(retrying.post("/disruptions/preview", day.gale()))[0] == [day.noon, 0, 2, 2, 2]
-    _ = day.red.post("/bookings/{day.s}/withdraw", "")
+    _ = withdraw_booking(day.red, day.s)
     expect counts(retrying.post("/disruptions/preview", day.gale()))[0] == [day.noon, 1, 1, 1, 1]
     expect retrying.post("/disruptions", day.gale()).status() == 201
   })
@@ -246,7 +240,7 @@ test "a second disruption is listed first, and the first keeps its counts and it
 test "an agent sees every disruption, but only their own agency's counts and bookings" {
   with_day(day => {
     id = created_id(send(day.gale(relief: [15])))
-    _ = day.red.post("/bookings/{day.q}/withdraw", "")
+    _ = withdraw_booking(day.red, day.q)
 
     (blue, red) = (day.blue.get("/disruptions/{id}"), day.red.get("/disruptions/{id}"))
     expect counts(blue) == [[day.noon, 1, 0, 0, 0], [day.two, 1, 0, 0, 0]] and taken(blue) == [2]
@@ -295,18 +289,24 @@ test "a preview changes nothing, whatever fails" {
   })
 }
 
+// This is quicker than `everything`, so that more of its looks fall within a disruption.
+fn quick_look() -> List<Text> {
+  paths: List<Text> = ["/sailings", "/bookings", "/disruptions"]
+  paths.map(path => dispatcher().get(path).body)
+}
+
 test "nobody sees half of a disruption, or any of a preview" {
   set_time_limit(2m)
   is_preview = each(false, true)
   with_day(day => {
-    (gale, before) = (day.gale(relief: [15]), everything())
+    (gale, before) = (day.gale(relief: [15]), quick_look())
     set_peer("sql", :slow(20ms))
     (_, seen) = tasks.all(
       () => if is_preview { try_out(gale) } else { send(gale) },
-      () => List.filled_by(12, _ => everything()),
+      () => List.filled_by(12, _ => quick_look()),
     )
 
-    after = everything()
+    after = quick_look()
     expect (after == before) == is_preview and seen.last() == some(after)
     for look in seen {
       for at, list in look { expect list == before[at] or list == after[at] }

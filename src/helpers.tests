@@ -133,6 +133,10 @@ pub fn add_booking(
   created_id(try_booking(agent, sailing_id, vehicles, on_foot))
 }
 
+pub fn withdraw_booking(client: TestClient, booking_id: Int) -> Reply {
+  client.post("/bookings/{booking_id}/withdraw", "")
+}
+
 pub fn prioritize(booking_id: Int, priority: Int) {
   body = json.object().put("priority", priority).finish()
   expect dispatcher().put("/bookings/{booking_id}/priority", body).int_at("priority") == priority
@@ -162,6 +166,14 @@ pub fn sailing_of(booking_id: Int) -> Int? {
   if booking.text_at("status") == "waiting" { return none }
   expect booking.text_at("status") == "booked"
   booking.int_at("sailing_id")
+}
+
+// All that a dispatcher can see.
+pub fn everything() -> List<Text> {
+  paths: List<Text> = [
+    "/agencies", "/accounts", "/vessels", "/sailings", "/bookings", "/disruptions",
+  ]
+  paths.map(path => dispatcher().get(path).body)
 }
 
 // One vessel sails at 12:00 and 14:00, and takes two cars. P and Q are booked on the first, and R

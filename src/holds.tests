@@ -3,9 +3,9 @@ import sql
 import tasks
 import server/scenarios { TestClient, move_clock }
 import ./helpers {
-  add_agent, add_booking, add_sailing, add_vessel, cancel, car, dispatcher, even_convoy, listed_ids,
-  odd_decks, prioritize, sailing_of, try_booking, with_old_rows, with_server, TestDeck, delay,
-  set_clock,
+  TestDeck, add_agent, add_booking, add_sailing, add_vessel, cancel, car, delay, dispatcher,
+  even_convoy, listed_ids, odd_decks, prioritize, sailing_of, set_clock, try_booking, with_old_rows,
+  with_server, withdraw_booking,
 }
 
 with scenarios
@@ -88,7 +88,7 @@ test "a hold moves to an earlier sailing that's added, and ends if one takes the
 test "if a held sailing is canceled, the next one may leave at the same time" {
   with_day(day => {
     twin = add_sailing(add_vessel("Twin", 40, odd_decks), 12)
-    _ = day.agent.post("/bookings/{day.single}/withdraw", "")
+    _ = withdraw_booking(day.agent, day.single)
     for later in [day.two, day.four] { _ = add_booking(day.agent, later, [car]) }
     _ = cancel(day.ten)
     _ = cancel(day.noon)
@@ -129,7 +129,7 @@ test "a hold ends when its sailing leaves, and the party gets another when it's 
     move_clock(3h)
     expect holds().is_empty() and seats_on(day.noon) == 39
 
-    _ = day.agent.post("/bookings/{day.single}/withdraw", "")
+    _ = withdraw_booking(day.agent, day.single)
     expect holds() == [(day.two, day.convoys[0])]
   })
 }
@@ -137,7 +137,7 @@ test "a hold ends when its sailing leaves, and the party gets another when it's 
 test "a hold ends once its sailing leaves in under 15 minutes, and all of that goes on sale" {
   (cars, on_foot) = each((1, 0), (0, 40))
   with_day(day => {
-    for id in [day.single, day.walker] { _ = day.agent.post("/bookings/{id}/withdraw", "") }
+    for id in [day.single, day.walker] { _ = withdraw_booking(day.agent, id) }
     for id in [day.two, day.four, day.ten] { _ = cancel(id) }
     set_clock(11, 44m)
     expect holds() == [(day.noon, day.convoys[0])]
@@ -180,7 +180,7 @@ test "a hold stays with a delayed sailing for as long as that's the earliest in 
 test "of sailings that a delay leaves at the same time, the one scheduled first is held" {
   with_day(day => {
     twin = add_sailing(add_vessel("Twin", 40, odd_decks), 12)
-    _ = day.agent.post("/bookings/{day.single}/withdraw", "")
+    _ = withdraw_booking(day.agent, day.single)
     _ = cancel(day.ten)
     _ = delay(day.noon, 13)
     expect holds() == [(twin, day.convoys[0])]
@@ -205,7 +205,7 @@ test "a sailing whose hold ended when its time passed is held again if it's then
 // The convoy holds the empty 12:00, which is the last sailing. This many people book it on foot
 // once that hold has ended, and it's then delayed to 13:00.
 fn sell_seats_and_delay(day: Day, on_foot: Size) {
-  for id in [day.single, day.walker] { _ = day.agent.post("/bookings/{id}/withdraw", "") }
+  for id in [day.single, day.walker] { _ = withdraw_booking(day.agent, id) }
   for id in [day.two, day.four, day.ten] { _ = cancel(id) }
   expect holds() == [(day.noon, day.convoys[0])]
 
@@ -254,7 +254,7 @@ test "people on foot may have the seats that the holder doesn't need, and no mor
 test "a holder's seats go back on sale when it's withdrawn" {
   with_day(day => {
     _ = cancel(day.ten)
-    expect day.agent.post("/bookings/{day.convoys[0]}/withdraw", "").status() == 200
+    expect withdraw_booking(day.agent, day.convoys[0]).status() == 200
     expect holds().is_empty() and seats_on(day.noon) == 39
     expect sailing_of(day.single) == some(day.two)
   })

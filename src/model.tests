@@ -7,9 +7,9 @@ import server/db
 import server/scenarios { Reply, TestClient }
 import server/test_db
 import ./helpers {
-  TestDeck, TestVehicle, add_agent, add_sailing, add_vessel, cancel, car, dispatcher, even_convoy,
-  created_id, disruption_json, sailing_json, listed_ids, odd_decks, prioritize, try_booking, delay,
-  set_clock, time_at, with_server,
+  TestDeck, TestVehicle, add_agent, add_sailing, add_vessel, cancel, car, created_id, delay,
+  dispatcher, disruption_json, even_convoy, listed_ids, odd_decks, prioritize, sailing_json,
+  set_clock, time_at, try_booking, with_server, withdraw_booking,
 }
 
 with scenarios
@@ -439,7 +439,7 @@ fn Model.withdraw(edit self, edit rng: random.Rng, clients: [TestClient]) {
   party = rng.below(@parties.size)
   agency = if rng.below(3) == 0 { rng.below(clients.size) } else { @parties[party].agency }
   is_own = agency == @parties[party].agency
-  reply = clients[agency].post("/bookings/{party + 1}/withdraw", "")
+  reply = withdraw_booking(clients[agency], party + 1)
   expect reply.status() == if is_own { 200 } else { 404 }
   if is_own { @parties[party].place = :withdrawn }
 }

@@ -2,7 +2,7 @@
 import server/scenarios
 import ./helpers {
   FullDay, add_sailing, cancel, car, delay, dispatcher, disruption_json, sailing_json, sailing_of,
-  set_clock, try_booking, with_full_day,
+  set_clock, try_booking, with_full_day, withdraw_booking,
 }
 
 with scenarios
@@ -14,7 +14,7 @@ const request_time = 200ms
 fn free_a_place(day: FullDay, past: Duration) {
   expect cancel(day.noon).int_at("waiting") == 2
   set_clock(13, past)
-  expect day.agent.post("/bookings/{day.r}/withdraw", "").status() == 200
+  expect withdraw_booking(day.agent, day.r).status() == 200
 }
 
 test "a place that's freed too late stays on sale, and the waiting list gets a later sailing" {

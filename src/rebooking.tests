@@ -3,7 +3,7 @@ import server/scenarios { TestClient, move_clock, set_peer }
 import ./helpers {
   TestDeck, TestVehicle, add_agent, add_booking, add_sailing, add_vessel, cancel, car, dispatcher,
   hard_convoy, listed_ids, prioritize, roomy_decks, sailing_json, sailing_of, tight_decks,
-  try_booking, with_server,
+  try_booking, with_server, withdraw_booking,
 }
 
 with scenarios
@@ -85,7 +85,7 @@ test "only a dispatcher cancels, and then the sailing takes no bookings" {
     (ann, vessel) = (add_agent("ann"), add_vessel("Puffin"))
     (lost, _) = (add_sailing(vessel, 10), add_sailing(vessel, 12))
     withdrawn = add_booking(ann, lost, [car])
-    _ = ann.post("/bookings/{withdrawn}/withdraw", "")
+    _ = withdraw_booking(ann, withdrawn)
     expect ann.post("/sailings/{lost}/cancel", "").status() == 403
     expect cancel(lost).body == `{"rebooked":0,"waiting":0}`
     expect ann.get("/bookings/{withdrawn}").text_at("status") == "withdrawn"
@@ -164,10 +164,7 @@ test "room that's given back goes to the waiting list, even if a new booking rac
     _ = cancel(lost)
     (withdrawn, late) = simulate(
       only: [],
-      () => tasks.all(
-        () => bo.post("/bookings/{leaving}/withdraw", ""),
-        () => try_booking(bo, next, [car]),
-      ),
+      () => tasks.all(() => withdraw_booking(bo, leaving), () => try_booking(bo, next, [car])),
     )
 
     expect withdrawn.status() == 200 and late.text_at("code") == "no_room"
@@ -182,10 +179,10 @@ test "a party that has left the waiting list isn't rebooked, nor is room on a de
     (gone, patient) = (add_booking(ann, lost, [car]), add_booking(ann, lost, [car]))
     no_show = add_booking(ann, next, [car, car])
     _ = cancel(lost)
-    expect ann.post("/bookings/{gone}/withdraw", "").status() == 200
+    expect withdraw_booking(ann, gone).status() == 200
 
     move_clock(2h)
-    expect ann.post("/bookings/{no_show}/withdraw", "").status() == 200
+    expect withdraw_booking(ann, no_show).status() == 200
     expect sailing_of(patient) is none
 
     relief = add_sailing(vessel, 12)
@@ -200,7 +197,7 @@ test "a party that was moved and then withdrew stays withdrawn, whatever its pri
     (noon, two, _) = (add_sailing(vessel, 12), add_sailing(vessel, 14), add_sailing(vessel, 16))
     id = add_booking(ann, noon, [car])
     _ = cancel(noon)
-    expect ann.post("/bookings/{id}/withdraw", "").status() == 200
+    expect withdraw_booking(ann, id).status() == 200
 
     expect dispatcher().put("/bookings/{id}/priority", `{"priority":1000}`).status() == 200
     expect dispatcher().put("/bookings/{id}/priority", `{"priority":1001}`).status() == 400
@@ -240,10 +237,8 @@ test "a party that's withdrawn as it's being rebooked leaves its place to the ne
     (ann, lost) = (add_agent("ann"), add_sailing(add_vessel_for(2), 10))
     next = add_sailing(add_vessel_for(1), 12)
     (leaving, behind) = (add_booking(ann, lost, [car]), add_booking(ann, lost, [car]))
-    (canceled, withdrawn) = simulate(
-      only: [],
-      () => tasks.all(() => cancel(lost), () => ann.post("/bookings/{leaving}/withdraw", "")),
-    )
+    (canceled, withdrawn) =
+      simulate(only: [], () => tasks.all(() => cancel(lost), () => withdraw_booking(ann, leaving)))
 
     expect canceled.status() == 200 and withdrawn.text_at("status") == "withdrawn"
     expect sailing_of(behind) == some(next)
@@ -283,7 +278,7 @@ test "a slow rebooking gets through, and so do the bookings that keep arriving m
       () => match change {
         :cancellation => cancel(second)
         :relief => dispatcher().post("/sailings", sailing_json(ferry, 12))
-        :withdrawal => ann.post("/bookings/{aboard}/withdraw", "")
+        :withdrawal => withdraw_booking(ann, aboard)
         :new_priority => dispatcher().put("/bookings/{aboard}/priority", `{"priority":1}`)
       },
       () => List.filled_by(60, _ => try_booking(bo, busy, [car]).status()),
@@ -407,7 +402,7 @@ test "a held sailing goes to the next in line once its party leaves or is outran
   with_hard_party((ann, bo) => {
     _ = cancel(1)
     match release {
-      :withdrawn => expect ann.post("/bookings/1/withdraw", "").status() == 200
+      :withdrawn => expect withdraw_booking(ann, 1).status() == 200
       :rebooked => expect some(add_sailing(1, 14)) == sailing_of(1)
       :demoted => {
         prioritize(2, 4)
@@ -428,7 +423,7 @@ test "a party can still be withdrawn once the sailing that it holds has left or 
   with_hard_party((ann, _) => {
     _ = cancel(1)
     if has_left { move_clock(3h) } else { expect cancel(2).status() == 200 }
-    expect ann.post("/bookings/1/withdraw", "").status() == 200
+    expect withdraw_booking(ann, 1).status() == 200
     expect not is_held(2) and sailing_of(2) is none
   })
 }

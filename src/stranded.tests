@@ -1,7 +1,7 @@
 import server/scenarios { Reply }
 import ./helpers {
-  add_agent, add_booking, add_sailing, add_vessel, cancel, car, dispatcher, with_server,
-  TestVehicle, delay, listed_ids,
+  TestVehicle, add_agent, add_booking, add_sailing, add_vessel, cancel, car, delay, dispatcher,
+  listed_ids, with_server, withdraw_booking,
 }
 
 with scenarios
@@ -26,7 +26,7 @@ test "the report says which agencies still have passengers stranded from which c
     expect lines_of(dispatcher().get("/stranded")).is_empty()
 
     for sailing in [out, back] { _ = cancel(sailing) }
-    _ = bo.post("/bookings/{withdrawn}/withdraw", "")
+    _ = withdraw_booking(bo, withdrawn)
     lines: List<Text> = [
       "ann travel 2 OBAN 2 6 2",
       "bo travel 2 OBAN 1 1 1",

@@ -2,19 +2,11 @@
 import server/scenarios { TestClient, anonymous }
 import server/test_db
 import ./helpers {
-  FullDay, TestDeck, booking_json, cancel, car, delay_json, dispatcher, disruption_json,
-  sailing_json, vessel_json, with_full_day,
+  FullDay, TestDeck, booking_json, cancel, car, delay_json, dispatcher, disruption_json, everything,
+  sailing_json, vessel_json, with_full_day, withdraw_booking,
 }
 
 with scenarios
-
-// All that a dispatcher can see.
-fn everything() -> List<Text> {
-  paths: List<Text> = [
-    "/agencies", "/accounts", "/vessels", "/sailings", "/bookings", "/disruptions",
-  ]
-  paths.map(path => dispatcher().get(path).body)
-}
 
 test "a wrong guess at how to preview, or to withdraw one vehicle, is refused" {
   with_full_day(day => {
@@ -40,7 +32,7 @@ test "a wrong guess at how to preview, or to withdraw one vehicle, is refused" {
 test "a write that takes no fields accepts no body or an empty object" {
   with_full_day(day => {
     expect dispatcher().post("/accounts/2/token", `{"expires": 1}`).status() == 400
-    expect day.agent.post("/bookings/{day.p}/withdraw", "").status() == 200
+    expect withdraw_booking(day.agent, day.p).status() == 200
     expect day.agent.post("/bookings/{day.q}/withdraw", `{}`).status() == 200
     expect cancel(day.noon).status() == 200
     expect dispatcher().post("/sailings/{day.two}/cancel", `{}`).status() == 200
