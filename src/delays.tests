@@ -1,26 +1,12 @@
 // A sailing that runs late keeps its parties, and its new time counts for every purpose.
 import tasks
-import server/scenarios { Reply, TestClient, move_clock, set_peer, wait }
+import server/scenarios { Reply, move_clock, set_peer, wait }
 import ./helpers {
-  TestDeck, add_agent, add_booking, add_sailing, add_vessel, cancel, car, delay, delay_json,
-  dispatcher, disruption_json, everything, listed_ids, prioritize, sailing_json, sailing_of,
-  try_booking, with_server,
+  add_booking, add_sailing, cancel, car, delay, delay_json, dispatcher, disruption_json, everything,
+  listed_ids, prioritize, sailing_json, sailing_of, try_booking, with_day,
 }
 
 with scenarios
-
-// This is the ticket's day, but four hours later, since a scene begins at 09:00. Each sailing takes
-// two cars, and P and Q fill the first, which begins as the 12:00.
-data Day { agent: TestClient, vessel: Int, first: Int, two: Int, four: Int, p: Int, q: Int }
-
-fn with_day(scene: fn(Day)) {
-  with_server(() => {
-    (agent, vessel) = (add_agent("ann"), add_vessel("Puffin", 10, [TestDeck { lane_cm: 1000 }]))
-    (first, two, four) = (add_sailing(vessel, 12), add_sailing(vessel, 14), add_sailing(vessel, 16))
-    (p, q) = (add_booking(agent, first, [car]), add_booking(agent, first, [car]))
-    scene(Day { agent, vessel, first, two, four, p, q })
-  })
-}
 
 fn at_hour(hour: Int) -> Text { "2027-03-01T{hour}:00:00.000Z" }
 
@@ -35,15 +21,15 @@ fn refusal(reply: Reply) -> Text { "{reply.status()} {reply.text_at("code")}" }
 test "a delayed sailing keeps its id and its parties, and isn't a disruption" {
   with_day(day => {
     prioritize(day.q, 7)
-    bookings = day.agent.get("/bookings").body
-    late = delay(day.first, 13)
-    expect late.status() == 200 and late.int_at("id") == day.first
-    expect late.body == day.agent.get("/sailings/{day.first}").body
+    bookings = [day.blue, day.red].map(agent => agent.get("/bookings").body)
+    late = delay(day.noon, 13)
+    expect late.status() == 200 and late.int_at("id") == day.noon
+    expect late.body == day.blue.get("/sailings/{day.noon}").body
     expect late.int_at("room.passengers") == 8 and late.int_at("room.decks.0.lane_cm") == 0
-    expect [day.first, day.two, day.four].map(id => times_of(id))
+    expect [day.noon, day.two, day.four].map(id => times_of(id))
       == [(at_hour(13), at_hour(12)), (at_hour(14), at_hour(14)), (at_hour(16), at_hour(16))]
 
-    expect day.agent.get("/bookings").body == bookings
+    expect [day.blue, day.red].map(agent => agent.get("/bookings").body) == bookings
     expect dispatcher().get("/stranded").int_at("items.size") == 0
     expect dispatcher().get("/disruptions").int_at("items.size") == 0
   })
@@ -51,27 +37,27 @@ test "a delayed sailing keeps its id and its parties, and isn't a disruption" {
 
 test "a sailing may be delayed again and past another, but not brought forward" {
   with_day(day => {
-    for hour in [13, 15] { expect delay(day.first, hour).status() == 200 }
-    expect times_of(day.first) == (at_hour(15), at_hour(12))
-    expect listed_ids(day.agent.get("/sailings")) == [day.two, day.first, day.four]
-    expect listed_ids(day.agent.get("/sailings?from=2027-03-01T14:30:00Z")) == [day.first, day.four]
+    for hour in [13, 15] { expect delay(day.noon, hour).status() == 200 }
+    expect times_of(day.noon) == (at_hour(15), at_hour(12))
+    expect listed_ids(day.blue.get("/sailings")) == [day.two, day.noon, day.four]
+    expect listed_ids(day.blue.get("/sailings?from=2027-03-01T14:30:00Z")) == [day.noon, day.four]
 
     sooner =
-      dispatcher().post("/sailings/{day.first}/delay", `{"departs_at":"2027-03-01T14:30:00Z"}`)
+      dispatcher().post("/sailings/{day.noon}/delay", `{"departs_at":"2027-03-01T14:30:00Z"}`)
     expect refusal(sooner) == "409 not_later"
 
     // The vessel also sails at this time, but that refusal comes second.
-    expect refusal(delay(day.first, 14)) == "409 not_later"
+    expect refusal(delay(day.noon, 14)) == "409 not_later"
   })
 }
 
 test "a refused delay changes nothing" {
   with_day(day => {
     _ = add_sailing(day.vessel, 15, "MULL", "OBAN")
-    (before, path) = (everything(), "/sailings/{day.first}/delay")
-    for hour in [12, 11] { expect refusal(delay(day.first, hour)) == "409 not_later" }
-    for hour in [14, 15] { expect refusal(delay(day.first, hour)) == "409 vessel_busy" }
-    expect day.agent.post(path, delay_json(13)).status() == 403
+    (before, path) = (everything(), "/sailings/{day.noon}/delay")
+    for hour in [12, 11] { expect refusal(delay(day.noon, hour)) == "409 not_later" }
+    for hour in [14, 15] { expect refusal(delay(day.noon, hour)) == "409 vessel_busy" }
+    expect day.blue.post(path, delay_json(13)).status() == 403
     expect delay(99, 13).status() == 404
 
     // In UTC, the last is in the year 10000.
@@ -86,7 +72,7 @@ test "a refused delay changes nothing" {
       expect dispatcher().post("/sailings/99/delay", body).status() == 400
     }
 
-    expect everything() == before and times_of(day.first) == (at_hour(12), at_hour(12))
+    expect everything() == before and times_of(day.noon) == (at_hour(12), at_hour(12))
   })
 }
 
@@ -94,26 +80,26 @@ test "one delay may move a sailing by at most 24 hours" {
   with_day(day => {
     _ = add_sailing(day.vessel, 24 + 14)
     before = everything()
-    expect refusal(delay(day.first, 366 * 24 + 13)) == "409 too_late"
+    expect refusal(delay(day.noon, 366 * 24 + 13)) == "409 too_late"
     for past in [1s, 1us] {
-      expect refusal(delay(day.first, 24 + 12, past)) == "409 too_late"
+      expect refusal(delay(day.noon, 24 + 12, past)) == "409 too_late"
     }
 
     // The vessel also sails at this time, but that refusal comes second.
-    expect refusal(delay(day.first, 24 + 14)) == "409 too_late"
+    expect refusal(delay(day.noon, 24 + 14)) == "409 too_late"
     expect everything() == before
 
-    for days in [1, 2] { expect delay(day.first, days * 24 + 12).status() == 200 }
-    expect times_of(day.first) == ("2027-03-03T12:00:00.000Z", at_hour(12))
-    expect [day.p, day.q].all(id => sailing_of(id) == some(day.first))
+    for days in [1, 2] { expect delay(day.noon, days * 24 + 12).status() == 200 }
+    expect times_of(day.noon) == ("2027-03-03T12:00:00.000Z", at_hour(12))
+    expect [day.p, day.q].all(id => sailing_of(id) == some(day.noon))
   })
 }
 
 test "a sailing that was due over 24 hours ago can't be delayed" {
   with_day(day => {
     move_clock(27h + 1m)
-    expect delay(day.first, 24 + 12).status() == 400
-    expect refusal(delay(day.first, 24 + 13)) == "409 too_late"
+    expect delay(day.noon, 24 + 12).status() == 400
+    expect refusal(delay(day.noon, 24 + 13)) == "409 too_late"
     expect delay(day.two, 24 + 13).status() == 200
   })
 }
@@ -123,13 +109,13 @@ test "a canceled sailing can't be delayed, and doesn't keep its vessel busy" {
     _ = cancel(day.four)
     for hour in [99, 17, 15, 14] { expect refusal(delay(day.four, hour)) == "409 canceled" }
     expect delay(day.four, 8).status() == 400
-    expect delay(day.first, 16).status() == 200
+    expect delay(day.noon, 16).status() == 200
   })
 }
 
 test "a delayed sailing's vessel is busy at the new time, and free at the old" {
   with_day(day => {
-    _ = delay(day.first, 13)
+    _ = delay(day.noon, 13)
     expect refusal(dispatcher().post("/sailings", sailing_json(day.vessel, 13)))
       == "409 vessel_busy"
     expect dispatcher().post("/sailings", sailing_json(day.vessel, 12)).status() == 201
@@ -138,28 +124,28 @@ test "a delayed sailing's vessel is busy at the new time, and free at the old" {
 
 test "if a delayed sailing is canceled, its parties only get one that's later than its new time" {
   with_day(day => {
-    _ = delay(day.first, 15)
-    expect cancel(day.first).body == `{"rebooked":2,"waiting":0}`
+    _ = delay(day.noon, 15)
+    expect cancel(day.noon).body == `{"rebooked":2,"waiting":0}`
     expect [day.p, day.q].all(id => sailing_of(id) == some(day.four))
-    expect times_of(day.first) == (at_hour(15), at_hour(12))
+    expect times_of(day.noon) == (at_hour(15), at_hour(12))
   })
 }
 
 test "a sailing that's delayed after its time has passed takes bookings again" {
   with_day(day => {
     move_clock(3h + 5m)
-    expect refusal(try_booking(day.agent, day.first, [], on_foot: 1)) == "409 departed"
-    expect delay(day.first, 13).status() == 200
-    expect try_booking(day.agent, day.first, [], on_foot: 1).status() == 201
+    expect refusal(try_booking(day.blue, day.noon, [], on_foot: 1)) == "409 departed"
+    expect delay(day.noon, 13).status() == 200
+    expect try_booking(day.blue, day.noon, [], on_foot: 1).status() == 201
   })
 }
 
 test "a retried delay gets the first reply" {
   with_day(day => {
     retrying = dispatcher().with_header("idempotency-key", "fog")
-    replies = List.filled_by(2, _ => retrying.post("/sailings/{day.first}/delay", delay_json(13)))
+    replies = List.filled_by(2, _ => retrying.post("/sailings/{day.noon}/delay", delay_json(13)))
     expect replies.all(reply => reply.status() == 200) and replies[1].body == replies[0].body
-    expect refusal(delay(day.first, 13)) == "409 not_later"
+    expect refusal(delay(day.noon, 13)) == "409 not_later"
   })
 }
 
@@ -167,8 +153,8 @@ test "a retried delay gets the first reply" {
 
 test "a sailing that's now late enough for waiting parties takes them, in priority order" {
   with_day(day => {
-    (r, s) = (add_booking(day.agent, day.four, [car]), add_booking(day.agent, day.four, [car]))
-    _ = add_booking(day.agent, day.two, [car])
+    (r, s) = (add_booking(day.blue, day.four, [car]), add_booking(day.blue, day.four, [car]))
+    _ = add_booking(day.blue, day.two, [car])
     prioritize(s, 1)
     _ = cancel(day.four)
 
@@ -179,8 +165,8 @@ test "a sailing that's now late enough for waiting parties takes them, in priori
 
     // Whatever its priority, a waiting party doesn't displace those who are aboard.
     prioritize(r, 1000)
-    _ = delay(day.first, 18)
-    expect [day.p, day.q, r].map(id => sailing_of(id)) == [some(day.first), some(day.first), none]
+    _ = delay(day.noon, 18)
+    expect [day.p, day.q, r].map(id => sailing_of(id)) == [some(day.noon), some(day.noon), none]
   })
 }
 
@@ -188,7 +174,7 @@ test "a sailing that turns out not to have left takes the parties that were wait
   with_day(day => {
     _ = cancel(day.four)
     move_clock(5h + 5m)
-    expect cancel(day.first).int_at("waiting") == 2
+    expect cancel(day.noon).int_at("waiting") == 2
     _ = delay(day.two, 15)
     expect [day.p, day.q].all(id => sailing_of(id) == some(day.two))
   })
@@ -199,9 +185,9 @@ test "a sailing that turns out not to have left takes the parties that were wait
 test "of two delays at once, the later time stands" {
   with_day(day => {
     (short, long) =
-      simulate(only: [], () => tasks.all(() => delay(day.first, 13), () => delay(day.first, 15)))
+      simulate(only: [], () => tasks.all(() => delay(day.noon, 13), () => delay(day.noon, 15)))
     expect long.status() == 200 and (short.status() == 200 or refusal(short) == "409 not_later")
-    expect times_of(day.first) == (at_hour(15), at_hour(12))
+    expect times_of(day.noon) == (at_hour(15), at_hour(12))
   })
 }
 
@@ -212,7 +198,7 @@ test "a delay and a change between other ports can't both have the vessel at one
     (late, other) = simulate(
       only: [],
       () => tasks.all(
-        () => delay(day.first, 13),
+        () => delay(day.noon, 13),
         () => if is_new {
           dispatcher().post("/sailings", sailing_json(day.vessel, 13, "MULL", "OBAN"))
         } else {
@@ -241,7 +227,7 @@ test "a delay and a disruption that each need the time that the other frees are 
       () => dispatcher().post("/disruptions", gale),
       () => {
         wait(head_start)
-        delay(day.first, 13)
+        delay(day.noon, 13)
       },
     )
 
@@ -253,7 +239,7 @@ test "a delay and a disruption that each need the time that the other frees are 
 test "a delay that races a cancellation comes wholly before it or is refused" {
   with_day(day => {
     (late, canceled) =
-      simulate(only: [], () => tasks.all(() => delay(day.first, 15), () => cancel(day.first)))
+      simulate(only: [], () => tasks.all(() => delay(day.noon, 15), () => cancel(day.noon)))
     expect canceled.int_at("rebooked") == 2
     if late.status() == 200 {
       expect sailing_of(day.p) == some(day.four)
@@ -267,10 +253,10 @@ test "a booking that races a delay doesn't get ahead of the waiting list" {
   with_day(day => {
     _ = cancel(day.four)
     move_clock(5h + 5m)
-    _ = cancel(day.first)
+    _ = cancel(day.noon)
     (late, booked) = simulate(
       only: [],
-      () => tasks.all(() => delay(day.two, 15), () => try_booking(day.agent, day.two, [car])),
+      () => tasks.all(() => delay(day.two, 15), () => try_booking(day.blue, day.two, [car])),
     )
 
     expect late.status() == 200 and refusal(booked) is "409 departed" | "409 no_room"
@@ -281,14 +267,14 @@ test "a booking that races a delay doesn't get ahead of the waiting list" {
 test "a delay is never left half done, whatever fails" {
   set_time_limit(5m)
   with_day(day => {
-    patient = add_booking(day.agent, day.four, [], on_foot: 1)
+    patient = add_booking(day.blue, day.four, [], on_foot: 1)
     _ = cancel(day.four)
     before = everything()
-    reply = simulate(() => delay(day.first, 17))
+    reply = simulate(() => delay(day.noon, 17))
     wait(3m)  // If the client was cut off, the server may still be working on its request.
 
-    if times_of(day.first) == (at_hour(17), at_hour(12)) {
-      expect [day.p, day.q, patient].all(id => sailing_of(id) == some(day.first))
+    if times_of(day.noon) == (at_hour(17), at_hour(12)) {
+      expect [day.p, day.q, patient].all(id => sailing_of(id) == some(day.noon))
     } else {
       expect reply.end is not :status(200) and everything() == before
     }

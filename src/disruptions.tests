@@ -1,38 +1,26 @@
 import tasks
-import server/scenarios { Reply, TestClient, set_peer, wait }
+import server/scenarios { Reply, set_peer, wait }
 import ./helpers {
-  TestDeck, add_agent, add_booking, add_sailing, add_vessel, cancel, car, created_id, dispatcher,
-  disruption_json, even_convoy, everything, listed_ids, odd_decks, prioritize, sailing_json,
-  sailing_of, try_booking, with_server, withdraw_booking,
+  Day, TestDeck, add_agent, add_booking, add_sailing, add_vessel, cancel, car, created_id,
+  dispatcher, disruption_json, even_convoy, everything, listed_ids, odd_decks, prioritize,
+  sailing_json, sailing_of, try_booking, with_day, with_server, withdraw_booking,
 }
 
 with scenarios
 
-// This is the ticket's day, but four hours later, since a scene begins at 09:00. Each sailing takes
-// two cars.
-data Day {
-  blue: TestClient,
-  red: TestClient,
-  vessel: Int,
-  noon: Int,
-  two: Int,
-  four: Int,
-  p: Int,
-  q: Int,
-  r: Int,
-  s: Int,
+// The day has two more cars. Blue's R is on the 14:00, at priority 900, and Red's S on the 16:00.
+fn with_stormy_day(scene: fn(Day)) {
+  with_day(day => {
+    prioritize(add_booking(day.blue, day.two, [car]), 900)
+    _ = add_booking(day.red, day.four, [car])
+    scene(day)
+  })
 }
 
-fn with_day(scene: fn(Day)) {
-  with_server(() => {
-    (blue, red) = (add_agent("blue"), add_agent("red"))
-    vessel = add_vessel("Puffin", 10, [TestDeck { lane_cm: 1000 }])
-    (noon, two, four) = (add_sailing(vessel, 12), add_sailing(vessel, 14), add_sailing(vessel, 16))
-    (p, q) = (add_booking(blue, noon, [car]), add_booking(red, noon, [car]))
-    (r, s) = (add_booking(blue, two, [car]), add_booking(red, four, [car]))
-    prioritize(r, 900)
-    scene(Day { blue, red, vessel, noon, two, four, p, q, r, s })
-  })
+fn only_party_on(sailing_id: Int) -> Int {
+  ids = listed_ids(dispatcher().get("/bookings?sailing_id={sailing_id}"))
+  expect ids.size == 1
+  ids[0]
 }
 
 // Its relief sailings are by the day's vessel, at these hours.
@@ -41,7 +29,9 @@ fn Day.gale(self, relief: List<Int> = []) -> Text {
 }
 
 // The sailings that P, Q, R and S are on.
-fn Day.places(self) -> List<Int?> { [@p, @q, @r, @s].map(id => sailing_of(id)) }
+fn places() -> List<Int?> {
+  listed_ids(dispatcher().get("/bookings")).map(id => sailing_of(id))
+}
 
 fn send(body: Str) -> Reply { dispatcher().post("/disruptions", body) }
 fn try_out(body: Str) -> Reply { dispatcher().post("/disruptions/preview", body) }
@@ -65,12 +55,12 @@ fn relief_id(reply: Reply, at: Int = 0) -> Int? { reply.int_at("relief.{at}.sail
 
 test "the parties of all of a disruption's sailings are rebooked in one priority order" {
   is_reversed = each(false, true)
-  with_day(day => {
+  with_stormy_day(day => {
     gale = send(if is_reversed { disruption_json([day.two, day.noon]) } else { day.gale() })
     expect gale.status() == 201 and gale.text_at("reason") == "Gale"
     expect counts(gale) == [[day.noon, 0, 2, 2, 2], [day.two, 1, 0, 0, 0]]
     expect gale.json_at("relief") == "[]"
-    expect day.places() == [none, none, some(day.four), some(day.four)]
+    expect places() == [none, none, some(day.four), some(day.four)]
 
     stranded = dispatcher().get("/stranded")
     expect stranded.int_at("items.size") == 2
@@ -80,7 +70,7 @@ test "the parties of all of a disruption's sailings are rebooked in one priority
 }
 
 test "sailings between any ports are shown by departure and id, without withdrawn parties" {
-  with_day(day => {
+  with_stormy_day(day => {
     tern = add_vessel("Tern")
     (back, early) = (add_sailing(tern, 14, "MULL", "OBAN"), add_sailing(tern, 10, "MULL", "OBAN"))
     spare = add_sailing(day.vessel, 13, "MULL", "OBAN")
@@ -96,7 +86,7 @@ test "sailings between any ports are shown by departure and id, without withdraw
 }
 
 test "a preview changes nothing, and declaring it then gives the same counts" {
-  with_day(day => {
+  with_stormy_day(day => {
     before = everything()
     tried = try_out(day.gale(relief: [15]))
     expect tried.status() == 200 and everything() == before
@@ -106,29 +96,29 @@ test "a preview changes nothing, and declaring it then gives the same counts" {
     expect tried.body
       == `{"reason":"Gale","canceled":` + gale.json_at("canceled") + `,"relief":[{"parties":2}]}`
     expect counts(gale) == [[day.noon, 2, 0, 0, 0], [day.two, 1, 0, 0, 0]] and taken(gale) == [2]
-    expect day.places() == [relief_id(gale), some(day.four), relief_id(gale), some(day.four)]
+    expect places() == [relief_id(gale), some(day.four), relief_id(gale), some(day.four)]
   })
 }
 
 test "a relief sailing may use a vessel and time that are freed, but isn't later for their party" {
-  with_day(day => {
+  with_stormy_day(day => {
     gale = send(day.gale(relief: [14]))
-    expect day.places() == [relief_id(gale), relief_id(gale), some(day.four), some(day.four)]
+    expect places() == [relief_id(gale), relief_id(gale), some(day.four), some(day.four)]
   })
 }
 
 test "of sailings that leave together, the existing ones fill first and then the relief in order" {
-  with_day(day => {
+  with_stormy_day(day => {
     small = ["Tern", "Auk"].map(name => add_vessel(name, 10, [TestDeck { lane_cm: 500 }]))
     relief = [small[1], small[0]].map(vessel => sailing_json(vessel, 16))
     gale = send(disruption_json([day.noon, day.two], relief))
-    expect day.places() == [relief_id(gale, 0), relief_id(gale, 1), some(day.four), some(day.four)]
+    expect places() == [relief_id(gale, 0), relief_id(gale, 1), some(day.four), some(day.four)]
     expect dispatcher().get("/sailings/{relief_id(gale) else 0}").int_at("vessel_id") == small[1]
   })
 }
 
 test "a relief between other ports takes those who were waiting there" {
-  with_day(day => {
+  with_stormy_day(day => {
     back = add_sailing(day.vessel, 10, "MULL", "OBAN")
     patient = add_booking(day.red, back, [car])
     _ = cancel(back)
@@ -155,7 +145,7 @@ test "a convoy holds one sailing that still runs, and a walker takes a seat besi
 }
 
 test "a refusal names the entry that's at fault, and changes nothing" {
-  with_day(day => {
+  with_stormy_day(day => {
     before = everything()
     for (body, status, field) in [
       (disruption_json([day.noon, day.two, 99]), 404, "cancel[2]"),
@@ -193,7 +183,7 @@ test "a refusal names the entry that's at fault, and changes nothing" {
 }
 
 test "a retry gets the first reply" {
-  with_day(day => {
+  with_stormy_day(day => {
     retrying = dispatcher().with_header("idempotency-key", "gale")
     first = retrying.post("/disruptions", day.gale())
     second = retrying.post("/disruptions", day.gale())
@@ -202,10 +192,10 @@ test "a retry gets the first reply" {
 }
 
 test "a preview is worked out afresh under the same key, and doesn't use that key up" {
-  with_day(day => {
+  with_stormy_day(day => {
     retrying = dispatcher().with_header("idempotency-key", "gale")
     expect counts(retrying.post("/disruptions/preview", day.gale()))[0] == [day.noon, 0, 2, 2, 2]
-    _ = withdraw_booking(day.red, day.s)
+    _ = withdraw_booking(day.red, only_party_on(day.four))
     expect counts(retrying.post("/disruptions/preview", day.gale()))[0] == [day.noon, 1, 1, 1, 1]
     expect retrying.post("/disruptions", day.gale()).status() == 201
   })
@@ -214,11 +204,12 @@ test "a preview is worked out afresh under the same key, and doesn't use that ke
 // ## Afterward
 
 test "a second disruption is listed first, and the first keeps its counts and its bookings" {
-  with_day(day => {
+  with_stormy_day(day => {
+    (r, s) = (only_party_on(day.two), only_party_on(day.four))
     gale = send(day.gale())
     prioritize(day.q, 500)
     second = send(disruption_json([day.four], [sailing_json(day.vessel, 17)]))
-    expect day.places() == [none, relief_id(second), relief_id(second), none]
+    expect places() == [none, relief_id(second), relief_id(second), none]
     expect counts(second) == [[day.four, 1, 1, 1, 1]] and taken(second) == [2]
 
     list = dispatcher().get("/disruptions")
@@ -228,17 +219,16 @@ test "a second disruption is listed first, and the first keeps its counts and it
     expect listed_ids(dispatcher().get("/disruptions?after={next}")) == [created_id(gale)]
 
     of_gale = "/bookings?disruption_id={created_id(gale)}"
-    expect listed_ids(dispatcher().get(of_gale)) == [day.p, day.q, day.r]
+    expect listed_ids(dispatcher().get(of_gale)) == [day.p, day.q, r]
     expect listed_ids(dispatcher().get("{of_gale}&status=waiting")) == [day.p]
-    expect listed_ids(dispatcher().get("/bookings?disruption_id={created_id(second)}"))
-      == [day.r, day.s]
+    expect listed_ids(dispatcher().get("/bookings?disruption_id={created_id(second)}")) == [r, s]
     expect listed_ids(dispatcher().get("/bookings?disruption_id=99")).is_empty()
     expect dispatcher().get("/disruptions/99").status() == 404
   })
 }
 
 test "an agent sees every disruption, but only their own agency's counts and bookings" {
-  with_day(day => {
+  with_stormy_day(day => {
     id = created_id(send(day.gale(relief: [15])))
     _ = withdraw_booking(day.red, day.q)
 
@@ -253,7 +243,7 @@ test "an agent sees every disruption, but only their own agency's counts and boo
 }
 
 test "canceling or scheduling one sailing makes no disruption" {
-  with_day(day => {
+  with_stormy_day(day => {
     expect cancel(day.noon).status() == 200
     _ = add_sailing(day.vessel, 13)
     expect listed_ids(dispatcher().get("/disruptions")).is_empty()
@@ -264,7 +254,7 @@ test "canceling or scheduling one sailing makes no disruption" {
 
 test "a disruption is never left half done, whatever fails" {
   set_time_limit(5m)
-  with_day(day => {
+  with_stormy_day(day => {
     before = everything()
     reply = simulate(() => send(day.gale(relief: [15])))
     wait(3m)  // If the client was cut off, the server may still be working on its request.
@@ -274,14 +264,14 @@ test "a disruption is never left half done, whatever fails" {
     } else {
       gale = dispatcher().get("/disruptions/1")
       expect counts(gale) == [[day.noon, 2, 0, 0, 0], [day.two, 1, 0, 0, 0]]
-      expect day.places() == [relief_id(gale), some(day.four), relief_id(gale), some(day.four)]
+      expect places() == [relief_id(gale), some(day.four), relief_id(gale), some(day.four)]
     }
   })
 }
 
 test "a preview changes nothing, whatever fails" {
   set_time_limit(5m)
-  with_day(day => {
+  with_stormy_day(day => {
     before = everything()
     _ = simulate(() => try_out(day.gale(relief: [15])))
     wait(3m)
@@ -298,7 +288,7 @@ fn quick_look() -> List<Text> {
 test "nobody sees half of a disruption, or any of a preview" {
   set_time_limit(2m)
   is_preview = each(false, true)
-  with_day(day => {
+  with_stormy_day(day => {
     (gale, before) = (day.gale(relief: [15]), quick_look())
     set_peer("sql", :slow(20ms))
     (_, seen) = tasks.all(
@@ -315,27 +305,28 @@ test "nobody sees half of a disruption, or any of a preview" {
 }
 
 test "a booking that races a disruption comes wholly before it or after it" {
-  with_day(day => {
+  with_stormy_day(day => {
+    r = only_party_on(day.two)
     (booked, gale) = simulate(
       only: [],
       () => tasks.all(() => try_booking(day.red, day.four, [car]), () => send(day.gale())),
     )
     if booked.status() == 201 {
-      expect counts(gale)[1] == [day.two, 0, 1, 1, 1] and sailing_of(day.r) is none
+      expect counts(gale)[1] == [day.two, 0, 1, 1, 1] and sailing_of(r) is none
     } else {
-      expect booked.text_at("code") == "no_room" and sailing_of(day.r) == some(day.four)
+      expect booked.text_at("code") == "no_room" and sailing_of(r) == some(day.four)
     }
   })
 }
 
 test "two disruptions of the same routes end as if one had followed the other" {
-  with_day(day => {
+  with_stormy_day(day => {
     back = [11, 13].map(hour => add_sailing(day.vessel, hour, "MULL", "OBAN"))
     bodies = [disruption_json([day.noon, back[0]]), disruption_json([back[1], day.two])]
     replies = simulate(only: [], () => tasks.map_index(2, at => send(bodies[at])))
 
     // If the 12:00 goes first, P takes the place beside R, and Q the one beside S.
-    expect day.places()
+    expect places()
       == if created_id(replies[0]) < created_id(replies[1]) {
         [none, some(day.four), none, some(day.four)]
       } else {
@@ -345,7 +336,7 @@ test "two disruptions of the same routes end as if one had followed the other" {
 }
 
 test "of two disruptions that each need the vessel that the other frees, neither happens" {
-  with_day(day => {
+  with_stormy_day(day => {
     tern = add_vessel("Tern")
     back = add_sailing(tern, 12, "MULL", "OBAN")
     before = everything()
@@ -360,7 +351,7 @@ test "of two disruptions that each need the vessel that the other frees, neither
 }
 
 test "a relief and a single sailing can't both have the vessel that a disruption frees" {
-  with_day(day => {
+  with_stormy_day(day => {
     back = sailing_json(day.vessel, 12, "MULL", "OBAN")
     (gale, single) = simulate(
       only: [],

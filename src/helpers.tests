@@ -176,26 +176,26 @@ pub fn everything() -> List<Text> {
   paths.map(path => dispatcher().get(path).body)
 }
 
-// One vessel sails at 12:00 and 14:00, and takes two cars. P and Q are booked on the first, and R
-// and S on the second, in that order.
-pub data FullDay {
-  agent: TestClient,
+// One vessel sails at 12:00, 14:00 and 16:00, and takes two cars and ten passengers. The 12:00 is
+// full, with agency Blue's car P and then Red's car Q, and the others are empty.
+pub data Day {
+  blue: TestClient,
+  red: TestClient,
   vessel: Int,
   noon: Int,
   two: Int,
+  four: Int,
   p: Int,
   q: Int,
-  r: Int,
-  s: Int,
 }
 
-pub fn with_full_day(scene: fn(FullDay)) {
+pub fn with_day(scene: fn(Day)) {
   with_server(() => {
-    (agent, vessel) = (add_agent("ann"), add_vessel("Puffin", 10, [TestDeck { lane_cm: 1000 }]))
-    (noon, two) = (add_sailing(vessel, 12), add_sailing(vessel, 14))
-    (p, q) = (add_booking(agent, noon, [car]), add_booking(agent, noon, [car]))
-    (r, s) = (add_booking(agent, two, [car]), add_booking(agent, two, [car]))
-    scene(FullDay { agent, vessel, noon, two, p, q, r, s })
+    (blue, red) = (add_agent("blue"), add_agent("red"))
+    vessel = add_vessel("Puffin", 10, [TestDeck { lane_cm: 1000 }])
+    (noon, two, four) = (add_sailing(vessel, 12), add_sailing(vessel, 14), add_sailing(vessel, 16))
+    (p, q) = (add_booking(blue, noon, [car]), add_booking(red, noon, [car]))
+    scene(Day { blue, red, vessel, noon, two, four, p, q })
   })
 }
 

@@ -10,7 +10,7 @@ import ./helpers {
 
 with scenarios
 
-data Day {
+data ConvoyDay {
   agent: TestClient,
   large: Int,
   small: Int,
@@ -25,7 +25,7 @@ data Day {
 
 // The large vessel sails at 10:00, and the small one at 12:00, 14:00 and 16:00. The convoys, a
 // single car and a walker have booked the 10:00, in that order.
-fn with_day(convoy_count: Size = 1, seats: Int = 40, scene: fn(Day)) {
+fn with_convoy_day(convoy_count: Size = 1, seats: Int = 40, scene: fn(ConvoyDay)) {
   with_server(() => {
     agent = add_agent("ann")
     large = add_vessel("Large", 200, [TestDeck { lane_cm: 50_000, max_weight_kg: 500_000 }])
@@ -34,7 +34,7 @@ fn with_day(convoy_count: Size = 1, seats: Int = 40, scene: fn(Day)) {
     (noon, two, four) = (add_sailing(small, 12), add_sailing(small, 14), add_sailing(small, 16))
     convoys = List.filled_by(convoy_count, _ => add_booking(agent, ten, even_convoy))
     (single, walker) = (add_booking(agent, ten, [car]), add_booking(agent, ten, [], on_foot: 1))
-    scene(Day { agent, large, small, ten, noon, two, four, convoys, single, walker })
+    scene(ConvoyDay { agent, large, small, ten, noon, two, four, convoys, single, walker })
   })
 }
 
@@ -56,7 +56,7 @@ fn seats_on(sailing_id: Int) -> Int {
 }
 
 test "a convoy holds only the earliest sailing that's in doubt, and the others stay open" {
-  with_day(day => {
+  with_convoy_day(day => {
     _ = cancel(day.ten)
     expect holds() == [(day.noon, day.convoys[0])]
     expect sailing_of(day.single) == some(day.two)
@@ -66,7 +66,7 @@ test "a convoy holds only the earliest sailing that's in doubt, and the others s
 }
 
 test "a second convoy holds the next sailing" {
-  with_day(convoy_count: 2, day => {
+  with_convoy_day(convoy_count: 2, day => {
     _ = cancel(day.ten)
     expect holds() == [(day.noon, day.convoys[0]), (day.two, day.convoys[1])]
     expect sailing_of(day.single) == some(day.four) and sailing_of(day.walker) == some(day.noon)
@@ -74,7 +74,7 @@ test "a second convoy holds the next sailing" {
 }
 
 test "a hold moves to an earlier sailing that's added, and ends if one takes the party" {
-  with_day(day => {
+  with_convoy_day(day => {
     _ = cancel(day.ten)
     eleven = add_sailing(day.small, 11)
     expect holds() == [(eleven, day.convoys[0])]
@@ -86,7 +86,7 @@ test "a hold moves to an earlier sailing that's added, and ends if one takes the
 }
 
 test "if a held sailing is canceled, the next one may leave at the same time" {
-  with_day(day => {
+  with_convoy_day(day => {
     twin = add_sailing(add_vessel("Twin", 40, odd_decks), 12)
     _ = withdraw_booking(day.agent, day.single)
     for later in [day.two, day.four] { _ = add_booking(day.agent, later, [car]) }
@@ -97,7 +97,7 @@ test "if a held sailing is canceled, the next one may leave at the same time" {
 }
 
 test "a party whose hold goes to one that outranks it holds a sailing that it had passed over" {
-  with_day(day => {
+  with_convoy_day(day => {
     // Only the 12:00 has enough seats for this party.
     crowded = add_booking(day.agent, day.ten, even_convoy, on_foot: 5)
     for later in [day.two, day.four] { _ = add_booking(day.agent, later, [], on_foot: 6) }
@@ -110,7 +110,7 @@ test "a party whose hold goes to one that outranks it holds a sailing that it ha
 }
 
 test "a hold ends if its party can't fit, and the next that it gets is the earliest in doubt" {
-  with_day(day => {
+  with_convoy_day(day => {
     // Only the 12:00 has enough seats for this party.
     coach = add_booking(day.agent, day.ten, [car], on_foot: 34)
     for later in [day.two, day.four] { _ = add_booking(day.agent, later, [], on_foot: 6) }
@@ -124,7 +124,7 @@ test "a hold ends if its party can't fit, and the next that it gets is the earli
 }
 
 test "a hold ends when its sailing leaves, and the party gets another when it's next offered room" {
-  with_day(day => {
+  with_convoy_day(day => {
     _ = cancel(day.ten)
     move_clock(3h)
     expect holds().is_empty() and seats_on(day.noon) == 39
@@ -136,7 +136,7 @@ test "a hold ends when its sailing leaves, and the party gets another when it's 
 
 test "a hold ends once its sailing leaves in under 15 minutes, and all of that goes on sale" {
   (cars, on_foot) = each((1, 0), (0, 40))
-  with_day(day => {
+  with_convoy_day(day => {
     for id in [day.single, day.walker] { _ = withdraw_booking(day.agent, id) }
     for id in [day.two, day.four, day.ten] { _ = cancel(id) }
     set_clock(11, 44m)
@@ -151,7 +151,7 @@ test "a hold ends once its sailing leaves in under 15 minutes, and all of that g
 }
 
 test "nobody gets a hold on a sailing that leaves in under 15 minutes" {
-  with_day(day => {
+  with_convoy_day(day => {
     set_clock(11, 46m)
     _ = cancel(day.ten)
     expect holds() == [(day.two, day.convoys[0])]
@@ -162,7 +162,7 @@ test "nobody gets a hold on a sailing that leaves in under 15 minutes" {
 // ## Delays
 
 test "a hold stays with a delayed sailing for as long as that's the earliest in doubt" {
-  with_day(day => {
+  with_convoy_day(day => {
     _ = cancel(day.ten)
 
     // The 14:00 has a car, which settles that the convoy doesn't fit there.
@@ -178,7 +178,7 @@ test "a hold stays with a delayed sailing for as long as that's the earliest in 
 }
 
 test "of sailings that a delay leaves at the same time, the one scheduled first is held" {
-  with_day(day => {
+  with_convoy_day(day => {
     twin = add_sailing(add_vessel("Twin", 40, odd_decks), 12)
     _ = withdraw_booking(day.agent, day.single)
     _ = cancel(day.ten)
@@ -191,7 +191,7 @@ test "of sailings that a delay leaves at the same time, the one scheduled first 
 }
 
 test "a sailing whose hold ended when its time passed is held again if it's then delayed" {
-  with_day(day => {
+  with_convoy_day(day => {
     _ = cancel(day.ten)
     move_clock(3h)
     expect holds().is_empty()
@@ -204,7 +204,7 @@ test "a sailing whose hold ended when its time passed is held again if it's then
 
 // The convoy holds the empty 12:00, which is the last sailing. This many people book it on foot
 // once that hold has ended, and it's then delayed to 13:00.
-fn sell_seats_and_delay(day: Day, on_foot: Size) {
+fn sell_seats_and_delay(day: ConvoyDay, on_foot: Size) {
   for id in [day.single, day.walker] { _ = withdraw_booking(day.agent, id) }
   for id in [day.two, day.four, day.ten] { _ = cancel(id) }
   expect holds() == [(day.noon, day.convoys[0])]
@@ -215,7 +215,7 @@ fn sell_seats_and_delay(day: Day, on_foot: Size) {
 }
 
 test "a delay brings back a hold that had ended, if its party's seats weren't sold meanwhile" {
-  with_day(day => {
+  with_convoy_day(day => {
     sell_seats_and_delay(day, on_foot: 10)
     expect holds() == [(day.noon, day.convoys[0])] and seats_on(day.noon) == 0
     refused = try_booking(day.agent, day.noon, [car])
@@ -224,7 +224,7 @@ test "a delay brings back a hold that had ended, if its party's seats weren't so
 }
 
 test "a delay doesn't bring back a hold if one of its party's seats was sold meanwhile" {
-  with_day(day => {
+  with_convoy_day(day => {
     sell_seats_and_delay(day, on_foot: 11)
     expect holds().is_empty() and seats_on(day.noon) == 29
     expect try_booking(day.agent, day.noon, [car]).status() == 201
@@ -235,7 +235,7 @@ test "a delay doesn't bring back a hold if one of its party's seats was sold mea
 // ## People on foot
 
 test "people on foot may have the seats that the holder doesn't need, and no more" {
-  with_day(day => {
+  with_convoy_day(day => {
     decks = day.agent.get("/sailings/{day.noon}").json_at("room.decks")
     expect cancel(day.ten).body == `{"rebooked":2,"waiting":1}`
     expect sailing_of(day.convoys[0]) is none and holds() == [(day.noon, day.convoys[0])]
@@ -252,7 +252,7 @@ test "people on foot may have the seats that the holder doesn't need, and no mor
 }
 
 test "a holder's seats go back on sale when it's withdrawn" {
-  with_day(day => {
+  with_convoy_day(day => {
     _ = cancel(day.ten)
     expect withdraw_booking(day.agent, day.convoys[0]).status() == 200
     expect holds().is_empty() and seats_on(day.noon) == 39
@@ -261,7 +261,7 @@ test "a holder's seats go back on sale when it's withdrawn" {
 }
 
 test "if a held sailing is canceled, its walkers move and its holder holds the next in doubt" {
-  with_day(day => {
+  with_convoy_day(day => {
     _ = cancel(day.ten)
     expect cancel(day.noon).body == `{"rebooked":1,"waiting":0}`
     expect sailing_of(day.walker) == some(day.two) and holds() == [(day.four, day.convoys[0])]
@@ -269,7 +269,7 @@ test "if a held sailing is canceled, its walkers move and its holder holds the n
 }
 
 test "a walker passes a held sailing whose holder needs every seat" {
-  with_day(seats: 30, day => {
+  with_convoy_day(seats: 30, day => {
     _ = cancel(day.ten)
     expect holds() == [(day.noon, day.convoys[0])] and seats_on(day.noon) == 0
     expect sailing_of(day.single) == some(day.two) and sailing_of(day.walker) == some(day.two)
@@ -277,7 +277,7 @@ test "a walker passes a held sailing whose holder needs every seat" {
 }
 
 test "two agents can't both take the last seats beside a holder" {
-  with_day(day => {
+  with_convoy_day(day => {
     _ = cancel(day.ten)
     statuses = simulate(
       only: [],

@@ -1,8 +1,8 @@
 // A party is only moved to a sailing that leaves at least 15 minutes after the rebooking starts.
 import server/scenarios
 import ./helpers {
-  FullDay, add_sailing, cancel, car, delay, dispatcher, disruption_json, sailing_json, sailing_of,
-  set_clock, try_booking, with_full_day, withdraw_booking,
+  Day, add_booking, add_sailing, cancel, car, delay, dispatcher, disruption_json, sailing_json,
+  sailing_of, set_clock, try_booking, with_day, withdraw_booking,
 }
 
 with scenarios
@@ -10,19 +10,24 @@ with scenarios
 // A request takes up to this much of a scene's time, so it's sent that early to meet the limit.
 const request_time = 200ms
 
-// P and Q are waiting when R gives up its place on the 14:00, at that long after 13:00.
-fn free_a_place(day: FullDay, past: Duration) {
+// The 14:00 is the last sailing, and cars R and S fill it. P and Q are waiting when R gives up its
+// place, at that long after 13:00. This returns S.
+fn free_a_place(day: Day, past: Duration) -> Int {
+  (r, s) = (add_booking(day.blue, day.two, [car]), add_booking(day.blue, day.two, [car]))
+  _ = cancel(day.four)
   expect cancel(day.noon).int_at("waiting") == 2
   set_clock(13, past)
-  expect withdraw_booking(day.agent, day.r).status() == 200
+  expect withdraw_booking(day.blue, r).status() == 200
+  s
 }
 
 test "a place that's freed too late stays on sale, and the waiting list gets a later sailing" {
-  with_full_day(day => {
-    free_a_place(day, 45m + 1s)
-    expect [day.p, day.q, day.s].map(id => sailing_of(id)) == [none, none, some(day.two)]
-    expect dispatcher().get("/stranded").int_at("items.0.parties") == 2
-    expect try_booking(day.agent, day.two, [car]).status() == 201
+  with_day(day => {
+    s = free_a_place(day, 45m + 1s)
+    expect [day.p, day.q, s].map(id => sailing_of(id)) == [none, none, some(day.two)]
+    stranded = dispatcher().get("/stranded")
+    expect [0, 1].map(line => stranded.int_at("items.{line}.parties")) == [1, 1]
+    expect try_booking(day.blue, day.two, [car]).status() == 201
 
     three = add_sailing(day.vessel, 15)
     expect [day.p, day.q].all(id => sailing_of(id) == some(three))
@@ -30,26 +35,26 @@ test "a place that's freed too late stays on sale, and the waiting list gets a l
 }
 
 test "15 minutes is enough" {
-  with_full_day(day => {
-    free_a_place(day, 45m - request_time)
+  with_day(day => {
+    _ = free_a_place(day, 45m - request_time)
     expect [day.p, day.q].map(id => sailing_of(id)) == [some(day.two), none]
   })
 }
 
 test "a delay offers its room to the waiting list once it leaves 15 minutes" {
-  with_full_day(day => {
-    free_a_place(day, 50m)
+  with_day(day => {
+    s = free_a_place(day, 50m)
     expect delay(day.two, 14, 4m).status() == 200
     expect [day.p, day.q].all(id => sailing_of(id) is none)
 
     set_clock(13, 50m - request_time)
     expect delay(day.two, 14, 5m).status() == 200
-    expect [day.p, day.q, day.s].map(id => sailing_of(id)) == [some(day.two), none, some(day.two)]
+    expect [day.p, day.q, s].map(id => sailing_of(id)) == [some(day.two), none, some(day.two)]
   })
 }
 
 test "a relief sailing that leaves too soon takes nobody, in a preview or a disruption" {
-  with_full_day(day => {
+  with_day(day => {
     set_clock(11, 55m)
     relief = [":05:00Z", ":30:00Z"].map(end => sailing_json(day.vessel, 12).replace(":00:00Z", end))
     for path in ["/disruptions/preview", "/disruptions"] {

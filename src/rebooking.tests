@@ -69,7 +69,7 @@ test "rebooking passes over sailings that are no use to the party" {
   })
 }
 
-test "a delayed sailing can be canceled, and nobody is put on one that has left" {
+test "a sailing can be canceled after its time, and nobody is put on one that has left" {
   with_server(() => {
     (ann, vessel) = (add_agent("ann"), add_vessel("Puffin"))
     (lost, _, next) = (add_sailing(vessel, 10), add_sailing(vessel, 11), add_sailing(vessel, 12))

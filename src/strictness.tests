@@ -2,14 +2,14 @@
 import server/scenarios { TestClient, anonymous }
 import server/test_db
 import ./helpers {
-  FullDay, TestDeck, booking_json, cancel, car, delay_json, dispatcher, disruption_json, everything,
-  sailing_json, vessel_json, with_full_day, withdraw_booking,
+  Day, TestDeck, booking_json, cancel, car, delay_json, dispatcher, disruption_json, everything,
+  sailing_json, vessel_json, with_day, withdraw_booking,
 }
 
 with scenarios
 
 test "a wrong guess at how to preview, or to withdraw one vehicle, is refused" {
-  with_full_day(day => {
+  with_day(day => {
     before = everything()
     expect dispatcher().post("/disruptions?preview=true", disruption_json([day.noon])).status()
       == 400
@@ -21,19 +21,19 @@ test "a wrong guess at how to preview, or to withdraw one vehicle, is refused" {
     }
 
     for id in [day.p, 99] {
-      expect day.agent.post("/bookings/{id}/withdraw", `{"vehicles": [1]}`).status() == 400
+      expect day.blue.post("/bookings/{id}/withdraw", `{"vehicles": [1]}`).status() == 400
     }
 
-    expect day.agent.post("/sailings/{day.noon}/cancel", `{"preview": true}`).status() == 403
+    expect day.blue.post("/sailings/{day.noon}/cancel", `{"preview": true}`).status() == 403
     expect everything() == before
   })
 }
 
 test "a write that takes no fields accepts no body or an empty object" {
-  with_full_day(day => {
+  with_day(day => {
     expect dispatcher().post("/accounts/2/token", `{"expires": 1}`).status() == 400
-    expect withdraw_booking(day.agent, day.p).status() == 200
-    expect day.agent.post("/bookings/{day.q}/withdraw", `{}`).status() == 200
+    expect withdraw_booking(day.blue, day.p).status() == 200
+    expect day.red.post("/bookings/{day.q}/withdraw", `{}`).status() == 200
     expect cancel(day.noon).status() == 200
     expect dispatcher().post("/sailings/{day.two}/cancel", `{}`).status() == 200
   })
@@ -46,16 +46,16 @@ fn Write.status_with(self, query: Str, body: Str) -> Int {
 }
 
 // One request for each route that writes. They all succeed, if they're sent in this order.
-fn every_write(day: FullDay) -> List<Write> {
+fn every_write(day: Day) -> List<Write> {
   by = dispatcher()
   gale = disruption_json([day.two], [sailing_json(day.vessel, 18)])
   [
-    Write { by, path: "/agencies", body: `{"name":"Red"}` },
+    Write { by, path: "/agencies", body: `{"name":"Green"}` },
     Write { by, path: "/accounts", body: `{"name":"Bo","role":"dispatcher"}` },
     Write { by, path: "/vessels", body: vessel_json("Tern", 10, [TestDeck {}]) },
-    Write { by, path: "/sailings", body: sailing_json(day.vessel, 16) },
-    Write { by: day.agent, path: "/bookings/{day.p}/withdraw" },
-    Write { by: day.agent, path: "/bookings", body: booking_json(day.noon, [car]) },
+    Write { by, path: "/sailings", body: sailing_json(day.vessel, 17) },
+    Write { by: day.blue, path: "/bookings/{day.p}/withdraw" },
+    Write { by: day.blue, path: "/bookings", body: booking_json(day.noon, [car]) },
     Write { by, method: "PUT", path: "/bookings/{day.q}/priority", body: `{"priority":1}` },
     Write { by, path: "/sailings/{day.noon}/delay", body: delay_json(13) },
     Write { by, path: "/sailings/{day.noon}/cancel" },
@@ -83,7 +83,7 @@ fn tokens() -> List<List<Text?>> {
 }
 
 test "no write changes anything if it has a parameter or a field that it doesn't take" {
-  with_full_day(day => {
+  with_day(day => {
     for write in every_write(day) {
       before = (everything(), tokens())
       for query in ["?preview=true", "?preview", "?preview=", "?limit=1", "?=1", "?%zz"] {
@@ -101,10 +101,10 @@ test "no write changes anything if it has a parameter or a field that it doesn't
 
 test "that refusal comes after 401 and 403, and before 404 and 409" {
   (query, body) = each(("?preview=true", ""), ("", `{"preview":true}`))
-  with_full_day(day => {
+  with_day(day => {
     _ = cancel(day.noon)
     expect anonymous().post("/sailings/{day.two}/cancel{query}", body).status() == 401
-    expect day.agent.post("/sailings/{day.two}/cancel{query}", body).status() == 403
+    expect day.blue.post("/sailings/{day.two}/cancel{query}", body).status() == 403
     expect dispatcher().post("/bookings{query}", body).status() == 403
 
     paths: List<Text> = [
@@ -126,9 +126,9 @@ test "that refusal comes after 401 and 403, and before 404 and 409" {
 }
 
 test "a read ignores a parameter that it doesn't take" {
-  with_full_day(day => {
+  with_day(day => {
     for path in ["/me", "/sailings", "/bookings/1"] {
-      expect day.agent.get("{path}?preview=true").body == day.agent.get(path).body
+      expect day.blue.get("{path}?preview=true").body == day.blue.get(path).body
     }
   })
 }
