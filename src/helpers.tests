@@ -64,6 +64,10 @@ pub fn add_vessel(
   created_id(dispatcher().post("/vessels", vessel_json(name, max_passengers, decks)))
 }
 
+pub fn add_vessel_for(cars: Int) -> Int {
+  add_vessel("For {cars}", 100, [TestDeck { lane_cm: cars * 500 }])
+}
+
 // A scene begins at hour 9, on 2027-03-01. Hours past 23 are on the days that follow.
 pub fn time_at(hour: Int) -> Moment { Moment.from_seconds(1_803_859_200) + 1h * hour }
 

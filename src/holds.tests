@@ -3,9 +3,9 @@ import sql
 import tasks
 import server/scenarios { TestClient, move_clock }
 import ./helpers {
-  TestDeck, add_agent, add_booking, add_sailing, add_vessel, cancel, car, delay, dispatcher,
-  even_convoy, listed_ids, odd_decks, prioritize, sailing_of, set_clock, try_booking, with_old_rows,
-  with_server, withdraw_booking,
+  TestDeck, TestVehicle, add_agent, add_booking, add_sailing, add_vessel, add_vessel_for, cancel,
+  car, delay, dispatcher, even_convoy, hard_convoy, listed_ids, odd_decks, prioritize, roomy_decks,
+  sailing_of, set_clock, tight_decks, try_booking, with_old_rows, with_server, withdraw_booking,
 }
 
 with scenarios
@@ -49,6 +49,10 @@ fn holds() -> List<(Int, Int)> {
   }
 
   found
+}
+
+fn is_held(sailing_id: Int) -> Bool {
+  dispatcher().get("/sailings/{sailing_id}").json_at("is_held") == "true"
 }
 
 fn seats_on(sailing_id: Int) -> Int {
@@ -288,11 +292,159 @@ test "two agents can't both take the last seats beside a holder" {
   })
 }
 
+// ## A party that only just fits
+
+// The roomy vessel's 10:00 is about to be canceled, and the 12:00 is a tight fit for Ann's convoy.
+// Bo's single car is on the 10:00 too, with a lower priority.
+data TightFit {
+  ann: TestClient,
+  bo: TestClient,
+  roomy: Int,
+  ten: Int,
+  noon: Int,
+  convoy: Int,
+  single: Int,
+}
+
+fn with_tight_fit(scene: fn(TightFit)) {
+  with_server(() => {
+    (ann, bo, roomy) = (add_agent("ann"), add_agent("bo"), add_vessel("Roomy", 100, roomy_decks))
+    (ten, noon) = (add_sailing(roomy, 10), add_sailing(add_vessel("Tight", 100, tight_decks), 12))
+    (convoy, single) = (add_booking(ann, ten, hard_convoy()), add_booking(bo, ten, [car]))
+    prioritize(convoy, 5)
+    scene(TightFit { ann, bo, roomy, ten, noon, convoy, single })
+  })
+}
+
+test "nobody with a lower priority, and no new booking, takes room that a party may fit in" {
+  with_tight_fit(day => {
+    expect try_booking(day.ann, day.noon, hard_convoy()).text_at("code") == "no_plan_found"
+    expect not is_held(day.noon)
+    expect cancel(day.ten).body == `{"rebooked":0,"waiting":2}`
+    expect is_held(day.noon) and try_booking(day.bo, day.noon, [car]).text_at("code") == "held"
+    expect try_booking(day.bo, day.noon, [], on_foot: 71).text_at("code") == "no_room"
+    holding = "/bookings?holding={day.noon}"
+    expect [dispatcher(), day.ann, day.bo].map(client => listed_ids(client.get(holding)))
+      == [[day.convoy], [day.convoy], []]
+
+    // Other sailings are still open.
+    small = add_sailing(add_vessel_for(1), 14)
+    expect sailing_of(day.single) == some(small) and is_held(day.noon) and not is_held(small)
+    expect listed_ids(day.ann.get("/bookings?holding={small}")).is_empty()
+
+    // A change between other ports leaves the hold alone.
+    _ = add_sailing(day.roomy, 14, "OBAN", "COLL")
+    expect is_held(day.noon)
+  })
+}
+
+type Release = withdrawn | rebooked | demoted | outranked
+
+test "a held sailing goes to the next in line once its party leaves or is outranked" {
+  release = each(Release.all)
+  with_tight_fit(day => {
+    _ = cancel(day.ten)
+    match release {
+      :withdrawn => expect withdraw_booking(day.ann, day.convoy).status() == 200
+      :rebooked => expect some(add_sailing(day.roomy, 14)) == sailing_of(day.convoy)
+      :demoted => {
+        prioritize(day.single, 4)
+        expect sailing_of(day.single) is none
+        prioritize(day.convoy, 3)
+      }
+      :outranked => {
+        promoted = dispatcher().put("/bookings/{day.single}/priority", `{"priority":6}`)
+        expect promoted.int_at("sailing_id") == day.noon
+      }
+    }
+
+    expect sailing_of(day.single) == some(day.noon) and not is_held(day.noon)
+    expect try_booking(day.bo, day.noon, [car]).status() == 201
+  })
+}
+
+test "a party can still be withdrawn once the sailing that it holds has left or is canceled" {
+  has_left = each(true, false)
+  with_tight_fit(day => {
+    _ = cancel(day.ten)
+    if has_left { move_clock(3h) } else { expect cancel(day.noon).status() == 200 }
+    expect withdraw_booking(day.ann, day.convoy).status() == 200
+    expect not is_held(day.noon) and sailing_of(day.single) is none
+  })
+}
+
+test "a booking that races a hold either comes first or is refused" {
+  with_tight_fit(day => {
+    (booked, canceled) = simulate(
+      only: [],
+      () => tasks.all(() => try_booking(day.bo, day.noon, [car]), () => cancel(day.ten)),
+    )
+
+    if booked.status() == 201 {
+      expect canceled.int_at("rebooked") == 1 and not is_held(day.noon)
+    } else {
+      expect booked.text_at("code") == "held" and canceled.int_at("rebooked") == 0
+      expect is_held(day.noon)
+    }
+  })
+}
+
+// ## Large parties that need no hold
+
+test "no sailing is held for trucks that plainly overflow the high decks" {
+  with_server(() => {
+    (ann, bo) = (add_agent("ann"), add_agent("bo"))
+    lost = add_sailing(add_vessel("Freighter", 100, [TestDeck { lane_cm: 50_000 }]), 10)
+    ferry = add_vessel("Ferry", 100, [
+      TestDeck { name: "cars", max_height_cm: 200, lane_cm: 40_000 },
+      TestDeck { lane_cm: 15_000 },
+      TestDeck { name: "upper", lane_cm: 15_000 },
+    ])
+    later = [12, 14].map(hour => add_sailing(ferry, hour))
+
+    // The trucks need 460 lane meters, and the high decks have 300.
+    trucks = List.filled_by(30, i => TestVehicle { length_cm: 1200 + i * i, height_cm: 400 })
+    convoy = add_booking(ann, lost, trucks + [car])
+    walker = add_booking(bo, lost, [], on_foot: 1)
+
+    _ = cancel(lost)
+    expect sailing_of(convoy) is none and sailing_of(walker) == some(later[0])
+    expect not later.any(sailing => is_held(sailing))
+    expect try_booking(ann, later[1], trucks + [car]).text_at("code") == "no_room"
+  })
+}
+
+test "a convoy is rebooked if it fits with a quarter of each deck to spare" {
+  with_server(() => {
+    freight_deck = TestDeck { lane_cm: 50_000, max_weight_kg: 900_000 }
+    (ann, lost) = (add_agent("ann"), add_sailing(add_vessel("Freighter", 100, [freight_deck]), 10))
+
+    // The short, heavy trucks suit the main deck, and the long, light ones the upper.
+    ferry = add_vessel("Ferry", 100, [
+      TestDeck { lane_cm: 21_100, max_weight_kg: 620_000 },
+      TestDeck { name: "upper", max_height_cm: 480, lane_cm: 33_000, max_weight_kg: 197_000 },
+    ])
+    next = add_sailing(ferry, 12)
+    heavy = List.filled_by(15, i => {
+      TestVehicle { length_cm: 900 + i * i, height_cm: 350, weight_kg: 30_000 + 100 * i }
+    })
+
+    light = List.filled_by(15, i => {
+      TestVehicle { length_cm: 1500 + i * i, height_cm: 400, weight_kg: 9000 + 100 * i }
+    })
+
+    convoy = add_booking(ann, lost, heavy + light + [car])
+
+    _ = cancel(lost)
+    expect sailing_of(convoy) == some(next) and not is_held(next)
+  })
+}
+
 // ## Holds from an earlier build
 
-// It's the same day, after a build with 18 migrations canceled the 10:00. The convoy holds all
-// three sailings, and the car and the walker are waiting.
-fn with_closed_route(scene: fn(TestClient)) {
+// The convoy's day, after a build that let a party hold several sailings canceled the 10:00. The
+// convoy holds all three that are left, and the single car and the walker are waiting.
+fn with_closed_route(scene: fn(ConvoyDay)) {
   rows: Sql = """
     insert into agency (name) values ('Blue');
     insert into vessel (name, max_passengers) values ('Large', 200), ('Small', 40);
@@ -311,23 +463,36 @@ fn with_closed_route(scene: fn(TestClient)) {
       union all select 2, 450, 150, 1500, 500, array['Driver'];
     insert into hold values (2, 1), (3, 1), (4, 1)
     """
-  with_old_rows(18, rows, () => scene(add_agent("ann")))
+  with_old_rows(18, rows, () => scene(ConvoyDay {
+    agent: add_agent("ann"),
+    large: 1,
+    small: 2,
+    ten: 1,
+    noon: 2,
+    two: 3,
+    four: 4,
+    convoys: [1],
+    single: 2,
+    walker: 3,
+  }))
 }
 
 test "an earlier build's holds stay until the next rebooking" {
-  with_closed_route(ann => {
-    expect holds() == [(2, 1), (3, 1), (4, 1)]
-    expect try_booking(ann, 4, [car]).text_at("code") == "held"
+  with_closed_route(day => {
+    expect holds() == [day.noon, day.two, day.four].map(sailing => (sailing, day.convoys[0]))
+    expect try_booking(day.agent, day.four, [car]).text_at("code") == "held"
 
-    prioritize(1, 0)
-    expect holds() == [(2, 1)] and sailing_of(2) == some(3) and sailing_of(3) == some(2)
+    prioritize(day.convoys[0], 0)
+    expect holds() == [(day.noon, day.convoys[0])]
+    expect sailing_of(day.single) == some(day.two) and sailing_of(day.walker) == some(day.noon)
   })
 }
 
 test "no new booking takes the seat of a walker whom an earlier build's hold left waiting" {
-  with_closed_route(ann => {
-    expect try_booking(ann, 2, [], on_foot: 10).text_at("code") == "no_room"
-    expect try_booking(ann, 2, [], on_foot: 9).status() == 201
-    expect holds() == [(2, 1)] and sailing_of(3) == some(2) and seats_on(2) == 0
+  with_closed_route(day => {
+    expect try_booking(day.agent, day.noon, [], on_foot: 10).text_at("code") == "no_room"
+    expect try_booking(day.agent, day.noon, [], on_foot: 9).status() == 201
+    expect holds() == [(day.noon, day.convoys[0])]
+    expect sailing_of(day.walker) == some(day.noon) and seats_on(day.noon) == 0
   })
 }

@@ -1,16 +1,12 @@
 import tasks
-import server/scenarios { TestClient, move_clock, set_peer }
+import server/scenarios { move_clock, set_peer }
 import ./helpers {
-  TestDeck, TestVehicle, add_agent, add_booking, add_sailing, add_vessel, cancel, car, dispatcher,
-  hard_convoy, listed_ids, prioritize, roomy_decks, sailing_json, sailing_of, tight_decks,
-  try_booking, with_server, withdraw_booking,
+  TestDeck, TestVehicle, add_agent, add_booking, add_sailing, add_vessel, add_vessel_for, cancel,
+  car, dispatcher, prioritize, roomy_decks, sailing_json, sailing_of, try_booking, with_server,
+  withdraw_booking,
 }
 
 with scenarios
-
-fn add_vessel_for(cars: Int) -> Int {
-  add_vessel("For {cars}", 100, [TestDeck { lane_cm: cars * 500 }])
-}
 
 test "parties get the earliest room in priority order, and ties go to the earlier booking" {
   with_server(() => {
@@ -306,136 +302,5 @@ test "a large party that only fits one way goes ahead of a car with a lower prio
 
     _ = cancel(lost)
     expect sailing_of(convoy) == some(next) and sailing_of(single) is none
-  })
-}
-
-// Sailing 1 is about to be canceled, and sailing 2 is a tight fit for booking 1, which is Ann's.
-// Booking 2 is a car of Bo's, with a lower priority.
-fn with_hard_party(scene: fn(TestClient, TestClient)) {
-  with_server(() => {
-    (ann, bo) = (add_agent("ann"), add_agent("bo"))
-    lost = add_sailing(add_vessel("Roomy", 100, roomy_decks), 10)
-    _ = add_sailing(add_vessel("Tight", 100, tight_decks), 12)
-    prioritize(add_booking(ann, lost, hard_convoy()), 5)
-    _ = add_booking(bo, lost, [car])
-    scene(ann, bo)
-  })
-}
-
-fn is_held(sailing_id: Int) -> Bool {
-  dispatcher().get("/sailings/{sailing_id}").json_at("is_held") == "true"
-}
-
-test "nobody with a lower priority, and no new booking, takes room that a party may fit in" {
-  with_hard_party((ann, bo) => {
-    expect try_booking(ann, 2, hard_convoy()).text_at("code") == "no_plan_found" and not is_held(2)
-    expect cancel(1).body == `{"rebooked":0,"waiting":2}`
-    expect is_held(2) and try_booking(bo, 2, [car]).text_at("code") == "held"
-    expect try_booking(bo, 2, [], on_foot: 71).text_at("code") == "no_room"
-    expect [dispatcher(), ann, bo].map(client => listed_ids(client.get("/bookings?holding=2")))
-      == [[1], [1], []]
-
-    // Other sailings are still open.
-    small = add_sailing(add_vessel_for(1), 14)
-    expect sailing_of(2) == some(small) and is_held(2) and not is_held(small)
-    expect listed_ids(ann.get("/bookings?holding={small}")).is_empty()
-
-    // A change between other ports leaves the hold alone.
-    _ = add_sailing(1, 14, "OBAN", "COLL")
-    expect is_held(2)
-  })
-}
-
-test "no sailing is held for trucks that plainly overflow the high decks" {
-  with_server(() => {
-    (ann, bo) = (add_agent("ann"), add_agent("bo"))
-    lost = add_sailing(add_vessel("Freighter", 100, [TestDeck { lane_cm: 50_000 }]), 10)
-    ferry = add_vessel("Ferry", 100, [
-      TestDeck { name: "cars", max_height_cm: 200, lane_cm: 40_000 },
-      TestDeck { lane_cm: 15_000 },
-      TestDeck { name: "upper", lane_cm: 15_000 },
-    ])
-    later = [12, 14].map(hour => add_sailing(ferry, hour))
-
-    // The trucks need 460 lane meters, and the high decks have 300.
-    trucks = List.filled_by(30, i => TestVehicle { length_cm: 1200 + i * i, height_cm: 400 })
-    convoy = add_booking(ann, lost, trucks + [car])
-    walker = add_booking(bo, lost, [], on_foot: 1)
-
-    _ = cancel(lost)
-    expect sailing_of(convoy) is none and sailing_of(walker) == some(later[0])
-    expect not later.any(sailing => is_held(sailing))
-    expect try_booking(ann, later[1], trucks + [car]).text_at("code") == "no_room"
-  })
-}
-
-test "a convoy is rebooked if it fits with a quarter of each deck to spare" {
-  with_server(() => {
-    freight_deck = TestDeck { lane_cm: 50_000, max_weight_kg: 900_000 }
-    (ann, lost) = (add_agent("ann"), add_sailing(add_vessel("Freighter", 100, [freight_deck]), 10))
-
-    // The short, heavy trucks suit the main deck, and the long, light ones the upper.
-    ferry = add_vessel("Ferry", 100, [
-      TestDeck { lane_cm: 21_100, max_weight_kg: 620_000 },
-      TestDeck { name: "upper", max_height_cm: 480, lane_cm: 33_000, max_weight_kg: 197_000 },
-    ])
-    next = add_sailing(ferry, 12)
-    heavy = List.filled_by(15, i => {
-      TestVehicle { length_cm: 900 + i * i, height_cm: 350, weight_kg: 30_000 + 100 * i }
-    })
-
-    light = List.filled_by(15, i => {
-      TestVehicle { length_cm: 1500 + i * i, height_cm: 400, weight_kg: 9000 + 100 * i }
-    })
-
-    convoy = add_booking(ann, lost, heavy + light + [car])
-
-    _ = cancel(lost)
-    expect sailing_of(convoy) == some(next) and not is_held(next)
-  })
-}
-
-type Release = withdrawn | rebooked | demoted | outranked
-
-test "a held sailing goes to the next in line once its party leaves or is outranked" {
-  release = each(Release.all)
-  with_hard_party((ann, bo) => {
-    _ = cancel(1)
-    match release {
-      :withdrawn => expect withdraw_booking(ann, 1).status() == 200
-      :rebooked => expect some(add_sailing(1, 14)) == sailing_of(1)
-      :demoted => {
-        prioritize(2, 4)
-        expect sailing_of(2) is none
-        prioritize(1, 3)
-      }
-      :outranked =>
-        expect dispatcher().put("/bookings/2/priority", `{"priority":6}`).int_at("sailing_id") == 2
-    }
-
-    expect sailing_of(2) == some(2) and not is_held(2)
-    expect try_booking(bo, 2, [car]).status() == 201
-  })
-}
-
-test "a party can still be withdrawn once the sailing that it holds has left or is canceled" {
-  has_left = each(true, false)
-  with_hard_party((ann, _) => {
-    _ = cancel(1)
-    if has_left { move_clock(3h) } else { expect cancel(2).status() == 200 }
-    expect withdraw_booking(ann, 1).status() == 200
-    expect not is_held(2) and sailing_of(2) is none
-  })
-}
-
-test "a booking that races a hold either comes first or is refused" {
-  with_hard_party((_, bo) => {
-    (booked, canceled) =
-      simulate(only: [], () => tasks.all(() => try_booking(bo, 2, [car]), () => cancel(1)))
-    if booked.status() == 201 {
-      expect canceled.int_at("rebooked") == 1 and not is_held(2)
-    } else {
-      expect booked.text_at("code") == "held" and canceled.int_at("rebooked") == 0 and is_held(2)
-    }
   })
 }
