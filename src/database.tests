@@ -8,6 +8,8 @@ import ./helpers {
 
 with scenarios
 
+const deck_rule: Str = "decks_within_limits_by_sailing"
+
 // Booking 1 is a car on deck 1, which fills sailing 1 in every way.
 fn with_full_sailing(scene: fn()) {
   with_server(() => {
@@ -18,12 +20,15 @@ fn with_full_sailing(scene: fn()) {
   })
 }
 
+const not_in_a_name = ascii_set_where(c => c is not 'a'..='z' | '_')
+
+// The refusal has to give the rule's whole name.
 fn is_refused_by(rule: Str, statements: [Sql]) -> Bool {
   with db.Pool = db.new_pool(), db.Db = test_db.of_scene() {
     db.transaction(tx => {
       for statement in statements { tx.execute(db.unchecked(statement)) }
     }) catch e {
-      return "{e.detail()}".contains(rule)
+      return "{e.detail()}".split_in(not_in_a_name).has(rule)
     }
   }
 
@@ -32,11 +37,11 @@ fn is_refused_by(rule: Str, statements: [Sql]) -> Bool {
 
 test "the database refuses to oversell a sailing, or to put a vehicle on the wrong deck" {
   with_full_sailing(() => {
-    expect is_refused_by("decks_within_limits", ["update vehicle set lane_cm = 501"])
-    expect is_refused_by("decks_within_limits", ["update vehicle set weight_kg = 1501"])
-    expect is_refused_by("decks_within_limits", ["update vehicle set height_cm = 151"])
-    expect is_refused_by("decks_within_limits", ["update vehicle set deck_id = 2"])
-    expect is_refused_by("decks_within_limits", ["update deck set lane_cm = 499"])
+    expect is_refused_by(deck_rule, ["update vehicle set lane_cm = 501"])
+    expect is_refused_by(deck_rule, ["update vehicle set weight_kg = 1501"])
+    expect is_refused_by(deck_rule, ["update vehicle set height_cm = 151"])
+    expect is_refused_by(deck_rule, ["update vehicle set deck_id = 2"])
+    expect is_refused_by(deck_rule, ["update deck set lane_cm = 499"])
     expect is_refused_by("passengers_within_certificate", [
       "update booking set foot_passengers = array['Stowaway'], passenger_count = 2",
     ])
@@ -55,16 +60,11 @@ test "the database counts a vehicle on its party's sailing, whatever the vehicle
 
     // The party moves, and nothing is said of its car.
     cancel: Sql = "update sailing set is_canceled = true where id = 1"
-    expect is_refused_by("decks_within_limits", [cancel, "update booking set sailing_id = 2"])
-    expect is_refused_by("decks_within_limits", [
-      cancel,
-      "update booking set sailing_id = 3 where id = 1",
-    ])
+    expect is_refused_by(deck_rule, [cancel, "update booking set sailing_id = 2"])
+    expect is_refused_by(deck_rule, [cancel, "update booking set sailing_id = 3 where id = 1"])
 
     expect is_refused_by("vehicle_sails_with_its_party", ["update vehicle set sailing_id = 3"])
-    expect is_refused_by("decks_within_limits", [
-      "update vehicle set sailing_id = null, lane_cm = 501",
-    ])
+    expect is_refused_by(deck_rule, ["update vehicle set sailing_id = null, lane_cm = 501"])
   })
 }
 
@@ -83,9 +83,9 @@ test "the database counts the vehicles that an earlier build stored" {
     insert into vehicle (booking_id, length_cm, height_cm, weight_kg, lane_cm, passengers, deck_id)
       select id, 450, 150, 1500, 500, array[]::text[], 1 from parties, generate_series(1, 50)
     """
-  with_old_rows(26, rows, () => {
-    expect is_refused_by("decks_within_limits", ["update vehicle set lane_cm = 501 where id = 1"])
-    expect is_refused_by("decks_within_limits", ["update deck set lane_cm = lane_cm - 1"])
+  with_old_rows(before_vehicle_sailing, rows, () => {
+    expect is_refused_by(deck_rule, ["update vehicle set lane_cm = 501 where id = 1"])
+    expect is_refused_by(deck_rule, ["update deck set lane_cm = lane_cm - 1"])
 
     _ = add_sailing(1, 14)
     expect helpers.cancel(1).body == `{"rebooked":12,"waiting":0}`

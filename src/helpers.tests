@@ -15,9 +15,8 @@ pub fn with_server(scene: fn()) {
   test_db.run(main.main, database.Migrations.steps, settings: ["ADMIN_TOKEN={admin_token}"], scene)
 }
 
-// The database has had only its first `migrations` when `rows` are added. The server runs the rest.
-pub fn with_old_rows(migrations: Size, rows: Sql, scene: fn()) {
-  steps = database.Migrations.steps[..migrations]
+// The database has had only these `steps` when `rows` are added. The server runs the rest.
+pub fn with_old_rows(steps: [db.Step], rows: Sql, scene: fn()) {
   test_db.run(main.main, steps, settings: ["ADMIN_TOKEN={admin_token}"], inserts: [rows], scene)
 }
 

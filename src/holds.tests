@@ -2,6 +2,7 @@
 import sql
 import tasks
 import server/scenarios { TestClient, move_clock }
+import ./database
 import ./helpers {
   TestDeck, TestVehicle, add_agent, add_booking, add_sailing, add_vessel, add_vessel_for, cancel,
   car, delay, dispatcher, even_convoy, hard_convoy, listed_ids, odd_decks, prioritize, roomy_decks,
@@ -463,7 +464,7 @@ fn with_closed_route(scene: fn(ConvoyDay)) {
       union all select 2, 450, 150, 1500, 500, array['Driver'];
     insert into hold values (2, 1), (3, 1), (4, 1)
     """
-  with_old_rows(18, rows, () => scene(ConvoyDay {
+  with_old_rows(database.before_one_hold_per_party, rows, () => scene(ConvoyDay {
     agent: add_agent("ann"),
     large: 1,
     small: 2,

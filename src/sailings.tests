@@ -1,5 +1,6 @@
 import sql
 import server/scenarios { move_clock }
+import ./database
 import ./helpers {
   add_agent, add_sailing, add_vessel, created_id, dispatcher, listed_ids, sailing_json, with_server,
   with_old_rows,
@@ -88,7 +89,7 @@ test "a sailing's first time is its departure, even if an earlier build schedule
     values (1, 'OBAN', 'MULL', '2027-03-01 10:00Z', false),
       (1, 'OBAN', 'MULL', '2027-03-01 11:00Z', true)
     """
-  with_old_rows(24, rows, () => {
+  with_old_rows(database.before_delays, rows, () => {
     new = dispatcher().post("/sailings", sailing_json(1, 12))
     expect new.text_at("first_departs_at") == "2027-03-01T12:00:00.000Z"
 
