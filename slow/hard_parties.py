@@ -7,7 +7,7 @@ import pathlib
 import sys
 
 sys.path.insert(0, str(pathlib.Path(__file__).resolve().parent.parent / "test"))
-from harness import car, new_sailing, running, timed
+from harness import car, running, timed
 
 with running() as server:
     # The party's lengths are even and the small vessel's lanes odd, so each deck wastes a
@@ -22,22 +22,19 @@ with running() as server:
     later = [server.add_sailing(twin if n else small, 2 + n / 4) for n in range(60)]
 
     lengths = [352] + [350 + 6 * number for number in range(1, 30)]
-    party = {"sailing_id": lost, "vehicles": [{**car(), "length_cm": length} for length in lengths]}
-    status, refusal = server.call("POST", "/bookings", {**party, "sailing_id": later[0]}, agent)
-    assert (status, refusal["code"]) == (409, "no_plan_found")
-    walker = server.ok("POST", "/bookings", {"sailing_id": later[0], "foot_passengers": ["A"]}, agent)
-    parties = timed("800 bookings", lambda: [server.ok("POST", "/bookings", party, agent)["id"] for _ in range(800)])
+    convoy = [car(length_cm=length) for length in lengths]
+    assert server.try_booking(agent, later[0], convoy) == "no_plan_found"
+    walker = server.book(agent, later[0], on_foot=1)
+    parties = timed("800 bookings", lambda: [server.book(agent, lost, convoy)["id"] for _ in range(800)])
 
-    outcome = timed("the cancellation", lambda: server.ok("POST", f"/sailings/{lost}/cancel"))
-    assert outcome == {"rebooked": 0, "waiting": 800}
+    counts = timed("the cancellation", lambda: server.cancel(lost))
+    assert counts == {"rebooked": 0, "waiting": 800}
 
     holders = [server.every_item(f"/bookings?holding={sailing}") for sailing in later]
     assert [[booking["id"] for booking in held] for held in holders] == [[first] for first in parties[:60]]
-    on_foot = {"sailing_id": later[0], "foot_passengers": ["B"] * 69}
-    timed("a booking beside a holder", lambda: server.ok("POST", "/bookings", on_foot, agent))
+    timed("a booking beside a holder", lambda: server.book(agent, later[0], on_foot=69))
     timed("a withdrawal", lambda: server.ok("POST", f"/bookings/{walker['id']}/withdraw"))
-    last = {"departs_at": new_sailing(small, 20, "OBAN")["departs_at"]}
-    timed("a delay past every held sailing", lambda: server.ok("POST", f"/sailings/{later[0]}/delay", last))
+    timed("a delay past every held sailing", lambda: server.delay(later[0], 20))
     assert [booking["id"] for booking in server.every_item(f"/bookings?holding={later[1]}")] == parties[:1]
     timed("a sailing that takes none of them", lambda: server.add_sailing(small, 1))
     relief = timed("a sailing that takes them all", lambda: server.add_sailing(large, 1))
@@ -46,5 +43,5 @@ with running() as server:
 
     # Nothing is held for a party that a later sailing takes, so each is tried on all 60 first.
     server.add_sailing(large, 100)
-    outcome = timed("the costliest cancellation", lambda: server.ok("POST", f"/sailings/{relief}/cancel"))
-    assert outcome == {"rebooked": 800, "waiting": 0}
+    counts = timed("the costliest cancellation", lambda: server.cancel(relief))
+    assert counts == {"rebooked": 800, "waiting": 0}

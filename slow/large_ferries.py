@@ -20,27 +20,22 @@ with running() as server, ThreadPoolExecutor(100) as pool:
         routes.append([server.add_sailing(vessel, hour, f"PORT{number}") for hour in range(100)])
     other = server.add_sailing(server.add_vessel("Other", 2000, decks=4, lane_cm=62_500), 0, "IONA")
 
-    def fill(sailing):
-        for _ in range(500):
-            server.ok("POST", "/bookings", {"sailing_id": sailing, "vehicles": [car()]}, agent)
-
-    def call(path, body, token):
+    def book_elsewhere(vehicles, on_foot):
         started = time.monotonic()
-        return *server.call("POST", path, body, token), time.monotonic() - started
+        return server.try_booking(agent, other, vehicles, on_foot), time.monotonic() - started
 
     def beside_bookings(what, action, every_seconds):
         """Returns the action's reply, its time, and the longest that a booking elsewhere took."""
         started, bookings = time.monotonic(), []
         done = pool.submit(lambda: (action(), time.monotonic() - started))
         while not done.done():
-            for party in [{"vehicles": [car()]}, {"foot_passengers": ["Cy"]}]:
-                bookings.append(pool.submit(call, "/bookings", {"sailing_id": other, **party}, agent))
+            bookings += [pool.submit(book_elsewhere, [car()], 0), pool.submit(book_elsewhere, [], 1)]
             wait([done], every_seconds)
 
         (reply, seconds), answers = done.result(), [booking.result() for booking in bookings]
-        longest = max(waited for _, _, waited in answers)
+        longest = max(waited for _, waited in answers)
         print(f"{seconds:6.2f} s  {what}, and up to {longest:.2f} s for a booking elsewhere", flush=True)
-        assert {status for status, _, _ in answers} == {201}, answers
+        assert {status for status, _ in answers} == {201}, answers
         return reply, seconds, longest
 
     def declare(cancel):
@@ -51,7 +46,7 @@ with running() as server, ThreadPoolExecutor(100) as pool:
 
     full = [sailing for route in routes for sailing in route[:2]]
     with ThreadPoolExecutor(4) as agents:
-        timed("20,000 bookings", lambda: list(agents.map(fill, full)))
+        timed("20,000 bookings", lambda: list(agents.map(lambda sailing: server.book_cars(agent, sailing, 500), full)))
 
     gale = {"reason": "Gale", "cancel": full}
     tried = timed("the preview", lambda: server.ok("POST", "/disruptions/preview", gale))
@@ -60,9 +55,8 @@ with running() as server, ThreadPoolExecutor(100) as pool:
     assert seconds < 80
 
     # Each route's cars are now on its third and fourth sailings.
-    cancel = lambda: server.ok("POST", f"/sailings/{routes[0][2]}/cancel")
-    outcome, _, longest = beside_bookings("500 cars", cancel, 0.1)
-    assert outcome == {"rebooked": 500, "waiting": 0} and longest < 1
+    canceled, _, longest = beside_bookings("500 cars", lambda: server.cancel(routes[0][2]), 0.1)
+    assert canceled == {"rebooked": 500, "waiting": 0} and longest < 1
 
     done, seconds, _ = beside_bookings("2,000 cars", lambda: declare(routes[1][2:4] + routes[2][2:4]), 0.1)
     assert counts(done) == [(500, 0)] * 4 and seconds < 3

@@ -8,21 +8,24 @@ import sys
 from concurrent.futures import ThreadPoolExecutor
 
 sys.path.insert(0, str(pathlib.Path(__file__).resolve().parent.parent / "test"))
-from harness import car, new_sailing, running, timed
+from harness import new_sailing, running, timed
+
+CANCELED, SPARE = 10, 8  # sailings on each route
 
 with running() as server, ThreadPoolExecutor(4) as pool:
     agent = server.add_agent("Blue")
+
+    # Each of 20 routes loses ten full sailings. Its eight spare ones and its relief take nine of those
+    # loads, so that the relief fills up and one load is left waiting.
     cancel, relief = [], []
     for number in range(20):
         vessel, origin = server.add_vessel(f"Vessel {number}", 1000, decks=2, lane_cm=50 * 500), f"PORT{number}"
-        cancel += [server.add_sailing(vessel, hour, origin) for hour in range(18)][:10]
+        cancel += [server.add_sailing(vessel, hour, origin) for hour in range(CANCELED)]
+        for hour in range(CANCELED, CANCELED + SPARE):
+            server.add_sailing(vessel, hour, origin)
         relief.append(new_sailing(vessel, 20, origin))
 
-    def fill(sailing):
-        for _ in range(100):
-            server.ok("POST", "/bookings", {"sailing_id": sailing, "vehicles": [car()]}, agent)
-
-    timed("20,000 bookings", lambda: list(pool.map(fill, cancel)))
+    timed("20,000 bookings", lambda: list(pool.map(lambda sailing: server.book_cars(agent, sailing, 100), cancel)))
     gale = {"reason": "🌊" * 100, "cancel": cancel, "relief": relief}
     tried = timed("the preview", lambda: server.ok("POST", "/disruptions/preview", gale))
     done = timed("the disruption", lambda: server.ok("POST", "/disruptions", gale))

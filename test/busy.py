@@ -16,23 +16,22 @@ with running() as server, ThreadPoolExecutor(6) as pool:
 
     # Each has a truck that fits on none of the year's sailings, so all of those are tried.
     for sailing in lost:
-        for vehicle in [car()] * 300 + [{**car(), "height_cm": 451}]:
-            server.ok("POST", "/bookings", {"sailing_id": sailing, "vehicles": [vehicle]}, agent)
+        server.book_cars(agent, sailing, 300)
+        server.book(agent, sailing, [car(height_cm=451)])
 
     is_over = threading.Event()
 
     def keep_booking(seed):
         rng, statuses = random.Random(seed), Counter()
         while not is_over.wait(0.1):
-            body = {"sailing_id": rng.choice(year[:5]), "foot_passengers": ["Cy"]}
-            statuses[server.call("POST", "/bookings", body, agent)[0]] += 1
+            statuses[server.try_booking(agent, rng.choice(year[:5]), on_foot=1)] += 1
         return statuses
 
     agents = [pool.submit(keep_booking, seed) for seed in range(6)]
     try:
         for sailing in reversed(lost):
-            outcome = timed("a cancellation", lambda: server.ok("POST", f"/sailings/{sailing}/cancel"))
-            assert outcome == {"rebooked": 300, "waiting": 1}, outcome
+            counts = timed("a cancellation", lambda: server.cancel(sailing))
+            assert counts == {"rebooked": 300, "waiting": 1}, counts
     finally:
         is_over.set()
 

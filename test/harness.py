@@ -56,15 +56,49 @@ class Server:
     def add_sailing(self, vessel, hour, origin="OBAN"):
         return self.ok("POST", "/sailings", new_sailing(vessel, hour, origin))["id"]
 
+    def try_booking(self, agent, sailing, vehicles=(), on_foot=0):
+        """Returns 201, or what `code_of` makes of the refusal."""
+        return code_of(*self.call("POST", "/bookings", new_booking(sailing, vehicles, on_foot), agent))
 
-def new_sailing(vessel, hour, origin):
-    departs_at = (TOMORROW + datetime.timedelta(hours=hour)).isoformat()
-    return {"vessel_id": vessel, "origin": origin, "destination": "MULL", "departs_at": departs_at}
+    def book(self, agent, sailing, vehicles=(), on_foot=0):
+        return self.ok("POST", "/bookings", new_booking(sailing, vehicles, on_foot), agent)
+
+    def book_cars(self, agent, sailing, count):
+        """Each car is a party of its own."""
+        return [self.book(agent, sailing, [car()]) for _ in range(count)]
+
+    def cancel(self, sailing):
+        return self.ok("POST", f"/sailings/{sailing}/cancel")
+
+    def try_delay(self, sailing, hour):
+        """Returns 200, or what `code_of` makes of the refusal."""
+        return code_of(*self.call("POST", f"/sailings/{sailing}/delay", {"departs_at": time_at(hour)}))
+
+    def delay(self, sailing, hour):
+        return self.ok("POST", f"/sailings/{sailing}/delay", {"departs_at": time_at(hour)})
 
 
-def car(passengers=("Driver",)):
-    """With its gap, it takes five lane meters."""
-    return {"length_cm": 450, "height_cm": 150, "weight_kg": 1500, "passengers": list(passengers)}
+def code_of(status, reply):
+    """A conflict is known by its code, and any other reply by its status."""
+    return reply["code"] if status == 409 else status
+
+
+def time_at(hour):
+    """Hour 0 is a day after the script began. An hour may have a fraction."""
+    return (TOMORROW + datetime.timedelta(hours=hour)).isoformat()
+
+
+def new_sailing(vessel, hour, origin="OBAN"):
+    return {"vessel_id": vessel, "origin": origin, "destination": "MULL", "departs_at": time_at(hour)}
+
+
+def new_booking(sailing, vehicles, on_foot):
+    return {"sailing_id": sailing, "vehicles": list(vehicles), "foot_passengers": ["Cy"] * on_foot}
+
+
+def car(**differences):
+    """With its gap, the usual one takes five lane meters."""
+    return {"length_cm": 450, "height_cm": 150, "weight_kg": 1500, "passengers": ["Driver"], **differences}
 
 
 def timed(what, action):

@@ -14,7 +14,7 @@ with running(0) as first, running(1) as second, ThreadPoolExecutor(4) as pool:
 
     def fill(route):
         for sailing in route[:5] * 100:
-            first.ok("POST", "/bookings", {"sailing_id": sailing, "vehicles": [car()]}, agent)
+            first.book(agent, sailing, [car()])
 
     def declare(server, cancel):
         status, reply = server.call("POST", "/disruptions", {"reason": "Gale", "cancel": cancel})

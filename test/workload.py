@@ -8,7 +8,7 @@ import os
 import subprocess
 import time
 
-from harness import car, new_sailing, running
+from harness import car, new_sailing, running, time_at
 
 CARS, ROWS_PER_CAR = 1000, 100
 
@@ -31,8 +31,7 @@ with running() as server:
     agent = server.add_agent("Blue")
     ferry = server.add_vessel("Ferry", 2000, decks=4, lane_cm=CARS // 4 * 500)
     early, first, second = [server.add_sailing(ferry, hour) for hour in range(3)]
-    party = {"sailing_id": first, "vehicles": [car()]}
-    ids = [server.ok("POST", "/bookings", party, agent)["id"] for _ in range(CARS)]
+    party = server.book_cars(agent, first, CARS)[0]["id"]
 
 excessive = []
 
@@ -54,21 +53,21 @@ def post(what, path, body=None):
 
 assert post("moving a full ferry", f"/sailings/{first}/cancel")["rebooked"] == CARS
 
-gale = {"reason": "Gale", "cancel": [second], "relief": [new_sailing(ferry, 3, "OBAN")]}
+gale = {"reason": "Gale", "cancel": [second], "relief": [new_sailing(ferry, 3)]}
 post("a preview", "/disruptions/preview", gale)
 [relief] = post("a disruption", "/disruptions", gale)["relief"]
 assert relief["parties"] == CARS
 
 assert post("stranding them", f"/sailings/{relief['sailing_id']}/cancel")["waiting"] == CARS
-rescue = post("a new sailing that takes them", "/sailings", new_sailing(ferry, 4, "OBAN"))
+rescue = post("a new sailing that takes them", "/sailings", new_sailing(ferry, 4))
 assert rescue["room"]["passengers"] == 2000 - CARS
 
 post("stranding them again", f"/sailings/{rescue['id']}/cancel")
-later = {"departs_at": new_sailing(ferry, 5, "OBAN")["departs_at"]}
+later = {"departs_at": time_at(5)}
 assert post("a delay that takes them", f"/sailings/{early}/delay", later)["room"] == rescue["room"]
 
-measure("a priority", CARS, lambda server: server.ok("PUT", f"/bookings/{ids[0]}/priority", {"priority": 1}))
-post("a withdrawal", f"/bookings/{ids[0]}/withdraw")
-measure("the last place", CARS, lambda server: server.ok("POST", "/bookings", {**party, "sailing_id": early}, agent))
+measure("a priority", CARS, lambda server: server.ok("PUT", f"/bookings/{party}/priority", {"priority": 1}))
+post("a withdrawal", f"/bookings/{party}/withdraw")
+measure("the last place", CARS, lambda server: server.book(agent, early, [car()]))
 measure("a new vessel", 0, lambda server: server.add_vessel("Launch", 10, decks=20, lane_cm=500))
 assert not excessive, excessive
