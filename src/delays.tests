@@ -2,8 +2,8 @@
 import tasks
 import server/scenarios { Reply, move_clock, set_peer, wait }
 import ./helpers {
-  add_booking, add_sailing, cancel, car, delay, delay_json, dispatcher, disruption_json, everything,
-  listed_ids, prioritize, sailing_json, sailing_of, try_booking, with_day,
+  add_booking, add_sailing, cancel, car, delay, delay_json, dispatcher, disruption_json, listed_ids,
+  prioritize, sailing_json, sailing_of, snapshot, try_booking, with_day,
 }
 
 with scenarios
@@ -21,7 +21,7 @@ fn refusal(reply: Reply) -> Text { "{reply.status()} {reply.text_at("code")}" }
 test "a delayed sailing keeps its id and its parties, and isn't a disruption" {
   with_day(day => {
     prioritize(day.q, 7)
-    bookings = [day.blue, day.red].map(agent => agent.get("/bookings").body)
+    bookings = day.blue.get("/bookings").body
     late = delay(day.noon, 13)
     expect late.status() == 200 and late.int_at("id") == day.noon
     expect late.body == day.blue.get("/sailings/{day.noon}").body
@@ -29,7 +29,7 @@ test "a delayed sailing keeps its id and its parties, and isn't a disruption" {
     expect [day.noon, day.two, day.four].map(id => times_of(id))
       == [(at_hour(13), at_hour(12)), (at_hour(14), at_hour(14)), (at_hour(16), at_hour(16))]
 
-    expect [day.blue, day.red].map(agent => agent.get("/bookings").body) == bookings
+    expect day.blue.get("/bookings").body == bookings
     expect dispatcher().get("/stranded").int_at("items.size") == 0
     expect dispatcher().get("/disruptions").int_at("items.size") == 0
   })
@@ -54,7 +54,7 @@ test "a sailing may be delayed again and past another, but not brought forward" 
 test "a refused delay changes nothing" {
   with_day(day => {
     _ = add_sailing(day.vessel, 15, "MULL", "OBAN")
-    (before, path) = (everything(), "/sailings/{day.noon}/delay")
+    (before, path) = (snapshot(), "/sailings/{day.noon}/delay")
     for hour in [12, 11] { expect refusal(delay(day.noon, hour)) == "409 not_later" }
     for hour in [14, 15] { expect refusal(delay(day.noon, hour)) == "409 vessel_busy" }
     expect day.blue.post(path, delay_json(13)).status() == 403
@@ -72,14 +72,14 @@ test "a refused delay changes nothing" {
       expect dispatcher().post("/sailings/99/delay", body).status() == 400
     }
 
-    expect everything() == before and times_of(day.noon) == (at_hour(12), at_hour(12))
+    expect snapshot() == before and times_of(day.noon) == (at_hour(12), at_hour(12))
   })
 }
 
 test "one delay may move a sailing by at most 24 hours" {
   with_day(day => {
     _ = add_sailing(day.vessel, 24 + 14)
-    before = everything()
+    before = snapshot()
     expect refusal(delay(day.noon, 366 * 24 + 13)) == "409 too_late"
     for past in [1s, 1us] {
       expect refusal(delay(day.noon, 24 + 12, past)) == "409 too_late"
@@ -87,7 +87,7 @@ test "one delay may move a sailing by at most 24 hours" {
 
     // The vessel also sails at this time, but that refusal comes second.
     expect refusal(delay(day.noon, 24 + 14)) == "409 too_late"
-    expect everything() == before
+    expect snapshot() == before
 
     for days in [1, 2] { expect delay(day.noon, days * 24 + 12).status() == 200 }
     expect times_of(day.noon) == ("2027-03-03T12:00:00.000Z", at_hour(12))
@@ -221,7 +221,7 @@ test "a delay and a disruption that each need the time that the other frees are 
   with_day(day => {
     back = add_sailing(day.vessel, 13, "MULL", "OBAN")
     gale = disruption_json([back], [sailing_json(day.vessel, 12, "MULL", "OBAN")])
-    before = everything()
+    before = snapshot()
     set_peer("sql", :slow(20ms))
     (declared, late) = tasks.all(
       () => dispatcher().post("/disruptions", gale),
@@ -232,7 +232,7 @@ test "a delay and a disruption that each need the time that the other frees are 
     )
 
     expect refusal(late) == "409 vessel_busy" and refusal(declared) == "409 vessel_busy"
-    expect everything() == before
+    expect snapshot() == before
   })
 }
 
@@ -269,14 +269,14 @@ test "a delay is never left half done, whatever fails" {
   with_day(day => {
     patient = add_booking(day.blue, day.four, [], on_foot: 1)
     _ = cancel(day.four)
-    before = everything()
+    before = snapshot()
     reply = simulate(() => delay(day.noon, 17))
     wait(3m)  // If the client was cut off, the server may still be working on its request.
 
     if times_of(day.noon) == (at_hour(17), at_hour(12)) {
       expect [day.p, day.q, patient].all(id => sailing_of(id) == some(day.noon))
     } else {
-      expect reply.end is not :status(200) and everything() == before
+      expect reply.end is not :status(200) and snapshot() == before
     }
   })
 }

@@ -2,15 +2,15 @@ import tasks
 import server/scenarios { Reply, set_peer, wait }
 import ./helpers {
   Day, TestDeck, add_agent, add_booking, add_sailing, add_vessel, cancel, car, created_id,
-  dispatcher, disruption_json, even_convoy, everything, listed_ids, odd_decks, prioritize,
-  sailing_json, sailing_of, try_booking, with_day, with_server, withdraw_booking,
+  dispatcher, disruption_json, even_convoy, listed_ids, odd_decks, prioritize, sailing_json,
+  sailing_of, snapshot, try_booking, with_day, with_server, withdraw_booking,
 }
 
 with scenarios
 
 // The day has two more cars. Blue's R is on the 14:00, at priority 900, and Red's S on the 16:00.
 fn with_stormy_day(scene: fn(Day)) {
-  with_day(day => {
+  with_day(has_two_agencies: true, day => {
     prioritize(add_booking(day.blue, day.two, [car]), 900)
     _ = add_booking(day.red, day.four, [car])
     scene(day)
@@ -87,9 +87,9 @@ test "sailings between any ports are shown by departure and id, without withdraw
 
 test "a preview changes nothing, and declaring it then gives the same counts" {
   with_stormy_day(day => {
-    before = everything()
+    before = snapshot()
     tried = try_out(day.gale(relief: [15]))
-    expect tried.status() == 200 and everything() == before
+    expect tried.status() == 200 and snapshot() == before
     expect listed_ids(dispatcher().get("/disruptions")).is_empty()
 
     gale = send(day.gale(relief: [15]))
@@ -146,7 +146,7 @@ test "a convoy holds one sailing that still runs, and a walker takes a seat besi
 
 test "a refusal names the entry that's at fault, and changes nothing" {
   with_stormy_day(day => {
-    before = everything()
+    before = snapshot()
     for (body, status, field) in [
       (disruption_json([day.noon, day.two, 99]), 404, "cancel[2]"),
       (disruption_json([day.noon, day.two, day.noon]), 400, "cancel[2]"),
@@ -171,14 +171,14 @@ test "a refusal names the entry that's at fault, and changes nothing" {
 
     expect day.blue.post("/disruptions", day.gale()).status() == 403
     expect day.blue.post("/disruptions/preview", day.gale()).status() == 403
-    expect everything() == before
+    expect snapshot() == before
 
     expect send(day.gale().replace("Gale", "é".repeat(100))).status() == 201
-    after = everything()
+    after = snapshot()
     again = send(disruption_json([day.four, day.two]))
     expect again.status() == 409 and again.text_at("code") == "canceled"
     expect try_out(disruption_json([day.four, day.two])).body == again.body
-    expect again.text_at("field") == "cancel[1]" and everything() == after
+    expect again.text_at("field") == "cancel[1]" and snapshot() == after
   })
 }
 
@@ -255,12 +255,12 @@ test "canceling or scheduling one sailing makes no disruption" {
 test "a disruption is never left half done, whatever fails" {
   set_time_limit(5m)
   with_stormy_day(day => {
-    before = everything()
+    before = snapshot()
     reply = simulate(() => send(day.gale(relief: [15])))
     wait(3m)  // If the client was cut off, the server may still be working on its request.
 
     if dispatcher().get("/disruptions").int_at("items.size") == 0 {
-      expect reply.end is not :status(201) and everything() == before
+      expect reply.end is not :status(201) and snapshot() == before
     } else {
       gale = dispatcher().get("/disruptions/1")
       expect counts(gale) == [[day.noon, 2, 0, 0, 0], [day.two, 1, 0, 0, 0]]
@@ -272,31 +272,25 @@ test "a disruption is never left half done, whatever fails" {
 test "a preview changes nothing, whatever fails" {
   set_time_limit(5m)
   with_stormy_day(day => {
-    before = everything()
+    before = snapshot()
     _ = simulate(() => try_out(day.gale(relief: [15])))
     wait(3m)
-    expect everything() == before
+    expect snapshot() == before
   })
-}
-
-// This is quicker than `everything`, so that more of its looks fall within a disruption.
-fn quick_look() -> List<Text> {
-  paths: List<Text> = ["/sailings", "/bookings", "/disruptions"]
-  paths.map(path => dispatcher().get(path).body)
 }
 
 test "nobody sees half of a disruption, or any of a preview" {
   set_time_limit(2m)
   is_preview = each(false, true)
   with_stormy_day(day => {
-    (gale, before) = (day.gale(relief: [15]), quick_look())
+    (gale, before) = (day.gale(relief: [15]), snapshot())
     set_peer("sql", :slow(20ms))
     (_, seen) = tasks.all(
       () => if is_preview { try_out(gale) } else { send(gale) },
-      () => List.filled_by(12, _ => quick_look()),
+      () => List.filled_by(12, _ => snapshot()),
     )
 
-    after = quick_look()
+    after = snapshot()
     expect (after == before) == is_preview and seen.last() == some(after)
     for look in seen {
       for at, list in look { expect list == before[at] or list == after[at] }
@@ -339,14 +333,14 @@ test "of two disruptions that each need the vessel that the other frees, neither
   with_stormy_day(day => {
     tern = add_vessel("Tern")
     back = add_sailing(tern, 12, "MULL", "OBAN")
-    before = everything()
+    before = snapshot()
     bodies = [
       disruption_json([day.noon], [sailing_json(tern, 12)]),
       disruption_json([back], [sailing_json(day.vessel, 12, "MULL", "OBAN")]),
     ]
 
     codes = simulate(only: [], () => tasks.map_index(2, at => send(bodies[at]).text_at("code")))
-    expect codes == ["vessel_busy", "vessel_busy"] and everything() == before
+    expect codes == ["vessel_busy", "vessel_busy"] and snapshot() == before
   })
 }
 

@@ -171,16 +171,14 @@ pub fn sailing_of(booking_id: Int) -> Int? {
   booking.int_at("sailing_id")
 }
 
-// All that a dispatcher can see.
-pub fn everything() -> List<Text> {
-  paths: List<Text> = [
-    "/agencies", "/accounts", "/vessels", "/sailings", "/bookings", "/disruptions",
-  ]
-  paths.map(path => dispatcher().get(path).body)
+// All that a dispatcher can see of the sailings, bookings and disruptions. It reads nothing else,
+// because a simulation tries fewer faults the longer that its scene is.
+pub fn snapshot() -> List<Text> {
+  ["/sailings", "/bookings", "/disruptions"].map(path => dispatcher().get(path).body)
 }
 
 // One vessel sails at 12:00, 14:00 and 16:00, and takes two cars and ten passengers. The 12:00 is
-// full, with agency Blue's car P and then Red's car Q, and the others are empty.
+// full, with Blue's car P and then Red's car Q, and the others are empty.
 pub data Day {
   blue: TestClient,
   red: TestClient,
@@ -192,9 +190,11 @@ pub data Day {
   q: Int,
 }
 
-pub fn with_day(scene: fn(Day)) {
+// Blue and Red are the same agent unless it's asked for two, which keeps a simulation short.
+pub fn with_day(has_two_agencies: Bool = false, scene: fn(Day)) {
   with_server(() => {
-    (blue, red) = (add_agent("blue"), add_agent("red"))
+    blue = add_agent("blue")
+    red = if has_two_agencies { add_agent("red") } else { blue }
     vessel = add_vessel("Puffin", 10, [TestDeck { lane_cm: 1000 }])
     (noon, two, four) = (add_sailing(vessel, 12), add_sailing(vessel, 14), add_sailing(vessel, 16))
     (p, q) = (add_booking(blue, noon, [car]), add_booking(red, noon, [car]))

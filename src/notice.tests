@@ -25,8 +25,7 @@ test "a place that's freed too late stays on sale, and the waiting list gets a l
   with_day(day => {
     s = free_a_place(day, 45m + 1s)
     expect [day.p, day.q, s].map(id => sailing_of(id)) == [none, none, some(day.two)]
-    stranded = dispatcher().get("/stranded")
-    expect [0, 1].map(line => stranded.int_at("items.{line}.parties")) == [1, 1]
+    expect dispatcher().get("/stranded").int_at("items.0.parties") == 2
     expect try_booking(day.blue, day.two, [car]).status() == 201
 
     three = add_sailing(day.vessel, 15)

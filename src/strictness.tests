@@ -2,11 +2,16 @@
 import server/scenarios { TestClient, anonymous }
 import server/test_db
 import ./helpers {
-  Day, TestDeck, booking_json, cancel, car, delay_json, dispatcher, disruption_json, everything,
-  sailing_json, vessel_json, with_day, withdraw_booking,
+  Day, TestDeck, booking_json, cancel, car, delay_json, dispatcher, disruption_json, sailing_json,
+  snapshot, vessel_json, with_day, withdraw_booking,
 }
 
 with scenarios
+
+// All that a dispatcher can see.
+fn everything() -> List<Text> {
+  snapshot() + ["/agencies", "/accounts", "/vessels"].map(path => dispatcher().get(path).body)
+}
 
 test "a wrong guess at how to preview, or to withdraw one vehicle, is refused" {
   with_day(day => {
@@ -33,7 +38,7 @@ test "a write that takes no fields accepts no body or an empty object" {
   with_day(day => {
     expect dispatcher().post("/accounts/2/token", `{"expires": 1}`).status() == 400
     expect withdraw_booking(day.blue, day.p).status() == 200
-    expect day.red.post("/bookings/{day.q}/withdraw", `{}`).status() == 200
+    expect day.blue.post("/bookings/{day.q}/withdraw", `{}`).status() == 200
     expect cancel(day.noon).status() == 200
     expect dispatcher().post("/sailings/{day.two}/cancel", `{}`).status() == 200
   })
